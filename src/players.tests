@@ -1,0 +1,27 @@
+// Steps that the scenario tests share.
+import json
+import server/scenarios { Reply, TestClient, anonymous, as_user }
+
+pub fn sign_up(name: Str) -> TestClient {
+  as_user(name).with_login(anonymous().post("/join", "name={name}&password={name}+password", :form))
+}
+
+pub fn log_in(name: Str) -> TestClient {
+  as_user(name)
+    .with_login(anonymous().post("/login", "name={name}&password={name}+password", :form))
+}
+
+pub fn found(client: TestClient, name: Str, kind: Str) -> Reply {
+  client.post("/networks", json.object().put("name", name).put("kind", kind).finish())
+}
+
+// Signs up a player, whose network has the same name.
+pub fn player(name: Str, kind: Str = "access") -> TestClient {
+  client = sign_up(name)
+  expect found(client, name, kind).status() == 201
+  client
+}
+
+pub fn is_refused(reply: Reply, status: Int, code: Str) -> Bool {
+  reply.status() == status and reply.text_at("error") == code
+}

@@ -1,0 +1,40 @@
+// These tests break each rule in `State.rules` on purpose. The routes never do, so nothing else
+// would notice if a rule were weakened or removed.
+
+// Each network's owner has the same name as it does.
+fn add_network(edit state: State, name: Str) {
+  state.networks_founded += 1
+  state.networks.put(name, Network {
+    owner: name,
+    kind: :access,
+    seniority: state.networks_founded,
+  })
+}
+
+fn sample() -> State {
+  var state = State {}
+  for name in ["ann", "bo", "cy"] { add_network(edit state, name) }
+  state
+}
+
+// Returns the name of the rule that `user_id` would break by this edit, or "" if it's allowed.
+fn broken_rule(before: State, user_id: Str, make_edit: fn(edit State)) -> Text {
+  var after = copy before, tx = saved_state.fake_tx(user_id, Moment.epoch())
+  make_edit(edit after)
+  saved_state.run_rules(before, after, edit tx)
+  if tx.broken_rule is some(broken) { "{broken.text()}" } else { "" }
+}
+
+test "only its owner founds or closes a network" {
+  expect broken_rule(sample(), "di", state => add_network(edit state, "di")) == ""
+  expect broken_rule(sample(), "bo", state => add_network(edit state, "di")).contains("its owner")
+  expect broken_rule(sample(), "ann", state => state.networks.remove("ann")) == ""
+  expect broken_rule(sample(), "bo", state => state.networks.remove("ann")).contains("its owner")
+  expect broken_rule(sample(), "ann", state => add_network(edit state, "ann")).contains("identity")
+}
+
+test "a removed member's network is closed, and nobody else's is" {
+  var state = sample(), tx = saved_state.fake_tx("ann", Moment.epoch())
+  state.remove_member(edit tx, "ann")
+  expect state.networks.all().keys() == ["bo", "cy"]
+}

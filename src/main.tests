@@ -26,6 +26,18 @@ test "a player runs one network, whose name is theirs even after a crash" with s
   })
 }
 
+test "any player can look at the networks, even before founding one" with scenarios {
+  with_server(() => {
+    (zed, _, cy) = (player("zed", "carrier"), player("bo"), sign_up("cy"))
+    expect zed.get("/me").text_at("kind") == "carrier"
+    expect is_refused(cy.get("/me"), 409, "no_network")
+    expect cy.get("/networks").text_at("networks.0.name") == "zed"
+    expect cy.get("/networks/bo").int_at("balance_cents") == 0
+    expect cy.get("/networks/cy").status() == 404
+    expect anonymous().get("/networks").status() == 401
+  })
+}
+
 test "when two players want the same name, one gets it" with scenarios {
   with_server(() => {
     clients = [sign_up("ann"), sign_up("bo")]
@@ -50,7 +62,10 @@ fn set_up_customer(name: Str) -> Customer { Customer { people: [player(name), lo
 
 test "each route keeps players apart" with scenarios {
   set_time_limit(5m)
-  access_test.run(with_server, set_up_customer)
+  access_test.run(with_server, set_up_customer, [
+    :shared_reply("GET /networks"),
+    :shared("GET /networks/:name"),
+  ])
 }
 
 // This sends thousands of generated requests, and fails if one breaks a rule in state.stet, causes

@@ -1,12 +1,44 @@
-// Founding a network.
+// Founding a network, and looking at the others.
 import error
 import json { Json }
 import server/http { Created, Reply, Request, Response, SignedIn }
 import server/verbs { Verbs }
+import ./access
 import ./kinds { Kind }
-import ./state { database, max_networks, Name, Network }
+import ./state { database, max_networks, Name, Network, State }
 
-pub fn add_routes(edit router: http.Router<Text>) { router.write("POST /networks", found) }
+pub fn add_routes(edit router: http.Router<Text>) {
+  router.write("POST /networks", found)
+  router.read("GET /networks", standings)
+  router.read("GET /networks/:name", show)
+  router.read("GET /me", show_own)
+}
+
+// Any player may see this of any network.
+data NetworkView is Json { name: Text, kind: Kind, balance_cents: Int }
+
+fn view(state: State, name: Str) -> NetworkView {
+  network = error.found(state.networks.get(name))
+  NetworkView { name, kind: network.kind, balance_cents: network.balance_cents }
+}
+
+data Standings is Json { networks: List<NetworkView> }
+
+// The richest network is first, and a tie goes to the older one.
+fn standings(_: SignedIn<Text>, request: Request) -> Standings {
+  database.read(request, state => {
+    views = state.networks.all_by(it => it.seniority).keys().map(name => view(state, name))
+    Standings { networks: views.sorted_by(network => -network.balance_cents) }
+  })
+}
+
+fn show(_: SignedIn<Text>, request: Request, name: Name) -> NetworkView {
+  database.read(request, state => view(state, name))
+}
+
+fn show_own(caller: SignedIn<Text>, request: Request) -> NetworkView {
+  database.read(request, state => view(state, access.player(state, caller.id).name))
+}
 
 data NewNetwork is Json { name: Name, kind: Kind }
 
@@ -30,6 +62,6 @@ fn found(caller: SignedIn<Text>, request: Request, new: NewNetwork) -> Response 
     state.networks_founded += 1
     network = Network { owner: tx.user_id, kind: new.kind, seniority: state.networks_founded }
     state.networks.insert(new.name, network)
-    Created(new).respond()
+    Created(view(state, new.name)).respond()
   })
 }

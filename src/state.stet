@@ -34,6 +34,10 @@ pub State is store.Tables
 
 pub const database = saved_state.Database<State>.new()
 
+pub fn State.is_run_by(self, name: Str, user_id: Str) -> Bool {
+  @networks.get(name) is some(network) and network.owner == user_id
+}
+
 // Closes a removed member's network. The library calls it as that member.
 pub fn State.remove_member(edit self, edit tx: Tx, _member_id: Str) {
   // A new table won't compile until it's listed here.

@@ -1,6 +1,7 @@
 // Who is asking, and which rows are theirs. Handlers reach what's private only through here.
 import error
-import ./state { State }
+import ./state { Offer, Pair, State }
+import ./terms { Terms }
 
 // The network that the caller runs.
 pub check Player { pub readonly name: Text }
@@ -11,4 +12,25 @@ pub fn player(state: State, user_id: Str) -> Player {
   (name, _) = state.networks.find(it => it.owner, user_id)
     else fail error.conflict("found a network first, with POST /networks", code: "no_network")
   Player { name }
+}
+
+fn Player.is_in(self, pair: Pair) -> Bool { pair.0 == @name or pair.1 == @name }
+
+// The terms of one of the player's offers or contracts, worded from the player's side.
+pub fn Player.side_of(self, pair: Pair, terms: Terms) -> Terms {
+  if pair.0 == @name { terms } else { terms.mirrored() }
+}
+
+pub fn offers(state: State, player: Player) -> List<(Pair, Offer)> {
+  claim every (pair, _) in result { player.is_in(pair) }
+
+  state.offers.all_with_key(it => it.party, player.name).to_list()
+}
+
+// An offer between two other networks gets 404, as if it didn't exist.
+pub fn offer(state: State, player: Player, id: Str) -> (Pair, Offer) {
+  claim if succeeds { player.is_in(result.0) }
+
+  if state.offers.find(it => it.id, id) is some(found) and player.is_in(found.0) { return found }
+  fail error.not_found("there's no such offer, or it has been withdrawn or replaced")
 }

@@ -13,11 +13,13 @@ import server/members
 import server/saved_state
 import ./accounts
 import ./networks
+import ./offers
 import ./state { database }
 
 fn add_routes(edit router: http.Router<Text>) {
   accounts.add_routes(edit router)
   networks.add_routes(edit router)
+  offers.add_routes(edit router)
   router.health("/healthz", () => true)
 }
 

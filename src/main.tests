@@ -1,9 +1,11 @@
 // These tests run the real server on a simulated network, disk and clock.
+import json
 import tasks
 import server/access_test { Customer }
 import server/request_search
 import server/scenarios { anonymous, day, kill, start, wait }
-import ./players { found, is_refused, log_in, player, sign_up }
+import server/two_worlds
+import ./players { found, is_refused, log_in, offer, player, sign_up }
 
 fn with_server(scenario: fn()) { scenarios.run(main, scenario) }
 
@@ -56,15 +58,80 @@ test "an old session needs the password to delete the account" with scenarios {
   })
 }
 
+// ## Offers
+
+test "each party sees an offer from its own side, and a counter-offer replaces it" with scenarios {
+  with_server(() => {
+    (ann, bo) = (player("ann"), player("bo"))
+    first = offer(ann, "bo", "buy_transit", 2).text_at("id")
+    expect ann.get("/offers").text_at("sent.0.your_terms.deal") == "buy_transit"
+    expect bo.get("/offers").text_at("received.0.your_terms.deal") == "sell_transit"
+
+    expect offer(bo, "ann", "sell_transit", 3).status() == 201
+    seen = ann.get("/offers")
+    expect seen.int_at("sent.size") == 0 and seen.int_at("received.0.your_terms.cents_per_gb") == 3
+    expect ann.delete("/offers/{first}").status() == 404
+  })
+}
+
+test "either party can drop an offer, and nobody else can" with scenarios {
+  with_server(() => {
+    (ann, bo, cy) = (player("ann"), player("bo"), player("cy"))
+    for party in [ann, bo] {
+      id = offer(ann, "bo", "peer").text_at("id")
+      expect cy.delete("/offers/{id}").status() == 404
+      expect party.delete("/offers/{id}").status() == 204
+      expect bo.get("/offers").int_at("received.size") == 0
+    }
+  })
+}
+
+test "an offer has to make sense" with scenarios {
+  with_server(() => {
+    (ann, _) = (player("ann"), player("bo"))
+    expect offer(ann, "ann", "peer").status() == 400
+    expect offer(ann, "nobody", "peer").status() == 404
+    expect offer(ann, "bo", "peer", 1).contains("peering is free")
+    for price in [-1, 0, 10_001] {
+      expect offer(ann, "bo", "sell_transit", price).status() == 400
+    }
+
+    expect offer(ann, "bo", "peer", capacity: 0).status() == 400
+    expect is_refused(offer(sign_up("cy"), "bo", "peer"), 409, "no_network")
+  })
+}
+
+test "nobody else can tell that an offer was made" with scenarios {
+  two_worlds.run(with_server, worlds => {
+    (ann, _, cy) = (player("ann"), player("bo"), player("cy"))
+    _ = worlds.secretly(
+      owner: ann,
+      outsiders: [cy, anonymous()],
+      () => offer(ann, "bo", "buy_transit", 7),
+    )
+  })
+}
+
 // ## Every route
 
-fn set_up_customer(name: Str) -> Customer { Customer { people: [player(name), log_in(name)] } }
+fn set_up_customer(name: Str) -> Customer {
+  (owner, spare, partner) = (player(name), log_in(name), player("{name}-partner"))
+  terms = json.object().put("deal", "buy_transit").put("cents_per_gb", 3).put("capacity_gb", 50_000)
+  body =
+    json.object().put("to", "{name}-partner").object("terms", terms).put("message", "from {name}")
+  expect spare.post("/offers", body.finish()).status() == 201
+  Customer {
+    people: [owner, partner],
+    leavers: [(spare, spare.new_request("POST", "/logout", ""))],
+  }
+}
 
 test "each route keeps players apart" with scenarios {
   set_time_limit(5m)
   access_test.run(with_server, set_up_customer, [
     :shared_reply("GET /networks"),
     :shared("GET /networks/:name"),
+    :shared_input("POST /offers", "to"),  // Anyone may make an offer to anyone.
   ])
 }
 

@@ -22,6 +22,17 @@ pub fn player(name: Str, kind: Str = "access") -> TestClient {
   client
 }
 
+pub fn offer(
+  client: TestClient,
+  to: Str,
+  deal: Str,
+  price: Int = 0,
+  capacity: Int = 50_000,
+) -> Reply {
+  terms = json.object().put("deal", deal).put("cents_per_gb", price).put("capacity_gb", capacity)
+  client.post("/offers", json.object().put("to", to).object("terms", terms).finish())
+}
+
 pub fn is_refused(reply: Reply, status: Int, code: Str) -> Bool {
   reply.status() == status and reply.text_at("error") == code
 }

@@ -2,6 +2,7 @@
 import server/saved_state { Tx }
 import server/store
 import ./kinds { Kind }
+import ./terms { Terms }
 
 // A night's work grows with the cube of this, and has to fit in one change.
 pub const max_networks = 200
@@ -24,10 +25,27 @@ pub NetworkIndexes is store.Indexes<Text, Network> {
   }
 }
 
+// The names of the network that proposed some terms, and of the one that it proposed them to. The
+// terms are worded from the proposer's side.
+pub type Pair = (Text, Text)
+
+pub type Message = Text where it.size <= 500
+pub data Offer { id: Text, terms: Terms, message: Message }
+pub data OfferIndexes { id: store.Index<Text>, party: store.Index<Text> }
+
+pub OfferIndexes is store.Indexes<Pair, Offer> {
+  fn add_keys(edit self, pair: Pair, offer: Offer) {
+    @id.add_unique(offer.id)
+    @party.add(pair.0)
+    @party.add(pair.1)
+  }
+}
+
 pub type State {
   // by name
   pub networks: store.Table<Text, Network, store.InMemory, NetworkIndexes> = store.Table(),
   pub networks_founded: Int = 0,
+  pub offers: store.Table<Pair, Offer, store.InMemory, OfferIndexes> = store.Table(),
 }
 
 pub State is store.Tables
@@ -41,8 +59,9 @@ pub fn State.is_run_by(self, name: Str, user_id: Str) -> Bool {
 // Closes a removed member's network. The library calls it as that member.
 pub fn State.remove_member(edit self, edit tx: Tx, _member_id: Str) {
   // A new table won't compile until it's listed here.
-  State { networks: _, networks_founded: _ } = self
+  State { networks: _, networks_founded: _, offers: _ } = self
   (name, _) = @networks.find(it => it.owner, tx.user_id) else return
+  for pair in @offers.all_with_key(it => it.party, name).keys() { @offers.remove(pair) }
   @networks.remove(name)
 }
 
@@ -53,7 +72,7 @@ pub State is saved_state.Stored {
   // saved.
   fn rules(before: State, after: State, edit tx: Tx) {
     // A new table won't compile until it's listed here.
-    State { networks, networks_founded: _ } = after
+    State { networks, networks_founded: _, offers } = after
 
     only_by_owner = networks.all_changes(before.networks, (_, was, now) => match (was, now) {
       (some(earlier), some(later)) => later
@@ -66,5 +85,11 @@ pub State is saved_state.Stored {
       "only its owner founds or closes a network, and it keeps its identity",
       only_by_owner,
     )
+
+    offers_are_genuine = offers.all_changes(before.offers, ((from, to), _, now) => {
+      before.is_run_by(from, tx.user_id) or (now is none and before.is_run_by(to, tx.user_id))
+    })
+
+    tx.guard_rule("only its sender makes an offer, and only a party drops it", offers_are_genuine)
   }
 }

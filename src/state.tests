@@ -33,8 +33,25 @@ test "only its owner founds or closes a network" {
   expect broken_rule(sample(), "ann", state => add_network(edit state, "ann")).contains("identity")
 }
 
+const cheap_transit = Terms { deal: :buy_transit, cents_per_gb: 1, capacity_gb: 100 }
+
+fn add_offer(edit state: State, from: Str, to: Str) {
+  state.offers.put((from, to), Offer { id: "{from} {to}", terms: cheap_transit, message: "" })
+}
+
+test "only its sender makes an offer, and only a party drops it" {
+  var state = sample()
+  expect broken_rule(state, "ann", it => add_offer(edit it, "ann", "bo")) == ""
+  expect broken_rule(state, "bo", it => add_offer(edit it, "ann", "bo")).contains("its sender")
+  add_offer(edit state, "ann", "bo")
+  expect broken_rule(state, "bo", it => it.offers.remove(("ann", "bo"))) == ""
+  expect broken_rule(state, "cy", it => it.offers.remove(("ann", "bo"))).contains("a party")
+}
+
 test "a removed member's network is closed, and nobody else's is" {
   var state = sample(), tx = saved_state.fake_tx("ann", Moment.epoch())
+  for (from, to) in [("ann", "bo"), ("bo", "cy"), ("cy", "ann")] { add_offer(edit state, from, to) }
   state.remove_member(edit tx, "ann")
+  expect state.offers.all().keys() == [("bo", "cy")]
   expect state.networks.all().keys() == ["bo", "cy"]
 }

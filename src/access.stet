@@ -1,6 +1,6 @@
 // Who is asking, and which rows are theirs. Handlers reach what's private only through here.
 import error
-import ./state { Offer, Pair, State }
+import ./state { Contract, Offer, Pair, State }
 import ./terms { Terms }
 
 // The network that the caller runs.
@@ -33,4 +33,28 @@ pub fn offer(state: State, player: Player, id: Str) -> (Pair, Offer) {
 
   if state.offers.find(it => it.id, id) is some(found) and player.is_in(found.0) { return found }
   fail error.not_found("there's no such offer, or it has been withdrawn or replaced")
+}
+
+pub fn received_offer(state: State, player: Player, id: Str) -> (Pair, Offer) {
+  claim if succeeds { result.0.1 == player.name }
+
+  found = offer(state, player, id)
+  if found.0.1 != player.name {
+    fail error.forbidden("only the other network can accept your offer", code: "own_offer")
+  }
+
+  found
+}
+
+pub fn contracts(state: State, player: Player) -> List<(Pair, Contract)> {
+  claim every (pair, _) in result { player.is_in(pair) }
+
+  state.contracts.all_with_key(it => it.party, player.name).to_list()
+}
+
+pub fn contract(state: State, player: Player, partner: Str) -> (Pair, Contract) {
+  claim if succeeds { player.is_in(result.0) }
+
+  state.contract_between(player.name, partner)
+    else fail error.not_found("you have no contract with that network")
 }

@@ -4,6 +4,8 @@
 // - Someone founds, changes or closes another player's network. `State.rules` refuses that.
 
 import cores
+import error
+import json
 import settings
 import system
 import server/auth
@@ -12,6 +14,7 @@ import server/http
 import server/members
 import server/saved_state
 import ./accounts
+import ./contracts
 import ./networks
 import ./offers
 import ./state { database }
@@ -20,11 +23,21 @@ fn add_routes(edit router: http.Router<Text>) {
   accounts.add_routes(edit router)
   networks.add_routes(edit router)
   offers.add_routes(edit router)
+  contracts.add_routes(edit router)
   router.health("/healthz", () => true)
 }
 
 fn sign_in(request: http.SignInRequest) -> auth.SignIn<Text> {
   members.identify_caller(request, database.members())
+}
+
+// A refusal that names networks has a sentence with placeholders, so that the names aren't logged.
+fn render_error(request: http.Request, failure: error.Error) -> http.Response {
+  (sentence, values) = failure.sentence() else return http.coded_errors(request, failure)
+  var message = sentence
+  for (name, value) in values { message = message.replace("\{{name}}", value) }
+  body = json.object().put("error", failure.client_code()).put("message", message)
+  http.json(failure.status, body.finish())
 }
 
 // HOSTS lists the names that the server answers to, and DATA is the folder for its data.
@@ -47,7 +60,7 @@ fn main() {
         port,
         http_config,
         sign_in,
-        http.coded_errors,
+        render_error,
         add_routes,
         store: database.upkeep(),
       )

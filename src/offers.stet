@@ -4,6 +4,7 @@ import json { Json }
 import server/http { Created, Reply, Request, Response, SignedIn }
 import server/verbs { Verbs }
 import ./access { Player }
+import ./signing
 import ./state { database, Message, Name, Offer, Pair }
 import ./terms { Terms }
 
@@ -53,6 +54,7 @@ fn propose(caller: SignedIn<Text>, request: Request, new: NewOffer) -> Response 
     if not state.networks.has(new.to) { fail error.not_found("no network has that name") }
 
     pair: Pair = (player.name, new.to)
+    signing.check_possible(state, pair, new.terms)
     offer = Offer { id: tx.new_id(), terms: new.terms, message: new.message }
     state.offers.remove((new.to, player.name))
     state.offers.put(pair, offer)

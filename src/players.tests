@@ -33,6 +33,22 @@ pub fn offer(
   client.post("/offers", json.object().put("to", to).object("terms", terms).finish())
 }
 
+pub fn accept(client: TestClient, offered: Reply) -> Reply {
+  client.post("/offers/{offered.text_at("id")}/accept", "")
+}
+
+// `proposer` offers these terms, and `partner` accepts them.
+pub fn agree(
+  proposer: TestClient,
+  partner: TestClient,
+  deal: Str,
+  price: Int = 0,
+  capacity: Int = 50_000,
+) {
+  name = partner.get("/me").text_at("name")
+  expect accept(partner, offer(proposer, name, deal, price, capacity)).status() == 201
+}
+
 pub fn is_refused(reply: Reply, status: Int, code: Str) -> Bool {
   reply.status() == status and reply.text_at("error") == code
 }

@@ -1,4 +1,5 @@
 // The stored data, and the rules that every change to it has to pass.
+import graph
 import server/saved_state { Tx }
 import server/store
 import ./kinds { Kind }
@@ -41,11 +42,22 @@ pub OfferIndexes is store.Indexes<Pair, Offer> {
   }
 }
 
+pub data Contract { terms: Terms, signed_at: Moment }
+pub data ContractIndexes { party: store.Index<Text> }
+
+pub ContractIndexes is store.Indexes<Pair, Contract> {
+  fn add_keys(edit self, pair: Pair, _contract: Contract) {
+    @party.add(pair.0)
+    @party.add(pair.1)
+  }
+}
+
 pub type State {
   // by name
   pub networks: store.Table<Text, Network, store.InMemory, NetworkIndexes> = store.Table(),
   pub networks_founded: Int = 0,
   pub offers: store.Table<Pair, Offer, store.InMemory, OfferIndexes> = store.Table(),
+  pub contracts: store.Table<Pair, Contract, store.InMemory, ContractIndexes> = store.Table(),
 }
 
 pub State is store.Tables
@@ -56,12 +68,52 @@ pub fn State.is_run_by(self, name: Str, user_id: Str) -> Bool {
   @networks.get(name) is some(network) and network.owner == user_id
 }
 
+// The networks, numbered from 0 as a Topology has them, with the oldest first.
+pub type Roster { pub readonly names: List<Text>, numbers: Map<Text, Size> }
+
+pub fn State.roster(self) -> Roster {
+  names = @networks.all_by(it => it.seniority).keys()
+  var numbers = Map<Text, Size>()
+  for number, name in names { numbers[name] = number }
+  Roster { names, numbers }
+}
+
+pub fn Roster.number(self, name: Str) -> Size {
+  @numbers.get(name) else panic("a party to an offer or a contract is a network")
+}
+
+// Two networks have at most one contract, which either of them may have proposed.
+pub fn State.contract_between(self, one: Str, other: Str) -> (Pair, Contract)? {
+  if @contracts.get((one, other)) is some(contract) { return ((one, other), contract) }
+  ((other, one), try @contracts.get((other, one)))
+}
+
+pub fn State.free_ports_gb(self, name: Str) -> Int {
+  network = @networks.get(name) else panic("only a network has ports")
+  contracts = @contracts.all_with_key(it => it.party, name).values()
+  network.kind.ports_gb - contracts.sum(contract => contract.terms.capacity_gb)
+}
+
+// This uses the library's search, so that it doesn't share a mistake with the routes' own.
+fn State.has_provider_loop(self) -> Bool {
+  purchases = @contracts.all()
+    .to_list()
+    .filter_map((((from, to), contract)) => match contract.terms.deal {
+      :buy_transit => some((from, to))
+      :sell_transit => some((to, from))
+      :peer => none
+    })
+
+  graph.dependency_order(@networks.all().keys(), purchases) is :cycle(_)
+}
+
 // Closes a removed member's network. The library calls it as that member.
 pub fn State.remove_member(edit self, edit tx: Tx, _member_id: Str) {
   // A new table won't compile until it's listed here.
-  State { networks: _, networks_founded: _, offers: _ } = self
+  State { networks: _, networks_founded: _, offers: _, contracts: _ } = self
   (name, _) = @networks.find(it => it.owner, tx.user_id) else return
   for pair in @offers.all_with_key(it => it.party, name).keys() { @offers.remove(pair) }
+  for pair in @contracts.all_with_key(it => it.party, name).keys() { @contracts.remove(pair) }
   @networks.remove(name)
 }
 
@@ -72,7 +124,7 @@ pub State is saved_state.Stored {
   // saved.
   fn rules(before: State, after: State, edit tx: Tx) {
     // A new table won't compile until it's listed here.
-    State { networks, networks_founded: _, offers } = after
+    State { networks, networks_founded: _, offers, contracts } = after
 
     only_by_owner = networks.all_changes(before.networks, (_, was, now) => match (was, now) {
       (some(earlier), some(later)) => later
@@ -91,5 +143,28 @@ pub State is saved_state.Stored {
     })
 
     tx.guard_rule("only its sender makes an offer, and only a party drops it", offers_are_genuine)
+
+    both_agreed = contracts.all_changes(before.contracts, ((from, to), _, now) => match now {
+      some(contract) => before.offers.get((from, to))?.terms == some(contract.terms)
+        and before.is_run_by(to, tx.user_id)
+      none => before.is_run_by(from, tx.user_id) or before.is_run_by(to, tx.user_id)
+    })
+
+    tx.guard_rule("a contract is an accepted offer, and only a party ends it", both_agreed)
+
+    one_per_pair = contracts.all_changes(before.contracts, ((from, to), _, now) => {
+      now is none or not contracts.has((to, from))
+    })
+
+    tx.guard_rule("two networks have at most one contract", one_per_pair)
+
+    adds_no_transit = contracts.all_changes(before.contracts, (_, _, now) => {
+      now?.terms.deal is none | some(:peer)
+    })
+
+    tx.guard_rule(
+      "no network is its own provider",
+      adds_no_transit or not after.has_provider_loop(),
+    )
   }
 }

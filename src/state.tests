@@ -48,10 +48,43 @@ test "only its sender makes an offer, and only a party drops it" {
   expect broken_rule(state, "cy", it => it.offers.remove(("ann", "bo"))).contains("a party")
 }
 
+fn add_contract(edit state: State, from: Str, to: Str, terms: Terms = cheap_transit) {
+  state.contracts.put((from, to), Contract { terms, signed_at: Moment.epoch() })
+}
+
+test "a contract is an accepted offer, and only a party ends it" {
+  var state = sample()
+  expect broken_rule(state, "bo", it => add_contract(edit it, "ann", "bo")).contains("accepted")
+  add_offer(edit state, "ann", "bo")
+  expect broken_rule(state, "bo", it => add_contract(edit it, "ann", "bo")) == ""
+  expect broken_rule(state, "ann", it => add_contract(edit it, "ann", "bo")).contains("accepted")
+  dearer = Terms { ..cheap_transit, cents_per_gb: 2 }
+  expect broken_rule(state, "bo", it => add_contract(edit it, "ann", "bo", dearer))
+    .contains("accepted")
+  add_contract(edit state, "ann", "bo")
+  expect broken_rule(state, "cy", it => it.contracts.remove(("ann", "bo"))).contains("a party")
+}
+
+test "two networks have at most one contract, and no network is its own provider" {
+  var state = sample()
+  add_contract(edit state, "ann", "bo")
+  add_contract(edit state, "cy", "bo", cheap_transit.mirrored())
+  for from in ["bo", "cy"] { add_offer(edit state, from, "ann") }
+  expect broken_rule(state, "ann", it => add_contract(edit it, "bo", "ann"))
+    .contains("one contract")
+  expect broken_rule(state, "ann", it => add_contract(edit it, "cy", "ann"))
+    .contains("own provider")
+}
+
 test "a removed member's network is closed, and nobody else's is" {
   var state = sample(), tx = saved_state.fake_tx("ann", Moment.epoch())
-  for (from, to) in [("ann", "bo"), ("bo", "cy"), ("cy", "ann")] { add_offer(edit state, from, to) }
+  for (from, to) in [("ann", "bo"), ("bo", "cy"), ("cy", "ann")] {
+    add_offer(edit state, from, to)
+    add_contract(edit state, from, to)
+  }
+
   state.remove_member(edit tx, "ann")
   expect state.offers.all().keys() == [("bo", "cy")]
+  expect state.contracts.all().keys() == [("bo", "cy")]
   expect state.networks.all().keys() == ["bo", "cy"]
 }

@@ -150,6 +150,19 @@ test "a new contract replaces the old one, and may reverse it and reuse its port
   })
 }
 
+test "anyone can see a network's neighbors and free ports, but not its prices" with scenarios {
+  with_server(() => {
+    (ann, bo, cy, di) = (player("ann"), player("bo"), player("cy"), player("di"))
+    agree(bo, ann, "sell_transit", 7777, 30_000)
+    agree(ann, cy, "sell_transit", 7777, 20_000)
+    agree(di, ann, "peer", 0, 10_000)
+    seen = sign_up("eve").get("/networks/ann")
+    expect seen.json_at("providers") == `["bo"]` and seen.json_at("customers") == `["cy"]`
+    expect seen.json_at("peers") == `["di"]` and seen.int_at("free_ports_gb") == 60_000
+    expect not seen.body.contains("7777")
+  })
+}
+
 test "a provider loop is refused when it's offered, and again when it's accepted" with scenarios {
   with_server(() => {
     (ann, bo, cy) = (player("ann"), player("bo"), player("cy"))

@@ -6,6 +6,7 @@ import server/verbs { Verbs }
 import ./access
 import ./kinds { Kind }
 import ./state { database, max_networks, Name, Network, State }
+import ./topology { Role }
 
 pub fn add_routes(edit router: http.Router<Text>) {
   router.write("POST /networks", found)
@@ -15,11 +16,32 @@ pub fn add_routes(edit router: http.Router<Text>) {
 }
 
 // Any player may see this of any network.
-data NetworkView is Json { name: Text, kind: Kind, balance_cents: Int }
+data NetworkView is Json {
+  name: Text,
+  kind: Kind,
+  balance_cents: Int,
+  free_ports_gb: Int,
+  providers: List<Text>,
+  peers: List<Text>,
+  customers: List<Text>,
+}
 
 fn view(state: State, name: Str) -> NetworkView {
   network = error.found(state.networks.get(name))
-  NetworkView { name, kind: network.kind, balance_cents: network.balance_cents }
+  neighbors = state.neighbors(name)
+  NetworkView {
+    name,
+    kind: network.kind,
+    balance_cents: network.balance_cents,
+    free_ports_gb: state.free_ports_gb(name),
+    providers: names_of(neighbors, :provider),
+    peers: names_of(neighbors, :peer),
+    customers: names_of(neighbors, :customer),
+  }
+}
+
+fn names_of(neighbors: [(Text, Role)], wanted: Role) -> List<Text> {
+  neighbors.filter(((_, role)) => role == wanted).map(((name, _)) => name).sorted()
 }
 
 data Standings is Json { networks: List<NetworkView> }

@@ -4,6 +4,7 @@ import server/saved_state { Tx }
 import server/store
 import ./kinds { Kind }
 import ./terms { Terms }
+import ./topology { Role, opposite }
 
 // A night's work grows with the cube of this, and has to fit in one change.
 pub const max_networks = 200
@@ -86,6 +87,14 @@ pub fn Roster.number(self, name: Str) -> Size {
 pub fn State.contract_between(self, one: Str, other: Str) -> (Pair, Contract)? {
   if @contracts.get((one, other)) is some(contract) { return ((one, other), contract) }
   ((other, one), try @contracts.get((other, one)))
+}
+
+// Each network that this one has a contract with, and what it is to this one.
+pub fn State.neighbors(self, name: Str) -> List<(Text, Role)> {
+  @contracts.all_with_key(it => it.party, name).to_list().map((((from, to), contract)) => {
+    role = contract.terms.deal.partner_role
+    if from == name { (to, role) } else { (from, opposite(role)) }
+  })
 }
 
 pub fn State.free_ports_gb(self, name: Str) -> Int {

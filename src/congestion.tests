@@ -1,0 +1,20 @@
+test "flows share a crowded lane in proportion, and each is held to its worst lane" {
+  flows = [
+    Flow { wanted_gb: 300, lanes: [0] },
+    Flow { wanted_gb: 100, lanes: [0, 1] },
+    Flow { wanted_gb: 100, lanes: [1, 2] },
+  ]
+
+  lanes = load([200, 20, 100], flows)
+  expect flows.map(flow => flow.delivered_gb(lanes)) == [150, 10, 10]
+  expect lanes.map(lane => (lane.offered_gb, lane.carried_gb)) == [(400, 160), (200, 20), (100, 10)]
+}
+
+test "a lane that's exactly full loses nothing" {
+  lane = load([70], [Flow { wanted_gb: 30, lanes: [0] }, Flow { wanted_gb: 40, lanes: [0] }])[0]
+  expect not lane.is_crowded() and lane.carried_gb == 70
+}
+
+test "shares are rounded down" {
+  expect load([10], List.filled(3, Flow { wanted_gb: 10, lanes: [0] }))[0].carried_gb == 9
+}

@@ -64,6 +64,12 @@ pub data Usage { delivered_gb: Size = 0, lost_to_crowding_gb: Size = 0, without_
 // `usage` is in the order of the members.
 pub data Traffic { lanes: List<Lane>, usage: List<Usage> }
 
+// What the link at this position carried, in both directions.
+pub fn Traffic.carried_gb(self, link: Size) -> Size {
+  (forward, back) = lanes_of(link)
+  @lanes[forward].carried_gb + @lanes[back].carried_gb
+}
+
 pub fn send(layout: Layout) -> Traffic {
   exchange = Exchange(layout)
   size = layout.members.size

@@ -1,17 +1,22 @@
 // Who is asking, and which rows are theirs. Handlers reach what's private only through here.
 import error
-import ./state { Contract, Offer, Pair, State }
+import server/store
+import ./state { Contract, Offer, Pair, State, Statement }
 import ./terms { Terms }
 
 // The network that the caller runs.
-pub check Player { pub readonly name: Text }
+pub check Player { pub readonly name: Text, seniority: Int }
 
 pub fn player(state: State, user_id: Str) -> Player {
-  claim if succeeds { state.is_run_by(result.name, user_id) }
+  claim if succeeds {
+    state.networks.get(result.name) is some(own)
+      and own.owner == user_id
+      and own.seniority == result.seniority
+  }
 
-  (name, _) = state.networks.find(it => it.owner, user_id)
+  (name, network) = state.networks.find(it => it.owner, user_id)
     else fail error.conflict("found a network first, with POST /networks", code: "no_network")
-  Player { name }
+  Player { name, seniority: network.seniority }
 }
 
 fn Player.is_in(self, pair: Pair) -> Bool { pair.0 == @name or pair.1 == @name }
@@ -57,4 +62,8 @@ pub fn contract(state: State, player: Player, partner: Str) -> (Pair, Contract) 
 
   state.contract_between(player.name, partner)
     else fail error.not_found("you have no contract with that network")
+}
+
+pub fn statements(state: State, player: Player) -> store.Iter<(Int, Int), Statement, store.OnDisk> {
+  state.statements.all().under(player.seniority)
 }

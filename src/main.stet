@@ -13,9 +13,12 @@ import server/config
 import server/http
 import server/members
 import server/saved_state
+import server/saved_state_disk
 import ./accounts
+import ./bills
 import ./contracts
 import ./networks
+import ./nights { Schedule }
 import ./offers
 import ./state { database }
 
@@ -24,6 +27,8 @@ fn add_routes(edit router: http.Router<Text>) {
   networks.add_routes(edit router)
   offers.add_routes(edit router)
   contracts.add_routes(edit router)
+  bills.add_routes(edit router)
+  nights.add_job(edit router)
   router.health("/healthz", () => true)
 }
 
@@ -45,6 +50,7 @@ fn main() {
   system.private_file_modes()  // so that this machine's other users can't read what it saves
   host = settings.host("HOST") else "127.0.0.1"
   port = settings.port("PORT") else 8080
+  schedule = Schedule.from_settings()
 
   http_config = http.Config {
     max_body: 65_536,
@@ -53,7 +59,8 @@ fn main() {
 
   // Check the settings first, since opening the data may upgrade it, and that can't be undone.
   http_config.validate(host)
-  with saved_state.Store = database.open() {
+  with saved_state.Store = saved_state_disk.open(database),
+      settings.Given = settings.give(schedule) {
     cores.each(config.core_count(port), _ => {
       http.serve(
         host,

@@ -3,7 +3,7 @@ import json
 import tasks
 import server/access_test { Customer }
 import server/request_search
-import server/scenarios { anonymous, day, kill, start, wait }
+import server/scenarios { TestClient, anonymous, becomes_true, day, kill, move_clock, start, wait }
 import server/two_worlds
 import ./players { accept, agree, found, is_refused, log_in, offer, player, sign_up }
 
@@ -208,17 +208,108 @@ test "an acceptance that races with new terms never signs the new ones" with sce
   })
 }
 
+// ## Nights
+
+// Ann and Bo each buy transit from the hub. Bo's link is too small for what Bo sends.
+fn small_exchange() -> (TestClient, TestClient, TestClient) {
+  (ann, bo, hub) = (player("ann"), player("bo", "content"), player("hub", "carrier"))
+  agree(ann, hub, "buy_transit", 2, 100_000)
+  agree(hub, bo, "sell_transit", 3, 40_000)
+  (ann, bo, hub)
+}
+
+fn pass_night() {
+  move_clock(day)
+  wait(5s)
+}
+
+test "each night brings one bill, and a charge is the provider's income" with scenarios {
+  with_server(() => {
+    (ann, bo, hub) = small_exchange()
+    wait(14h)
+    expect ann.get("/bills").int_at("bills.size") == 0
+    wait(2h)
+
+    // Ann sends 13,333 + 6,666. She gets half of Bo's 71,111, and 8,000 from the hub.
+    (paid, earned) = (ann.get("/bills"), hub.get("/bills"))
+    expect paid.int_at("bills.size") == 1 and paid.int_at("bills.0.delivered_gb") == 63_554
+    expect paid.json_at("bills.0.transit_bought")
+      == `[{"partner":"hub","gb":63554,"cents_per_gb":2,"cents":127108}]`
+    expect earned.json_at("bills.0.transit_sold.0")
+      == `{"partner":"ann","gb":63554,"cents_per_gb":2,"cents":127108}`
+    expect paid.int_at("bills.0.lost_to_crowding_gb") == 35_556
+    expect ann.get("/me").int_at("balance_cents") == 635_540 - 127_108
+
+    expect not bo.get("/bills").body.contains("ann")
+
+    expect bo.delete("/contracts/hub").status() == 204
+    pass_night()
+    latest = bo.get("/bills?limit=1")
+    expect latest.int_at("bills.0.night") == 2 and latest.int_at("bills.0.profit_cents") == 0
+    expect latest.int_at("bills.0.without_route_gb") == 79_999 + 13_333 + 2_000
+    expect bo.get("/bills?from={latest.text_at("next")}").int_at("bills.0.night") == 1
+    expect bo.get("/networks").text_at("networks.0.name") == "hub"
+  })
+}
+
+test "an empty exchange has no nights, and a stopped one runs just one when it's back"
+    with scenarios {
+  with_server(() => {
+    pass_night()
+    ann = player("ann")
+    kill()
+    wait(day * 3)
+    start([])
+    wait(1m)
+    seen = ann.get("/bills")
+    expect seen.int_at("bills.size") == 1 and seen.int_at("bills.0.night") == 1
+  })
+}
+
+test "whatever fails at midnight, everyone is billed exactly once" with scenarios {
+  set_time_limit(120s)
+  with_server(() => {
+    (ann, bo, hub) = small_exchange()
+    simulate(pass_night)
+    expect becomes_true(5m, () => ann.get("/me").int_at("balance_cents") == 508_432)
+    for client in [ann, bo, hub] {
+      seen = client.get("/bills")
+      expect seen.int_at("bills.size") == 1
+      expect seen.int_at("bills.0.profit_cents") == client.get("/me").int_at("balance_cents")
+    }
+  })
+}
+
+test "a player who leaves takes their contracts away, and their name's next owner sees no bills"
+    with scenarios {
+  with_server(() => {
+    (ann, _, hub) = small_exchange()
+    pass_night()
+    expect ann.call("DELETE", "/me", `{"password":"ann password"}`).status() == 204
+    expect becomes_true(1m, () => hub.get("/contracts").int_at("contracts.size") == 1)
+    expect hub.get("/bills").int_at("bills.0.transit_sold.0.cents") == 127_108
+
+    heir = sign_up("heir")
+    expect found(heir, "ann", "access").int_at("balance_cents") == 0
+    expect heir.get("/bills").int_at("bills.size") == 0
+  })
+}
+
 // ## Every route
 
 fn set_up_customer(name: Str) -> Customer {
-  (owner, spare, partner) = (player(name), log_in(name), player("{name}-partner"))
+  (owner, spare, partner) = (player(name), log_in(name), player("{name}-partner", "carrier"))
+  password = json.object().put("password", "{name}-quitter password").finish()
+  expect player("{name}-quitter", "content").call("DELETE", "/me", password).status() == 204
   agree(partner, spare, "peer")
+  agree(partner, spare, "sell_transit", 2)
+  pass_night()
   terms = json.object().put("deal", "buy_transit").put("cents_per_gb", 3).put("capacity_gb", 50_000)
   body =
     json.object().put("to", "{name}-partner").object("terms", terms).put("message", "from {name}")
   expect spare.post("/offers", body.finish()).status() == 201
   Customer {
-    people: [owner, partner],
+    people: [owner, partner, sign_up("{name}-newcomer")],
     leavers: [(spare, spare.new_request("POST", "/logout", ""))],
   }
 }
@@ -228,6 +319,10 @@ test "each route keeps players apart" with scenarios {
   access_test.run(with_server, set_up_customer, [
     :shared_reply("GET /networks"),
     :shared("GET /networks/:name"),
+    :shared_input("POST /networks", "name"),  // Anyone may take a name that's free.
+    // A network sends traffic to all the others, so its takings depend on them.
+    :shared_reply("GET /me"),
+    :shared_reply("GET /bills"),
     :shared_input("POST /offers", "to"),  // Anyone may make an offer to anyone.
   ])
 }

@@ -2,9 +2,12 @@
 import graph
 import server/saved_state { Tx }
 import server/store
+import ./billing { Bill, total_cents }
+import ./congestion { Lane }
 import ./kinds { Kind }
 import ./terms { Terms }
 import ./topology { Role, opposite }
+import ./traffic { Layout }
 
 // A night's work grows with the cube of this, and has to fit in one change.
 pub const max_networks = 200
@@ -15,7 +18,7 @@ pub type Name = Text
   where 1 <= it.size <= 32 and it.bytes.all(c => name_characters.has(c)),
     "has to be 1 to 32 lower-case letters, digits or hyphens"
 
-// `seniority` is lower for a network that was founded earlier.
+// `seniority` is lower for a network that was founded earlier. Unlike a name, it's never reused.
 pub data Network { owner: Text, kind: Kind, seniority: Int, balance_cents: Int = 0 }
 
 pub data NetworkIndexes { owner: store.Index<Text>, seniority: store.Index<Int> }
@@ -53,12 +56,22 @@ pub ContractIndexes is store.Indexes<Pair, Contract> {
   }
 }
 
+// A night's routes aren't stored, since they follow from its layout.
+pub data Night { ran_at: Moment, layout: Layout, lanes: List<Lane> }
+
+// A bill, and the balance that it left.
+pub data Statement { bill: Bill, balance_cents: Int }
+
 pub type State {
   // by name
   pub networks: store.Table<Text, Network, store.InMemory, NetworkIndexes> = store.Table(),
   pub networks_founded: Int = 0,
   pub offers: store.Table<Pair, Offer, store.InMemory, OfferIndexes> = store.Table(),
   pub contracts: store.Table<Pair, Contract, store.InMemory, ContractIndexes> = store.Table(),
+  pub last_night: Int = 0,
+  pub nights: store.Table<Int, Night, store.OnDisk> = store.Table(),
+  // by the network's seniority, and the night
+  pub statements: store.Table<(Int, Int), Statement, store.OnDisk> = store.Table(),
 }
 
 pub State is store.Tables
@@ -116,10 +129,27 @@ fn State.has_provider_loop(self) -> Bool {
   graph.dependency_order(@networks.all().keys(), purchases) is :cycle(_)
 }
 
-// Closes a removed member's network. The library calls it as that member.
+fn State.has_settled_bill(self, before: State, name: Str) -> Bool {
+  @networks.get(name) is some(network)
+    and before.networks.get(name) is some(earlier)
+    and @statements.get((network.seniority, @last_night)) is some(statement)
+    and network.balance_cents == earlier.balance_cents + statement.bill.profit_cents()
+}
+
+// Closes a removed member's network, and leaves past nights as they were. The library calls it as
+// that member.
 pub fn State.remove_member(edit self, edit tx: Tx, _member_id: Str) {
   // A new table won't compile until it's listed here.
-  State { networks: _, networks_founded: _, offers: _, contracts: _ } = self
+  State {
+    networks: _,
+    networks_founded: _,
+    offers: _,
+    contracts: _,
+    last_night: _,
+    nights: _,
+    statements: _,
+  } = self
+
   (name, _) = @networks.find(it => it.owner, tx.user_id) else return
   for pair in @offers.all_with_key(it => it.party, name).keys() { @offers.remove(pair) }
   for pair in @contracts.all_with_key(it => it.party, name).keys() { @contracts.remove(pair) }
@@ -128,12 +158,14 @@ pub fn State.remove_member(edit self, edit tx: Tx, _member_id: Str) {
 
 pub State is saved_state.Stored {
   keeps_members = true
+  keeps_jobs = true
 
   // This runs after every change, whichever route or job made it. If a rule is broken, nothing is
   // saved.
   fn rules(before: State, after: State, edit tx: Tx) {
     // A new table won't compile until it's listed here.
-    State { networks, networks_founded: _, offers, contracts } = after
+    State { networks, networks_founded: _, offers, contracts, last_night, nights, statements } =
+      after
 
     only_by_owner = networks.all_changes(before.networks, (_, was, now) => match (was, now) {
       (some(earlier), some(later)) => later
@@ -175,5 +207,33 @@ pub State is saved_state.Stored {
       "no network is its own provider",
       adds_no_transit or not after.has_provider_loop(),
     )
+
+    is_night = last_night == before.last_night + 1
+    history_grows = (is_night or last_night == before.last_night)
+      and nights.all_changes(
+        before.nights,
+        (night, was, _) => is_night and night == last_night and was is none,
+      )
+      and statements.all_changes(
+        before.statements,
+        ((_, night), was, _) => is_night and night == last_night and was is none,
+      )
+    tx.guard_rule("only a new night adds to the history, and nothing rewrites it", history_grows)
+
+    moved_by_bills = if is_night {
+      networks.all().keys().all(name => after.has_settled_bill(before, name))
+    } else {
+      networks.all_changes(before.networks, (_, was, now) => {
+        now is none or now?.balance_cents == some(was?.balance_cents else 0)
+      })
+    }
+
+    tx.guard_rule("a balance moves by one bill each night, and by nothing else", moved_by_bills)
+
+    transit_cents = statements.total_change(before.statements, statement => {
+      total_cents(statement.bill.transit_sold) - total_cents(statement.bill.transit_bought)
+    })
+
+    tx.guard_rule("transit charges add up to transit income", transit_cents == 0)
   }
 }

@@ -1,6 +1,9 @@
 // These tests break each rule in `State.rules` on purpose. The routes never do, so nothing else
 // would notice if a rule were weakened or removed.
 
+import ./billing { Charge }
+import ./traffic { Usage }
+
 // Each network's owner has the same name as it does.
 fn add_network(edit state: State, name: Str) {
   state.networks_founded += 1
@@ -74,6 +77,46 @@ test "two networks have at most one contract, and no network is its own provider
     .contains("one contract")
   expect broken_rule(state, "ann", it => add_contract(edit it, "cy", "ann"))
     .contains("own provider")
+}
+
+// Runs a night on which Ann pays 5 cents, and Bo earns `income_cents`.
+fn add_night(edit state: State, income_cents: Int) {
+  charge = Charge { customer: "ann", provider: "bo", gb: 5, cents_per_gb: 1, cents: 5 }
+  state.last_night += 1
+  for (name, network) in state.networks.all().to_list() {
+    var bill = Bill { usage: Usage {}, subscriber_cents: 0 }
+    if name == "ann" { bill.transit_bought.push(charge) }
+    if name == "bo" {
+      bill.transit_sold.push(Charge { ..charge, cents: income_cents })
+    }
+
+    give(edit state, name, bill.profit_cents())
+    state.statements.put((network.seniority, state.last_night), Statement {
+      bill,
+      balance_cents: 0,
+    })
+  }
+}
+
+fn give(edit state: State, name: Str, cents: Int) {
+  expect state.networks.update(name, network => { network.balance_cents += cents })
+}
+
+test "money only moves by a night's bills, whose transit adds up" {
+  var state = sample()
+  expect broken_rule(state, "", it => add_night(edit it, 5)) == ""
+  expect broken_rule(state, "", it => add_night(edit it, 6)).contains("add up")
+  expect broken_rule(state, "ann", it => give(edit it, "ann", 1)).contains("one bill")
+  expect broken_rule(state, "", it => {
+    add_night(edit it, 5)
+    give(edit it, "cy", 1)
+  }).contains("one bill")
+
+  expect broken_rule(state, "", it => { it.last_night += 1 }).contains("one bill")
+
+  add_night(edit state, 5)
+  expect broken_rule(state, "", it => it.statements.remove((3, 1))).contains("history")
+  expect broken_rule(state, "", it => { it.last_night = 0 }).contains("history")
 }
 
 test "a removed member's network is closed, and nobody else's is" {

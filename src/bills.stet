@@ -1,0 +1,56 @@
+// A player's bills.
+import json { Json }
+import server/http { Request, SignedIn }
+import server/verbs { Verbs }
+import ./access
+import ./billing { Charge }
+import ./state { database, Statement }
+
+pub fn add_routes(edit router: http.Router<Text>) { router.read("GET /bills", list) }
+
+data ChargeView is Json { partner: Text, gb: Int, cents_per_gb: Int, cents: Int }
+
+fn charge_view(partner: Str, charge: Charge) -> ChargeView {
+  ChargeView { partner, gb: charge.gb, cents_per_gb: charge.cents_per_gb, cents: charge.cents }
+}
+
+data BillView is Json {
+  night: Int,
+  delivered_gb: Int,
+  lost_to_crowding_gb: Int,
+  without_route_gb: Int,
+  subscriber_cents: Int,
+  transit_sold: List<ChargeView>,
+  transit_bought: List<ChargeView>,
+  profit_cents: Int,
+  balance_cents: Int,
+}
+
+fn view(night: Int, statement: Statement) -> BillView {
+  bill = statement.bill
+  BillView {
+    night,
+    delivered_gb: bill.usage.delivered_gb,
+    lost_to_crowding_gb: bill.usage.lost_to_crowding_gb,
+    without_route_gb: bill.usage.without_route_gb,
+    subscriber_cents: bill.subscriber_cents,
+    transit_sold: bill.transit_sold.map(charge => charge_view(charge.customer, charge)),
+    transit_bought: bill.transit_bought.map(charge => charge_view(charge.provider, charge)),
+    profit_cents: bill.profit_cents(),
+    balance_cents: statement.balance_cents,
+  }
+}
+
+type PageSize = Int where 1 <= it <= 100
+data Wanted is http.Query { from: Text = "", limit: PageSize = 7 }
+
+data BillPage { bills: List<BillView>, next: Text? }
+BillPage is Json { writes_null = true }
+
+fn list(caller: SignedIn<Text>, request: Request, wanted: Wanted) -> BillPage {
+  database.read(request, state => {
+    rows = access.statements(state, access.player(state, caller.id)).reversed()
+    page = rows.page(wanted.from, wanted.limit, ((_, night), statement) => view(night, statement))
+    BillPage { bills: page.items, next: page.next }
+  })
+}

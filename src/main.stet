@@ -20,6 +20,7 @@ import ./contracts
 import ./networks
 import ./nights { Schedule }
 import ./offers
+import ./reports
 import ./state { database }
 
 fn add_routes(edit router: http.Router<Text>) {
@@ -28,6 +29,7 @@ fn add_routes(edit router: http.Router<Text>) {
   offers.add_routes(edit router)
   contracts.add_routes(edit router)
   bills.add_routes(edit router)
+  reports.add_routes(edit router)
   nights.add_job(edit router)
   router.health("/healthz", () => true)
 }

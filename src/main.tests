@@ -295,6 +295,30 @@ test "a player who leaves takes their contracts away, and their name's next owne
   })
 }
 
+// ## Reports
+
+test "a night's report shows its crowded links, even after they've gone" with scenarios {
+  with_server(() => {
+    (ann, bo, _) = small_exchange()
+    expect ann.get("/nights/last").status() == 404
+    pass_night()
+    expect bo.delete("/contracts/hub").status() == 204
+    _ = player("cy")
+    pass_night()
+    expect ann.get("/nights/last").int_at("crowded.size") == 0
+    expect ann.get("/nights/1").json_at("crowded")
+      == `[{"from":"bo","to":"hub","to_is":"provider","capacity_gb":40000,"offered_gb":79999,`
+        + `"carried_gb":39999,"is_crowded":true}]`
+
+    own = ann.get("/nights/1/links/ann")
+    expect own.int_at("links.size") == 2 and own.text_at("links.0.to_is") == "customer"
+    expect own.int_at("links.0.offered_gb") == 79_111 and own.int_at("links.0.carried_gb") == 43_555
+    for path in ["0", "3", "soon", "1/links/cy"] {
+      expect ann.get("/nights/{path}").status() == 404
+    }
+  })
+}
+
 // ## Every route
 
 fn set_up_customer(name: Str) -> Customer {
@@ -319,6 +343,7 @@ test "each route keeps players apart" with scenarios {
   access_test.run(with_server, set_up_customer, [
     :shared_reply("GET /networks"),
     :shared("GET /networks/:name"),
+    :shared("/nights/*"),
     :shared_input("POST /networks", "name"),  // Anyone may take a name that's free.
     // A network sends traffic to all the others, so its takings depend on them.
     :shared_reply("GET /me"),

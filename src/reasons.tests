@@ -1,0 +1,52 @@
+import ./layouts { Link, Number, layout, layout_size }
+
+fn explain(links: [Link], network: Size, destination: Size) -> Choice {
+  members = ["a", "b", "c", "d", "e", "f"].map(name => Member { name, sends_gb: 1, appetite: 1 })
+  networks = layout(links)
+  choice(members, routing.spread(networks, destination), network)
+}
+
+test "a choice is explained against the next best" {
+  expect explain([(0, 1, :provider)], 0, 1).why
+    == "a chose its provider b, the only neighbor that offered a way to b."
+  expect explain([(0, 1, :peer), (0, 2, :customer), (2, 1, :customer)], 0, 1).why
+    == "a chose its customer c over b: b is a peer, and a customer comes first."
+  expect explain([(0, 2, :provider), (0, 1, :provider), (1, 2, :peer)], 0, 2).why
+    == "a chose its provider c over b: the way through b takes 2 hops instead of 1."
+
+  diamond: List<Link> = [(0, 2, :provider), (0, 1, :provider), (3, 2, :provider), (3, 1, :provider)]
+  expect explain(diamond, 0, 3).why
+    == "a chose its provider b over c: the way through c is just as good, but a tie goes to the older network."
+}
+
+test "so is the lack of a route" {
+  expect explain([], 0, 1).why == "a has no contracts, so it can't reach anyone."
+  expect explain([(0, 2, :provider)], 0, 1).why
+    == "No neighbor told a of a route to b: c has no route."
+  expect explain([(0, 2, :peer), (2, 1, :provider)], 0, 1).why
+    == "No neighbor told a of a route to b: c has a route from a provider, but only shares that "
+      + "with its customers, since nobody would pay it to carry a's traffic."
+}
+
+test "a customer that depends on the network is no way out of it" {
+  options = explain([(0, 2, :customer), (0, 1, :provider)], 0, 1).options
+  expect options.map(option => option.verdict) == [:chosen, :leads_back]
+}
+
+test "every neighbor is judged, and the chosen one is next on the path" (
+  links: List<Link>,
+  destination: Number,
+) {
+  networks = layout(links)
+  for network in 0..layout_size {
+    if network == destination { continue }
+    options = explain(links, network, destination).options
+    roles = List.filled_by(layout_size, other => networks.role(network, other))
+    expect options.size == roles.count(role => role is not none)
+
+    next = routing.spread(networks, destination).path_from(network).map(path => path[1])
+    chosen = options.filter(option => option.verdict is :chosen)
+    expect chosen.map(option => "abcdef".find_bytes(option.neighbor))
+      == if next is none { [] } else { [next] }
+  }
+}

@@ -30,7 +30,7 @@ fn add_routes(edit router: http.Router<Text>) {
   contracts.add_routes(edit router)
   bills.add_routes(edit router)
   reports.add_routes(edit router)
-  nights.add_job(edit router)
+  nights.add_routes(edit router)
   router.health("/healthz", () => true)
 }
 

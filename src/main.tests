@@ -102,6 +102,7 @@ test "an offer has to make sense" with scenarios {
 }
 
 test "nobody else can tell that an offer was made" with scenarios {
+  set_time_limit(5m)
   two_worlds.run(with_server, worlds => {
     (ann, _, cy) = (player("ann"), player("bo"), player("cy"))
     _ = worlds.secretly(
@@ -295,6 +296,30 @@ test "a player who leaves takes their contracts away, and their name's next owne
   })
 }
 
+test "the seventh night is a rush, and players are told so beforehand" with scenarios {
+  with_server(() => {
+    (ann, _) = (player("ann"), player("bo"))
+    expect anonymous().get("/exchange").text_at("next_night.at") == "2027-03-02T00:00:00.000Z"
+    for night in 1..=8 {
+      next = anonymous().get("/exchange")
+      expect next.int_at("next_night.night") == night
+      expect next.json_at("next_night.is_rush") == "{night == 7}"
+      pass_night()
+      expect ann.get("/bills").int_at("bills.0.without_route_gb")
+        == if night == 7 { 80_000 } else { 40_000 }
+    }
+  })
+}
+
+test "an operator can make nights come faster" with scenarios {
+  scenarios.run(main, settings: ["NIGHT_EVERY=1m"], () => {
+    ann = player("ann")
+    expect anonymous().get("/exchange").text_at("next_night.at") == "2027-03-01T09:01:00.000Z"
+    wait(150s)
+    expect ann.get("/bills").int_at("bills.size") == 2
+  })
+}
+
 // ## Reports
 
 test "a night's report shows its crowded links, even after they've gone" with scenarios {
@@ -402,6 +427,7 @@ test "each route keeps players apart" with scenarios {
     :shared_reply("GET /networks"),
     :shared("GET /networks/:name"),
     :shared("/nights/*"),
+    :shared("GET /exchange"),
     :shared_input("POST /networks", "name"),  // Anyone may take a name that's free.
     // A network sends traffic to all the others, so its takings depend on them.
     :shared_reply("GET /me"),

@@ -1,10 +1,13 @@
-// Running each night, on a schedule.
+// Running each night on a schedule, and telling players what the next one holds.
+import json { Json }
 import settings
-import server/http
+import server/http { Anyone, Request }
 import server/jobs
 import server/saved_state { Tx }
+import server/verbs { Verbs }
 import ./billing
-import ./state { database, Night, State, Statement }
+import ./kinds { Kind }
+import ./state { database, max_networks, Night, State, Statement }
 import ./terms { Price }
 import ./traffic { Layout, Link, Member }
 
@@ -20,7 +23,17 @@ pub fn Schedule.from_settings() -> Schedule {
   Schedule { period }
 }
 
-pub fn add_job(edit router: http.Router<Text>) {
+fn Schedule.next_after(self, now: Moment) -> Moment {
+  Moment.from_ms((now.ms().floor_div(@period.ms()) + 1) * @period.ms())
+}
+
+// Everyone sends twice as much on every seventh night, so spare capacity is worth something.
+fn rush_factor(night: Int) -> Size {
+  if night % 7 == 0 { 2 } else { 1 }
+}
+
+pub fn add_routes(edit router: http.Router<Text>) {
+  router.read("GET /exchange", describe)
   router.background(() => jobs.every(database, "night", settings.Given<Schedule>.get().period, run))
 }
 
@@ -30,7 +43,7 @@ fn run(edit state: State, edit tx: Tx) {
   state.last_night += 1
   night = state.last_night
 
-  (layout, prices) = survey(state)
+  (layout, prices) = survey(state, night)
   sent = traffic.send(layout)
   for at, bill in billing.bills(layout, prices, sent) {
     name = layout.members[at].name
@@ -51,11 +64,11 @@ fn run(edit state: State, edit tx: Tx) {
 }
 
 // Returns the exchange as it stands, and the price of each of its links.
-fn survey(state: State) -> (Layout, List<Price>) {
+fn survey(state: State, night: Int) -> (Layout, List<Price>) {
   roster = state.roster()
   members = roster.names.map(name => {
     kind = state.networks.get(name)?.kind else panic("a roster only has networks")
-    Member { name, sends_gb: kind.sends_gb, appetite: kind.appetite }
+    Member { name, sends_gb: kind.sends_gb * rush_factor(night), appetite: kind.appetite }
   })
 
   contracts = state.contracts.all().to_list()
@@ -67,4 +80,34 @@ fn survey(state: State) -> (Layout, List<Price>) {
   })
 
   (Layout { members, links }, contracts.map(((_, contract)) => contract.terms.cents_per_gb))
+}
+
+data KindView is Json { kind: Kind, sends_gb: Int, appetite: Int, ports_gb: Int }
+data NextNight is Json { night: Int, at: Moment, is_rush: Bool }
+
+data ExchangeView is Json {
+  networks: Int,
+  max_networks: Int,
+  next_night: NextNight,
+  subscriber_cents_per_gb: Int,
+  kinds: List<KindView>,
+}
+
+fn describe(_: Anyone, request: Request) -> ExchangeView {
+  at = settings.Given<Schedule>.get().next_after(Clock.now())
+  database.read(request, state => {
+    night = state.last_night + 1
+    ExchangeView {
+      networks: state.networks.size(),
+      max_networks,
+      next_night: NextNight { night, at, is_rush: rush_factor(night) > 1 },
+      subscriber_cents_per_gb: billing.subscriber_cents_per_gb,
+      kinds: Kind.all.map(kind => KindView {
+        kind,
+        sends_gb: kind.sends_gb,
+        appetite: kind.appetite,
+        ports_gb: kind.ports_gb,
+      }),
+    }
+  })
 }

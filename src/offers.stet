@@ -47,10 +47,6 @@ data NewOffer is Json { to: Name, terms: Terms, message: Message = "" }
 fn propose(caller: SignedIn<Text>, request: Request, new: NewOffer) -> Response {
   database.write(request, caller, (state, tx) => {
     player = access.player(state, tx.user_id)
-    if new.to == player.name {
-      fail error.bad_request("you can't make an offer to yourself")
-    }
-
     if not state.networks.has(new.to) { fail error.not_found("no network has that name") }
 
     pair: Pair = (player.name, new.to)

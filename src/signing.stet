@@ -7,6 +7,10 @@ import ./topology { Topology }
 
 // Fails if these terms can't replace whatever contract the two networks have now.
 pub fn check_possible(state: State, pair: Pair, terms: Terms) {
+  if pair.0 == pair.1 {
+    fail error.bad_request("a network can't have a contract with itself")
+  }
+
   if terms.deal is not :peer { check_no_loop(state, pair, terms) }
   check_ports(state, pair.0, pair.1, terms)
   check_ports(state, pair.1, pair.0, terms)

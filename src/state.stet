@@ -174,16 +174,19 @@ pub State is saved_state.Stored {
       (none, none) => true
     })
 
-    tx.guard_rule(
+    kept_only_by_owner = tx.keeps_rule(
       "only its owner founds or closes a network, and it keeps its identity",
       only_by_owner,
     )
+    proved require kept_only_by_owner
 
     offers_are_genuine = offers.all_changes(before.offers, ((from, to), _, now) => {
       before.is_run_by(from, tx.user_id) or (now is none and before.is_run_by(to, tx.user_id))
     })
 
-    tx.guard_rule("only its sender makes an offer, and only a party drops it", offers_are_genuine)
+    kept_offers_are_genuine =
+      tx.keeps_rule("only its sender makes an offer, and only a party drops it", offers_are_genuine)
+    proved require kept_offers_are_genuine
 
     both_agreed = contracts.all_changes(before.contracts, ((from, to), _, now) => match now {
       some(contract) => before.offers.get((from, to))?.terms == some(contract.terms)
@@ -191,13 +194,16 @@ pub State is saved_state.Stored {
       none => before.is_run_by(from, tx.user_id) or before.is_run_by(to, tx.user_id)
     })
 
-    tx.guard_rule("a contract is an accepted offer, and only a party ends it", both_agreed)
+    kept_both_agreed =
+      tx.keeps_rule("a contract is an accepted offer, and only a party ends it", both_agreed)
+    proved require kept_both_agreed
 
     one_per_pair = contracts.all_changes(before.contracts, ((from, to), _, now) => {
       now is none or not contracts.has((to, from))
     })
 
-    tx.guard_rule("two networks have at most one contract", one_per_pair)
+    kept_one_per_pair = tx.keeps_rule("two networks have at most one contract", one_per_pair)
+    proved require kept_one_per_pair
 
     adds_no_transit = contracts.all_changes(before.contracts, (_, _, now) => {
       now?.terms.deal is none | some(:peer)

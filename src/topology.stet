@@ -42,7 +42,11 @@ pub fn Topology.new(size: Size) -> Topology {
 pub fn Topology.size(self) -> Size { @roles.size }
 
 // What `neighbor` is to `network`, or none if they have no link.
-pub fn Topology.role(self, network: Size, neighbor: Size) -> Role? { @roles[network][neighbor] }
+pub fn Topology.role(self, network: Size, neighbor: Size) -> Role? {
+  require network < @size() and neighbor < @size()
+
+  @roles[network][neighbor]
+}
 
 // Makes, replaces or removes the link between two networks.
 pub fn Topology.set_role(edit self, network: Size, neighbor: Size, role: Role?) {

@@ -1,34 +1,127 @@
-// Runs the built server, with real sockets and files.
+// Runs the built server with a full exchange: first as one chain of providers, which has the
+// longest paths, and then with a contract between every two networks. It prints how long each part
+// takes.
 import exec
 import json { Json }
 import settings
-import unix
+import tasks
 import web
 
-data Login is Json { name: Text, password: Text }
+const size = 200
+
 data Joined is Json { token: Text }
+data Offered is Json { id: Text }
+data Charge is Json { cents: Int }
+
+data Bill is Json {
+  transit_bought: List<Charge>,
+  transit_sold: List<Charge>,
+  without_route_gb: Int,
+}
+
+data Bills is Json { bills: List<Bill> }
+data Route is Json { path: List<Text> }
+data Explanation is Json { route: Route }
+data NextNight is Json { night: Int }
+data Exchange is Json { next_night: NextNight }
 
 // Starts the server, and waits until it says that it's ready.
-fn start() -> exec.Child {
+fn start(is_fast: Bool) -> exec.Child {
   program = settings.program("PROGRAM") else panic("PROGRAM isn't set")
-  options = exec.Start { output: :pipe, error: :inherit, overrides: exec.any_environment() }
+  options = exec.Start {
+    output: :pipe,
+    overrides: exec.any_environment(),
+    settings: [exec.EnvVar { name: "NIGHT_EVERY", value: if is_fast { "3s" } else { "24h" } }],
+  }
+
   :started(server) = exec.start(program, options) else panic("the server didn't start")
   if Exec.stream(server, :output)?.next() is none { panic("the server didn't start") }
   server
 }
 
-fn main() {
+fn sign_up(number: Int) -> web.Client {
   url = settings.url("URL") else panic("URL isn't set")
   var api = web.Client { site: web.site(url) }
-  server = start()
-  login = Login { name: "ann", password: "a long password" }
-  token = api.post_json<Joined>("/join", json.encode(login)).token
-  api.auth = web.bearer_from_secret(copy token, url)
-  _ = api.post_json<json.Tree>("/networks", `{"name":"ann","kind":"access"}`)
+  login = json.object().put("name", "player{number}").put("password", "a long password")
+  api.auth = web.bearer_from_secret(api.post_json<Joined>("/join", login.finish()).token, url)
+  api
+}
 
-  // On Windows, :term is a kill.
-  stopped = exec.stop(server, :term, 10s)
-  if stopped is not :exited(0) and Process.system() is not :windows {
-    panic("the server didn't stop cleanly")
+// Returns the reply's status.
+fn found(api: web.Client, number: Int) -> Int {
+  body = json.object().put("name", "n{number}").put("kind", "carrier")
+  api.send("/networks", web.Request { method: "POST", body: :json(body.finish()) }).status()
+    else panic("the server didn't answer")
+}
+
+fn agree(players: [web.Client], proposer: Int, partner: Int, deal: Str, price: Int) {
+  terms = json.object().put("deal", deal).put("cents_per_gb", price).put("capacity_gb", 3_000)
+  body = json.object().put("to", "n{partner}").object("terms", terms)
+  id = players[proposer].post_json<Offered>("/offers", body.finish()).id
+  _ = players[partner].post("/offers/{id}/accept", :json("\{}"))
+}
+
+fn timed<E>(what: Str, work: fn() fails E) {
+  started = Clock.monotonic()
+  work()
+  Console.print("{what}: {(Clock.monotonic() - started).ms()} ms")
+}
+
+// Kills the server, so that a night has to be run from what's on the disk.
+fn pass_night(edit server: exec.Child, api: web.Client) {
+  night = api.get_json<Exchange>("/exchange").next_night.night
+  _ = exec.stop(server, :kill, 0s)
+  server = start(true)
+  deadline = Clock.monotonic() + 60s
+  while api.get_json<Exchange>("/exchange").next_night.night == night {
+    if Clock.monotonic() > deadline { panic("no night was run") }
+    _ = tasks.sleep(100ms)
   }
+
+  if exec.stop(server, :term, 30s) is not :exited(0) { panic("the server didn't stop cleanly") }
+  server = start(false)
+}
+
+fn check_night(players: [web.Client], longest_path: Int) {
+  var net_cents = 0
+  for api in players {
+    bill = copy api.get_json<Bills>("/bills?limit=1").bills[0]
+    if bill.without_route_gb != 0 { panic("a network is out of reach") }
+    net_cents += bill.transit_sold.sum(it => it.cents) - bill.transit_bought.sum(it => it.cents)
+  }
+
+  if net_cents != 0 { panic("transit charges don't match incomes") }
+  api = players[0]
+  timed("standings", () => { _ = api.get("/networks") })
+  timed("crowded links", () => { _ = api.get("/nights/last") })
+  timed("one network's links", () => { _ = api.get("/nights/last/links/n0") })
+  timed("one network's routes", () => { _ = api.get("/nights/last/routes/n0") })
+  timed("one explanation", () => {
+    route = api.get_json<Explanation>("/nights/last/routes/n0/n{size - 1}").route
+    if route.path.size != longest_path { panic("the path is wrong") }
+  })
+}
+
+fn main() {
+  var server = start(false)
+  players = tasks.map_index(size + 1, 2, sign_up)
+  for number, api in players {
+    expected = if number < size { 201 } else { 409 }
+    if found(api, number) != expected { panic("the exchange doesn't hold exactly {size} networks") }
+  }
+
+  for number in 1..size { agree(players, number - 1, number, "buy_transit", 10_000) }
+  pass_night(edit server, players[0])
+  check_night(players[..size], size)
+
+  timed("peering everyone else", () => {
+    _ = tasks.map_index(size, 32, one => {
+      for other in one + 2..size { agree(players, one, other, "peer", 0) }
+    })
+  })
+
+  timed("a transit contract", () => agree(players, 0, 1, "buy_transit", 1))
+  pass_night(edit server, players[0])
+  check_night(players[..size], 2)
+  _ = exec.stop(server, :kill, 0s)
 }

@@ -21,3 +21,23 @@ SPEC.md is a short brief, so these were decided without the owner.
 5. I'm only bound by terms that I offered or accepted.
 6. No link carries more than its capacity.
 7. My prices and offers are seen only by me and the other party, and my bills only by me.
+
+## Other rules that a player would notice
+- An account runs one network. Its name is 1 to 32 lower-case letters, digits or hyphens, and neither
+  that nor its kind can change.
+- An offer's message is at most 500 bytes.
+- An offer stays open until it's accepted, dropped or replaced. It reserves no ports, and is checked for
+  ports and loops both when it's made and when it's accepted. One that's refused then stays open.
+- Either party may end a contract at once, at no cost. A night uses the contracts that stand when it's run.
+- A customer and its provider may swap places in one new contract, if no other chain joins them.
+- Every player can see every balance, link, capacity, load and path. So a price can sometimes be worked
+  out from how the balances move.
+- Traffic is in whole GB, and each share is rounded down.
+- Traffic that's lost still crowds every link on its path, and nobody pays for it.
+- No night is run while the exchange is empty. If the server was stopped over several nights, it runs just
+  one when it's back.
+- Nights and bills are kept for good. Paths aren't stored, but worked out again from the night's links, so
+  a release that changes the routing has to keep the old rules for old nights.
+- Deleting an account closes its network, ends its offers and contracts, and frees its name. Its balance
+  goes with it, even a debt. Past nights and other players' bills still name it.
+- Nothing stops one person from having several accounts.

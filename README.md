@@ -1,3 +1,117 @@
 # Peering and Transit Game
 
-An HTTP service in which players run invented networks at an internet exchange. SPEC.md has the brief.
+An HTTP service in which each player runs an invented network at an internet exchange. You buy
+transit, sell it, or agree to peer. Each night routes spread along those contracts and traffic follows
+them. You come back to a bill, the links that were crowded, and the reason for every path.
+
+## Running it
+
+    stet build
+    NIGHT_EVERY=10s tmp/main
+
+`NIGHT_EVERY` is from 1s to 24h. Without it, nights are run at midnight UTC. The server listens on
+`HOST` and `PORT` (127.0.0.1 and 8080), and keeps its data in the folder `DATA` (data). To serve it
+under a domain name, list that in `HOSTS`.
+
+## A first game
+
+```sh
+api=127.0.0.1:8080
+field() { sed "s/.*\"$1\":\"\([^\"]*\)\".*/\1/"; }
+join() { curl -s $api/join --json "{\"name\":\"$1\",\"password\":\"a long password\"}" | field token; }
+as() { curl -s -w '\n' -H "Authorization: Bearer $1" "$api$2" ${3:+--json "$3"}; }
+
+ann=$(join ann) bo=$(join bo) cy=$(join cy)
+as $ann /networks '{"name":"homenet","kind":"access"}'
+as $bo /networks '{"name":"flix","kind":"content"}'
+as $cy /networks '{"name":"backbone","kind":"carrier"}'
+
+# Ann and Bo each ask to buy transit from Cy, who accepts.
+for customer in $ann $bo; do
+  id=$(as $customer /offers '{"to":"backbone","message":"Deal?",
+    "terms":{"deal":"buy_transit","cents_per_gb":3,"capacity_gb":60000}}' | field id)
+  as $cy /offers/$id/accept '{}'
+done
+
+sleep 11
+as $ann '/bills?limit=1'
+as $ann /nights/last
+as $ann /nights/last/routes/flix/homenet
+```
+
+Both links are too small, and both customers pay for traffic that they could swap for free. They
+should peer.
+
+## The rules
+
+**Networks.** Each night a network splits what it sends among all the others, in proportion to their
+appetites. Every seventh night is a rush, when everyone sends double. The exchange holds 200 networks.
+
+| Kind | Sends, in GB | Appetite | Ports, in GB |
+|-|-:|-:|-:|
+| `access`, which serves homes | 20,000 | 8 | 120,000 |
+| `content`, which serves video | 80,000 | 2 | 120,000 |
+| `carrier`, which serves other networks | 10,000 | 1 | 600,000 |
+
+**Contracts.** A contract's `deal` is `buy_transit`, `sell_transit` or `peer`. Transit costs 1 to 10,000
+`cents_per_gb`, and peering is free. `capacity_gb` is what the link can carry each way in a night, and
+takes that much of both networks' ports. A contract that would make a network its own provider is
+refused.
+
+**Routes.** A network tells all its neighbors about itself and the routes that it has from customers.
+It tells only its customers about the rest. It prefers a route from a customer, then from a peer, and
+then from a provider. Among those it takes the fewest hops, and then the oldest neighbor.
+
+**Crowding.** Traffic doesn't go around a crowded link. The link gives every flow the same fraction of
+what it wants, and a flow delivers as much as the worst link on its path allows.
+
+**Money.** Your subscribers pay you 10 cents for each GB of theirs that's delivered, whether they sent
+or received it. A customer pays its provider for each delivered GB that crossed their link, in either
+direction. The richest network leads the standings.
+
+## The API
+
+Bodies are JSON. Send the token from `/join` or `/login` as `Authorization: Bearer TOKEN` on every
+other route but `/exchange` and `/healthz`. A refusal has an `error` code and a `message`.
+
+| Route | What it does |
+|-|-|
+| `POST /join`, `POST /login` | Takes a `name` and a `password`, and returns a `token` |
+| `POST /logout`, `DELETE /me` | Ends the session, or deletes the account and closes its network. That may ask for the `password` |
+| `GET /exchange` | The kinds of network, and when the next night is |
+| `POST /networks` | Founds your network, with a `name` and a `kind` |
+| `GET /networks`, `GET /networks/:name`, `GET /me` | The standings, or one network, with its balance, neighbors and free ports |
+| `POST /offers` | Offers `terms`, worded from your side, `to` a network, with an optional `message`. It replaces any open offer between you, so it's also how to counter |
+| `GET /offers` | The offers that you've sent and received, each with `your_terms` |
+| `POST /offers/:id/accept` | Signs the contract, in place of any that you had with that network |
+| `DELETE /offers/:id` | Declines or withdraws an offer |
+| `GET /contracts`, `DELETE /contracts/:partner` | Lists your contracts, or ends one |
+| `GET /bills` | Your bills, newest first. It takes a `limit`, and `from`, which is the last page's `next` |
+| `GET /nights/:night` | A night's crowded links, fullest first. `:night` is a number or `last` |
+| `GET /nights/:night/links/:network` | The load on each of a network's links |
+| `GET /nights/:night/routes/:from` | A network's path to each of the others, and why it chose it |
+| `GET /nights/:night/routes/:from/:to` | One path hop by hop: who paid, how full the link was, and why each other neighbor lost |
+
+## What's proved, and what isn't
+
+Proved, for any map of links:
+- Traffic is only sent along paths on which every network in the middle has a customer on at least one
+  side.
+- Each network chooses the best route that's announced to it, in the order above, and has a route
+  whenever one is announced.
+- A link that would close a loop of providers is refused, and the loop check refuses nothing else.
+- No link carries more than its capacity.
+- Each transit charge on a customer's bill is on its provider's as income, for the same amount. So
+  between them, a night's bills gain exactly what subscribers pay.
+
+Proved of every route and job, and also checked at each change: a contract is always an offer that its
+recipient accepted, on exactly those terms. Only a network's owner makes its offers or closes it, and
+only a party ends a contract.
+
+Checked at each change, which is refused otherwise: the stored contracts have no provider loop, a
+balance moves only by one bill a night, transit charges add up to transit income, and past nights
+never change.
+
+Only tested: building the map from the stored contracts, matching a path to its links, how much
+traffic there is and how much of it gets through, which links are charged and for how much, the limit
+on ports, the explanations, the schedule, and that prices, offers and bills stay private.

@@ -1,7 +1,18 @@
-// A game in which players run networks at an internet exchange.
+// A game in which players run networks at an internet exchange. topology, loops, routing,
+// congestion, traffic, billing and reasons are the game itself, and store nothing. state.stet has
+// the stored data, access.stet says what's whose, and the modules in `add_routes` have the routes.
 //
 // What must never happen, and what stops it:
-// - Someone founds, changes or closes another player's network. `State.rules` refuses that.
+// - A network carries others' traffic unpaid. `Exchange.flow_along` only takes a path that's proved
+//   to be paid for.
+// - A network passes over a better route. The claims on `routing.Routes` rule that out.
+// - A network is its own provider. `loops.link` refuses that, and so does `State.rules`.
+// - A charge isn't someone's income, or a night is billed twice. See the claims on `billing.bills`,
+//   and `State.rules`.
+// - A player is bound by terms that they didn't agree to. `State.rules` refuses that.
+// - A link carries more than its capacity. The claim on `congestion.load` rules that out.
+// - A player sees another's prices, offers or bills. Handlers get those from access.stet, and a
+//   stored night has no prices.
 
 import cores
 import error

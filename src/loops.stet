@@ -1,5 +1,5 @@
 // Refusing a contract that would make a network its own provider.
-import ./topology { Role, Topology }
+import ./topology { Role, Topology, is_same_pair }
 
 // Each network in `chain` buys transit from the next.
 spec fn is_chain(topology: Topology, chain: [Size]) -> Bool {
@@ -28,6 +28,11 @@ pub fn link(edit topology: Topology, network: Size, neighbor: Size, role: Role) 
   require network < topology.size() and neighbor < topology.size() and network != neighbor
   claim if has_no_loop(old topology) { has_no_loop(topology) }
   claim if result is none { topology.role(network, neighbor) == some(role) }
+  claim topology.size() == (old topology).size() and every a in 0..topology.size() {
+    every b in 0..topology.size() {
+      is_same_pair(a, b, network, neighbor) or topology.role(a, b) == (old topology).role(a, b)
+    }
+  }
 
   // A refusal always has a real chain behind it, with a third network in it.
   claim if result is some(chain) {

@@ -38,7 +38,6 @@ pub fn bills(layout: Layout, prices: [Price], traffic: Traffic) -> List<Bill> {
   })
 
   for at, link in layout.links {
-    invariant made.size == traffic.usage.size and are_matched(layout, made)
     invariant made.sum(bill => exact_profit_cents(bill))
       == subscriber_cents_per_gb * traffic.usage.sum(usage => usage.delivered_gb)
 

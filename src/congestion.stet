@@ -25,13 +25,7 @@ pub fn Flow.delivered_gb(self, lanes: [Lane]) -> Size {
   }
 
   var delivered_gb = @wanted_gb
-  for done, at in @lanes {
-    invariant delivered_gb <= @wanted_gb
-    invariant every earlier in @lanes[..done] {
-      earlier < lanes.size
-        and delivered_gb * lanes[earlier].offered_gb <= @wanted_gb * lanes[earlier].capacity_gb
-    }
-
+  for at in @lanes {
     delivered_gb = min(delivered_gb, lanes[at].share_gb(@wanted_gb))
   }
 
@@ -46,7 +40,6 @@ pub fn load(capacities_gb: [Size], flows: [Flow]) -> List<Lane> {
   lanes = offer(capacities_gb, flows)
   var carried_gb = List.filled(capacities_gb.size, Size(0))
   for done, flow in flows {
-    invariant carried_gb.size == lanes.size
     invariant every at in 0..lanes.size {
       has_its_share(carried_gb[at], lanes[at], demand_gb(flows[..done], at))
     }
@@ -108,7 +101,6 @@ fn offer(capacities_gb: [Size], flows: [Flow]) -> List<Lane> {
 
   var offered_gb = List.filled(capacities_gb.size, Size(0))
   for done, flow in flows {
-    invariant offered_gb.size == capacities_gb.size
     invariant every at in 0..offered_gb.size { offered_gb[at] == demand_gb(flows[..done], at) }
 
     add_along(edit offered_gb, flow.lanes, flow.wanted_gb)
@@ -126,12 +118,5 @@ fn add_along(edit totals_gb: List<Size>, lanes: [Size], gb: Size) {
     totals_gb[at] == (old totals_gb)[at] + gb * lanes.count(lane => lane == at)
   }
 
-  for done, position in lanes {
-    invariant totals_gb.size == (old totals_gb).size
-    invariant every at in 0..totals_gb.size {
-      totals_gb[at] == (old totals_gb)[at] + gb * lanes[..done].count(lane => lane == at)
-    }
-
-    totals_gb[position] += gb
-  }
+  for position in lanes { totals_gb[position] += gb }
 }

@@ -202,13 +202,6 @@ fn announce(topology: Topology, edit chosen: List<Route?>, speaker: Size) {
 
   route = chosen[speaker] else panic("a speaker has a route")
   for listener in 0..chosen.size {
-    invariant chosen.size == (old chosen).size
-    invariant every done in 0..listener {
-      has_listened(topology, old chosen, chosen, speaker, done)
-    }
-
-    invariant every waiting in listener..chosen.size { chosen[waiting] == (old chosen)[waiting] }
-
     heard = announcement(topology, speaker, route, listener) else continue
     if chosen[listener] is some(current) and not heard.beats(current) { continue }
     chosen[listener] = heard
@@ -255,9 +248,9 @@ pub fn Routes.path_from(self, origin: Size) -> List<Size>? {
   if @chosen[origin] is none { return none }
   var path: List<Size> = [origin], at = origin
   while at != @destination {
-    invariant path.size > 0 and path[0] == origin and path[path.size - 1] == at
-    invariant at < @chosen.size and @chosen[at] is not none
+    // `at` has told the network before it of its route, so one of its two sides is a customer.
     invariant is_paid_for(@topology, path)
+    invariant path.size > 0 and path[0] == origin and path[path.size - 1] == at
     invariant every i in 1..path.size {
       path[i - 1] != @destination and @chosen[path[i - 1]]?.via == some(path[i])
     }

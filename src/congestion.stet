@@ -11,31 +11,56 @@ pub fn Lane.is_crowded(self) -> Bool { @offered_gb > @capacity_gb }
 
 // A crowded lane gives every flow the same fraction of what it wants, rounded down.
 pub fn Lane.share_gb(self, wanted_gb: Size) -> Size {
+  claim result == exact_share_gb(self, wanted_gb)
   claim result <= wanted_gb and result * @offered_gb <= wanted_gb * @capacity_gb
-  claim if @offered_gb <= @capacity_gb { result == wanted_gb }
+
+  // Less than 1 GB is lost to rounding.
+  claim result == wanted_gb or (result + 1) * @offered_gb > wanted_gb * @capacity_gb
 
   if @is_crowded() { wanted_gb * @capacity_gb / @offered_gb } else { wanted_gb }
 }
 
+spec fn exact_share_gb(lane: Lane, wanted_gb: Int) -> Int {
+  if lane.offered_gb <= lane.capacity_gb { return wanted_gb }
+  wanted_gb * lane.capacity_gb / lane.offered_gb
+}
+
 // A flow gets as much through as its most crowded lane allows.
 pub fn Flow.delivered_gb(self, lanes: [Lane]) -> Size {
+  claim result == least_share_gb(@wanted_gb, @lanes, lanes)
   claim result <= @wanted_gb
   claim every at in @lanes {
     at < lanes.size and result * lanes[at].offered_gb <= @wanted_gb * lanes[at].capacity_gb
   }
 
+  // Traffic is only lost to a crowded lane on its own path, which had no room for 1 GB more of it.
+  claim result == @wanted_gb or any at in @lanes {
+    lanes[at].offered_gb > lanes[at].capacity_gb
+      and (result + 1) * lanes[at].offered_gb > @wanted_gb * lanes[at].capacity_gb
+  }
+
   var delivered_gb = @wanted_gb
-  for at in @lanes {
+  for done, at in @lanes {
+    invariant delivered_gb == least_share_gb(@wanted_gb, @lanes[..done], lanes)
+
     delivered_gb = min(delivered_gb, lanes[at].share_gb(@wanted_gb))
   }
 
   delivered_gb
 }
 
+spec fn least_share_gb(wanted_gb: Int, path: [Size], lanes: [Lane]) -> Int {
+  at = path.last() else return wanted_gb
+  lane = lanes.get(at) else return 0
+  min(least_share_gb(wanted_gb, path[..path.size - 1], lanes), exact_share_gb(lane, wanted_gb))
+}
+
 // Returns a lane for each capacity, with the load that these flows put on it.
 pub fn load(capacities_gb: [Size], flows: [Flow]) -> List<Lane> {
   claim result.size == capacities_gb.size
+  claim every at in 0..result.size { result[at].capacity_gb == capacities_gb[at] }
   claim every at in 0..result.size { result[at].carried_gb <= capacities_gb[at] }
+  claim are_loaded_by(result, flows)
 
   lanes = offer(capacities_gb, flows)
   var carried_gb = List.filled(capacities_gb.size, Size(0))
@@ -43,6 +68,8 @@ pub fn load(capacities_gb: [Size], flows: [Flow]) -> List<Lane> {
     invariant every at in 0..lanes.size {
       has_its_share(carried_gb[at], lanes[at], demand_gb(flows[..done], at))
     }
+
+    invariant every at in 0..lanes.size { carried_gb[at] == through_gb(flows[..done], lanes, at) }
 
     delivered_gb = flow.delivered_gb(lanes)
     spec before = carried_gb
@@ -61,7 +88,51 @@ pub fn load(capacities_gb: [Size], flows: [Flow]) -> List<Lane> {
     }
   }
 
-  List.filled_by(lanes.size, at => Lane { ..lanes[at], carried_gb: carried_gb[at] })
+  loaded = List.filled_by(lanes.size, at => Lane { ..lanes[at], carried_gb: carried_gb[at] })
+  prove every at in 0..lanes.size {
+    through_gb(flows, lanes, at) == through_gb(flows, loaded, at)
+  } by {
+    same_through(flows, lanes, loaded, at)
+  }
+
+  loaded
+}
+
+// Each lane is offered all that these flows want of it, and carries just what they deliver.
+pub spec fn are_loaded_by(lanes: [Lane], flows: [Flow]) -> Bool {
+  every at in 0..lanes.size {
+    lanes[at].offered_gb == demand_gb(flows, at)
+      and lanes[at].carried_gb == through_gb(flows, lanes, at)
+  }
+}
+
+// What these flows deliver through one lane.
+spec fn through_gb(flows: [Flow], lanes: [Lane], at: Int) -> Int {
+  flows.sum(flow => {
+    least_share_gb(flow.wanted_gb, flow.lanes, lanes) * flow.lanes.count(lane => lane == at)
+  })
+}
+
+spec fn are_as_crowded(lanes: [Lane], others: [Lane]) -> Bool {
+  lanes.size == others.size and every at in 0..lanes.size {
+    lanes[at].offered_gb == others[at].offered_gb
+      and lanes[at].capacity_gb == others[at].capacity_gb
+  }
+}
+
+proof fn same_share(wanted_gb: Int, path: [Size], lanes: [Lane], others: [Lane]) {
+  require are_as_crowded(lanes, others)
+  claim least_share_gb(wanted_gb, path, lanes) == least_share_gb(wanted_gb, path, others)
+}
+
+proof fn same_through(flows: [Flow], lanes: [Lane], others: [Lane], at: Int) {
+  require are_as_crowded(lanes, others)
+  claim through_gb(flows, lanes, at) == through_gb(flows, others, at)
+
+  if flows.last() is some(flow) {
+    same_share(flow.wanted_gb, flow.lanes, lanes, others)
+    same_through(flows[..flows.size - 1], lanes, others, at)
+  }
 }
 
 // What these flows want of one lane.

@@ -1,4 +1,5 @@
-import ./layouts { Link, Number, layout, layout_size }
+import ./layouts { Link, Number, layout }
+import ./model { gossip }
 
 fn path(links: [Link], origin: Size, destination: Size) -> List<Size> {
   networks = layout(links)
@@ -25,40 +26,6 @@ test "nobody gets a free ride" {
 test "a tie goes to the older neighbor" {
   links: List<Link> = [(0, 2, :provider), (0, 1, :provider), (3, 2, :provider), (3, 1, :provider)]
   expect path(links, 0, 3) == [0, 1, 3]
-}
-
-// Routers pass whole paths to each other, as they do in BGP, until nobody changes their mind. An
-// empty path is no route.
-fn gossip(networks: Topology, destination: Size) -> List<List<Size>> {
-  var paths = List.filled(layout_size, List<Size>()), is_settled = false
-  paths[destination] = [destination]
-  while not is_settled {
-    is_settled = true
-    for me in 0..layout_size {
-      if me == destination { continue }
-      var heard = List<(Int, Int, List<Size>)>()
-      for neighbor, theirs in paths {
-        role = networks.role(me, neighbor) else continue
-        if theirs.is_empty() or theirs.has(me) { continue }
-        is_for_customer = theirs.size == 1 or networks.role(neighbor, theirs[1]) == some(:customer)
-        preference = match role {
-          :customer => 0
-          :peer => 1
-          :provider => 2
-        }
-
-        if is_for_customer or role is :provider {
-          heard.push((preference, theirs.size, [me] + theirs))
-        }
-      }
-
-      best = heard.sorted().first()?.2 else []
-      if best != paths[me] { is_settled = false }
-      paths[me] = best
-    }
-  }
-
-  paths
 }
 
 test "the paths are those that gossiping routers settle on" (

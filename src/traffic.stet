@@ -1,7 +1,7 @@
 // One night's traffic: what each network wants to send to each other, and how much gets there.
-import ./congestion { Flow, Lane }
+import ./congestion { Flow, Lane, are_loaded_by }
 import ./routing { Routes, is_paid_for }
-import ./topology { Role, Topology }
+import ./topology { Role, Topology, is_same_pair, opposite }
 
 pub data Member { name: Text, sends_gb: Size, appetite: Size }
 
@@ -16,19 +16,77 @@ pub data Layout { members: List<Member>, links: List<Link> }
 // The positions of a link's lanes: from its first member to its second, and back.
 pub fn lanes_of(link: Size) -> (Size, Size) { (2 * link, 2 * link + 1) }
 
+// One direction of a link, as a link of its own whose first member sends.
+spec fn Layout.lane(self, lane: Int) -> Link? {
+  if lane < 0 { return none }
+  link = try @links.get(lane / 2)
+  if lane % 2 == 0 { return link }
+  Link { ..link, first: link.second, second: link.first, role: opposite(link.role) }
+}
+
+// No two links join the same two members.
+pub spec fn Layout.has_no_twins(self) -> Bool {
+  every i in 0..@links.size {
+    every j in 0..i {
+      not is_same_pair(@links[i].first, @links[i].second, @links[j].first, @links[j].second)
+    }
+  }
+}
+
 // A layout, arranged for lookups.
 pub type Exchange {
+  pub readonly layout: read Layout,
   pub readonly members: [Member],
   pub readonly topology: Topology,
   lanes: List<List<Size?>>,  // by sender and receiver
   total_appetite: Int,
 }
+  claim @members == @layout.members and @total_appetite == @members.sum(member => member.appetite)
+  claim are_lanes_of(@layout, @topology, @lanes)
+
+// Wherever the topology has a link, the layout has it too, and `lanes` has its lane.
+spec fn are_lanes_of(layout: Layout, topology: Topology, lanes: [List<Size?>]) -> Bool {
+  topology.size() == layout.members.size == lanes.size
+    and (every row in lanes { row.size == lanes.size })
+    and every a in 0..lanes.size {
+      every b in 0..lanes.size {
+        if lanes[a][b] is some(lane) {
+          layout.lane(lane) is some(link)
+            and link.first == a
+            and link.second == b
+            and topology.role(a, b) == some(link.role)
+        } else {
+          topology.role(a, b) is none
+        }
+      }
+    }
+}
 
 pub fn Exchange.new(layout: Layout) -> Exchange {
+  claim identical(result.layout, layout)
+
+  // No link is left out.
+  claim if layout.has_no_twins() {
+    every link in layout.links {
+      result.topology.role(link.first, link.second) == some(link.role)
+    }
+  }
+
   size = layout.members.size
   unlinked: Size? = none
   var topology = Topology(size), lanes = List.filled(size, List.filled(size, unlinked))
   for at, link in layout.links {
+    invariant are_lanes_of(layout, topology, lanes)
+    invariant every i in 0..at {
+      layout.links[i].first < size and layout.links[i].second < size
+    }
+
+    invariant if layout.has_no_twins() {
+      every i in 0..at {
+        topology.role(layout.links[i].first, layout.links[i].second) == some(layout.links[i].role)
+      }
+    }
+
     topology.set_role(link.first, link.second, link.role)
     (forward, back) = lanes_of(at)
     lanes[link.first][link.second] = forward
@@ -36,7 +94,7 @@ pub fn Exchange.new(layout: Layout) -> Exchange {
   }
 
   total_appetite = layout.members.sum(member => member.appetite)
-  Exchange { members: layout.members, topology, lanes, total_appetite }
+  Exchange { layout, members: layout.members, topology, lanes, total_appetite }
 }
 
 // A network splits what it sends among all the others, by their appetites.
@@ -50,6 +108,12 @@ pub fn Exchange.wanted_gb(self, origin: Size, destination: Size) -> Size {
 // This is the only way that traffic gets onto links, so none of it is carried unpaid.
 pub fn Exchange.flow_along(self, path: [Size]) -> Flow {
   proved require is_paid_for(@topology, path)
+  claim result.wanted_gb == @wanted_gb(path[0], path[path.size - 1])
+  claim result.lanes.size == path.size - 1 and every step, lane in result.lanes {
+    @layout.lane(lane) is some(link) and link.first == path[step] and link.second == path[step + 1]
+  }
+
+  claim @layout.is_paid_walk(result.lanes)
 
   lanes = List.filled_by(path.size - 1, step => {
     @lanes[path[step]][path[step + 1]] else panic("each step of a path is over a link")
@@ -58,11 +122,33 @@ pub fn Exchange.flow_along(self, path: [Size]) -> Flow {
   Flow { wanted_gb: @wanted_gb(path[0], path[path.size - 1]), lanes }
 }
 
+// Each lane starts at the network where the one before it ends, and that network has a customer at
+// the far end of at least one of the two.
+spec fn Layout.is_paid_walk(self, lanes: [Size]) -> Bool {
+  (every lane in lanes { lane < 2 * @links.size }) and every i in 1..lanes.size {
+    @lane(lanes[i - 1]) is some(inward)
+      and @lane(lanes[i]) is some(onward)
+      and inward.second == onward.first
+      and (inward.role is :provider or onward.role is :customer)
+  }
+}
+
 // What became of the traffic that a network's own subscribers tried to send and to receive.
 pub data Usage { delivered_gb: Size = 0, lost_to_crowding_gb: Size = 0, without_route_gb: Size = 0 }
 
 // `usage` is in the order of the members.
-pub data Traffic { lanes: List<Lane>, usage: List<Usage> }
+pub data Traffic { flows: List<Flow>, lanes: List<Lane>, usage: List<Usage> }
+
+// The lanes are the layout's. They carry what the flows deliver, which is all paid for and fits.
+pub spec fn Traffic.runs_on(self, layout: Layout) -> Bool {
+  @usage.size == layout.members.size
+    and @lanes.size == 2 * layout.links.size
+    and (every at, lane in @lanes {
+      lane.carried_gb <= lane.capacity_gb == layout.links[at / 2].capacity_gb
+    })
+    and are_loaded_by(@lanes, @flows)
+    and every flow in @flows { layout.is_paid_walk(flow.lanes) }
+}
 
 // What the link at this position carried, in both directions.
 pub fn Traffic.carried_gb(self, link: Size) -> Size {
@@ -71,6 +157,8 @@ pub fn Traffic.carried_gb(self, link: Size) -> Size {
 }
 
 pub fn send(layout: Layout) -> Traffic {
+  claim result.runs_on(layout)
+
   exchange = Exchange(layout)
   size = layout.members.size
   var usage = List.filled(size, Usage {}), flows = List<Flow>(), ends = List<[Size; 2]>()
@@ -88,7 +176,8 @@ pub fn send(layout: Layout) -> Traffic {
     }
   }
 
-  lanes = congestion.load(layout.links.flat_map(link => List.filled(2, link.capacity_gb)), flows)
+  capacities_gb = List.filled_by(2 * layout.links.size, lane => layout.links[lane / 2].capacity_gb)
+  lanes = congestion.load(capacities_gb, flows)
   for at, flow in flows {
     delivered_gb = flow.delivered_gb(lanes)
     for end in ends[at] {
@@ -97,5 +186,5 @@ pub fn send(layout: Layout) -> Traffic {
     }
   }
 
-  Traffic { lanes, usage }
+  Traffic { flows, lanes, usage }
 }

@@ -1,4 +1,5 @@
 import ./layouts { layout_size }
+import ./model
 
 const home = Member { name: "home", sends_gb: 200, appetite: 3 }
 const video = Member { name: "video", sends_gb: 800, appetite: 1 }
@@ -35,10 +36,7 @@ test "a network on its own has nobody to send to" {
 
 type Room = Int where 1 <= it <= 900
 
-test "what a network carries for others fits on its customers' links" (
-  wanted: List<layouts.Link>,
-  room: Room,
-) {
+fn six_members(wanted: [layouts.Link], room: Room) -> Layout {
   networks = layouts.layout(wanted)
   var links = List<Link>()
   for first in 0..layout_size {
@@ -48,7 +46,25 @@ test "what a network carries for others fits on its customers' links" (
     }
   }
 
-  traffic = send(Layout { members: [home, video, hub, home, video, hub], links })
+  Layout { members: [home, video, hub, home, video, hub], links }
+}
+
+test "a night's traffic is that of the plain model" (wanted: List<layouts.Link>, room: Room) {
+  layout = six_members(wanted, room)
+  (traffic, expected) = (send(layout), model.night(layout))
+  expect traffic.usage == expected.usage
+  for at, link in layout.links {
+    expect traffic.lanes[2 * at] == expected.lanes[(link.first, link.second)]
+    expect traffic.lanes[2 * at + 1] == expected.lanes[(link.second, link.first)]
+  }
+}
+
+test "what a network carries for others fits on its customers' links" (
+  wanted: List<layouts.Link>,
+  room: Room,
+) {
+  (networks, layout) = (layouts.layout(wanted), six_members(wanted, room))
+  (links, traffic) = (layout.links, send(layout))
   for me, usage in traffic.usage {
     var total_gb = 0, paid_gb = 0
     for at, link in links {

@@ -1,0 +1,99 @@
+// A slow, plain version of a night, written from README.md. It shares no logic with the real one.
+import ./congestion { Lane }
+import ./topology { Topology }
+import ./traffic { Layout, Usage }
+
+// Routers pass whole paths to each other, as they do in BGP, until nobody changes their mind. An
+// empty path is no route.
+pub fn gossip(networks: Topology, destination: Size) -> List<List<Size>> {
+  var paths = List.filled(networks.size(), List<Size>()), is_settled = false
+  paths[destination] = [destination]
+  while not is_settled {
+    is_settled = true
+    for me in 0..networks.size() {
+      if me == destination { continue }
+      var heard = List<(Int, Int, List<Size>)>()
+      for neighbor, theirs in paths {
+        role = networks.role(me, neighbor) else continue
+        if theirs.is_empty() or theirs.has(me) { continue }
+        is_for_customer = theirs.size == 1 or networks.role(neighbor, theirs[1]) == some(:customer)
+        preference = match role {
+          :customer => 0
+          :peer => 1
+          :provider => 2
+        }
+
+        if is_for_customer or role is :provider {
+          heard.push((preference, theirs.size, [me] + theirs))
+        }
+      }
+
+      best = heard.sorted().first()?.2 else []
+      if best != paths[me] { is_settled = false }
+      paths[me] = best
+    }
+  }
+
+  paths
+}
+
+// `lanes` are by sender and receiver, and `paths` by destination and origin.
+pub data Outcome {
+  paths: List<List<List<Size>>>,
+  lanes: Map<(Size, Size), Lane>,
+  usage: List<Usage>,
+}
+
+pub fn night(layout: Layout) -> Outcome {
+  size = layout.members.size
+  var networks = Topology(size), lanes = Map<(Size, Size), Lane>()
+  for link in layout.links {
+    networks.set_role(link.first, link.second, link.role)
+    lanes[(link.first, link.second)] = Lane { capacity_gb: link.capacity_gb }
+    lanes[(link.second, link.first)] = Lane { capacity_gb: link.capacity_gb }
+  }
+
+  paths = List.filled_by(size, to => gossip(networks, to))
+  var trips = List<(Size, Size, Size)>()
+  for from, sender in layout.members {
+    var others = 0
+    for to, receiver in layout.members {
+      if to != from { others += receiver.appetite }
+    }
+
+    for to, receiver in layout.members {
+      if to != from {
+        trips.push((from, to, sender.sends_gb * receiver.appetite / others))
+      }
+    }
+  }
+
+  for (from, to, wanted) in trips {
+    for hop in hops(paths[to][from]) { lanes[hop].offered_gb += wanted }
+  }
+
+  var usage = List.filled(size, Usage {})
+  for (from, to, wanted) in trips {
+    path = paths[to][from]
+    var through = wanted
+    for hop in hops(path) {
+      through = min(through, wanted * lanes[hop].capacity_gb / max(lanes[hop].offered_gb, 1))
+    }
+
+    for hop in hops(path) { lanes[hop].carried_gb += through }
+    for end in [from, to] {
+      if path.is_empty() {
+        usage[end].without_route_gb += wanted
+      } else {
+        usage[end].delivered_gb += through
+        usage[end].lost_to_crowding_gb += wanted - through
+      }
+    }
+  }
+
+  Outcome { paths, lanes, usage }
+}
+
+fn hops(path: [Size]) -> List<(Size, Size)> {
+  List.filled_by(max(path.size - 1, 0), at => (path[at], path[at + 1]))
+}

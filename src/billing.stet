@@ -1,6 +1,7 @@
 // Turning a night's traffic into bills.
+import ./congestion { Lane }
 import ./terms { Price }
-import ./traffic { Layout, Traffic, Usage }
+import ./traffic { Layout, Link, Traffic, Usage }
 
 // What a network's own subscribers pay it for each GB that they send or receive.
 pub const subscriber_cents_per_gb = 10
@@ -26,6 +27,9 @@ pub fn Bill.profit_cents(self) -> Int {
 // Returns each member's bill. `prices` are in the order of the layout's links.
 pub fn bills(layout: Layout, prices: [Price], traffic: Traffic) -> List<Bill> {
   claim result.size == traffic.usage.size
+  claim every member, bill in result {
+    bill.usage == traffic.usage[member] and bill.is_due(layout, prices, traffic.lanes, member)
+  }
 
   // Transit makes and loses no money, so between them the players gain just what subscribers pay.
   claim result.sum(bill => exact_profit_cents(bill))
@@ -40,6 +44,25 @@ pub fn bills(layout: Layout, prices: [Price], traffic: Traffic) -> List<Bill> {
   for at, link in layout.links {
     invariant made.sum(bill => exact_profit_cents(bill))
       == subscriber_cents_per_gb * traffic.usage.sum(usage => usage.delivered_gb)
+    invariant every member, bill in made {
+      are_charges_for(
+        bill.transit_bought,
+        links_bought(layout, member, at),
+        layout,
+        prices,
+        traffic.lanes,
+      )
+    }
+
+    invariant every member, bill in made {
+      are_charges_for(
+        bill.transit_sold,
+        links_sold(layout, member, at),
+        layout,
+        prices,
+        traffic.lanes,
+      )
+    }
 
     (customer, provider) = match link.role {
       :provider => (link.first, link.second)
@@ -61,6 +84,66 @@ pub fn bills(layout: Layout, prices: [Price], traffic: Traffic) -> List<Bill> {
   }
 
   made
+}
+
+// The bill has one charge for each link on which this member buys or sells transit, and no others.
+pub spec fn Bill.is_due(self, layout: Layout, prices: [Price], lanes: [Lane], member: Int) -> Bool {
+  bought = links_bought(layout, member, layout.links.size)
+  sold = links_sold(layout, member, layout.links.size)
+  @subscriber_cents == subscriber_cents_per_gb * @usage.delivered_gb
+    and are_charges_for(@transit_bought, bought, layout, prices, lanes)
+    and are_charges_for(@transit_sold, sold, layout, prices, lanes)
+}
+
+// The positions before `end` of the links on which this member is the customer.
+spec fn links_bought(layout: Layout, member: Int, end: Int) -> [Int] {
+  range_list(0, end).filter(at => layout.links.get(at) is some(link) and is_customer(link, member))
+}
+
+spec fn links_sold(layout: Layout, member: Int, end: Int) -> [Int] {
+  range_list(0, end).filter(at => layout.links.get(at) is some(link) and is_provider(link, member))
+}
+
+spec fn is_customer(link: Link, member: Int) -> Bool {
+  (link.first == member and link.role is :provider)
+    or (link.second == member and link.role is :customer)
+}
+
+spec fn is_provider(link: Link, member: Int) -> Bool {
+  (link.first == member and link.role is :customer)
+    or (link.second == member and link.role is :provider)
+}
+
+// Each charge names its link's customer and provider, and is that link's price for what it carried
+// in both directions.
+spec fn are_charges_for(
+  charges: [Charge],
+  positions: [Int],
+  layout: Layout,
+  prices: [Price],
+  lanes: [Lane],
+) -> Bool {
+  charges.size == positions.size
+    and every i, charge in charges { is_charge_for(charge, positions[i], layout, prices, lanes) }
+}
+
+spec fn is_charge_for(
+  charge: Charge,
+  at: Int,
+  layout: Layout,
+  prices: [Price],
+  lanes: [Lane],
+) -> Bool {
+  link = layout.links.get(at) else return false
+  first = layout.members.get(link.first) else return false
+  second = layout.members.get(link.second) else return false
+  forward = lanes.get(2 * at) else return false
+  back = lanes.get(2 * at + 1) else return false
+  charge.customer == (if is_customer(link, link.first) { first.name } else { second.name })
+    and charge.provider == (if is_provider(link, link.first) { first.name } else { second.name })
+    and charge.gb == forward.carried_gb + back.carried_gb
+    and prices.get(at) == some(charge.cents_per_gb)
+    and charge.cents == charge.gb * charge.cents_per_gb
 }
 
 spec fn exact_profit_cents(bill: Bill) -> Int {

@@ -146,7 +146,7 @@ spec fn is_charge_for(
     and charge.cents == charge.gb * charge.cents_per_gb
 }
 
-spec fn exact_profit_cents(bill: Bill) -> Int {
+pub spec fn exact_profit_cents(bill: Bill) -> Int {
   bill.subscriber_cents
     + bill.transit_sold.sum(charge => charge.cents)
     - bill.transit_bought.sum(charge => charge.cents)

@@ -6,10 +6,11 @@ import server/jobs
 import server/saved_state { Tx }
 import server/verbs { Verbs }
 import ./billing
+import ./congestion { Lane }
 import ./kinds { Kind }
-import ./state { database, max_networks, Night, State, Statement }
-import ./terms { Price }
-import ./traffic { Layout, Link, Member }
+import ./state { database, max_networks, Night, Pair, State, Statement }
+import ./terms { Price, Terms }
+import ./traffic { Layout, Link, Member, Traffic }
 
 // A night is run at each multiple of `period` since 1970, so 24h is midnight UTC.
 pub data Schedule { period: Duration }
@@ -39,13 +40,29 @@ pub fn add_routes(edit router: http.Router<Text>) {
 
 // The whole night is one change, so a crash can't leave some networks billed and others not.
 fn run(edit state: State, edit tx: Tx) {
-  if state.networks.size() == 0 { return }
-  state.last_night += 1
-  night = state.last_night
+  claim if (old state).networks.size() > 0 {
+    state.last_night == old state.last_night + 1
+      and state.nights.row(state.last_night) is some(saved)
+      and is_survey_of(old state, state.last_night, saved.layout)
+      and (any sent: Traffic { sent.runs_on(saved.layout) and sent.lanes == saved.lanes })
+      and every at in 0..saved.layout.members.size {
+        is_billed(old state, state, saved.layout, saved.lanes, at)
+      }
+  }
 
+  if state.networks.size() == 0 { return }
+  spec before = state
+  night = state.last_night + 1
   (layout, prices) = survey(state, night)
   sent = traffic.send(layout)
+
+  state.last_night = night
   for at, bill in billing.bills(layout, prices, sent) {
+    invariant every i in 0..at { is_billed(before, state, layout, sent.lanes, i) }
+    invariant every i in at..layout.members.size {
+      state.networks.row(layout.members[i].name) == before.networks.row(layout.members[i].name)
+    }
+
     name = layout.members[at].name
     var network = state.networks.get(name) else panic("each member is a network")
     network.balance_cents += bill.profit_cents()
@@ -63,8 +80,22 @@ fn run(edit state: State, edit tx: Tx) {
   )
 }
 
+// This member has a bill for the night, at its contracts' prices, and its balance has moved by
+// that.
+spec fn is_billed(before: State, after: State, layout: Layout, lanes: [Lane], at: Int) -> Bool {
+  layout.members.get(at) is some(member)
+    and before.networks.row(member.name) is some(earlier)
+    and after.networks.row(member.name) is some(later)
+    and after.statements.row((earlier.seniority, after.last_night)) is some(statement)
+    and statement.bill.is_due(layout, agreed_prices(before), lanes, at)
+    and later.balance_cents == statement.balance_cents
+    and later.balance_cents == earlier.balance_cents + billing.exact_profit_cents(statement.bill)
+}
+
 // Returns the exchange as it stands, and the price of each of its links.
 fn survey(state: State, night: Int) -> (Layout, List<Price>) {
+  claim is_survey_of(state, night, result.0) and result.1 == agreed_prices(state)
+
   roster = state.roster()
   members = roster.names.map(name => {
     kind = state.networks.get(name)?.kind else panic("a roster only has networks")
@@ -80,6 +111,46 @@ fn survey(state: State, night: Int) -> (Layout, List<Price>) {
   })
 
   (Layout { members, links }, contracts.map(((_, contract)) => contract.terms.cents_per_gb))
+}
+
+spec fn agreed_prices(state: State) -> [Price] {
+  state.contracts.entries().map(((_, contract)) => contract.terms.cents_per_gb)
+}
+
+// The layout has a member for each network and a link for each contract, and no others.
+spec fn is_survey_of(state: State, night: Int, layout: Layout) -> Bool {
+  are_members_of(state, night, layout.members)
+    and layout.links.size == state.contracts.entries().size
+    and every at, (pair, contract) in state.contracts.entries() {
+      is_link_for(pair, contract.terms, layout.members, layout.links[at])
+    }
+}
+
+// Each network is listed once, with the oldest first.
+spec fn are_members_of(state: State, night: Int, members: [Member]) -> Bool {
+  (every name: Text {
+    state.networks.row(name) is none or any member in members { member.name == name }
+  })
+    and (every i in 0..members.size {
+      every j in 0..i { members[i].name != members[j].name }
+    })
+    and every at, member in members {
+      state.networks.row(member.name) is some(network)
+        and member.appetite == network.kind.appetite
+        and member.sends_gb == network.kind.sends_gb * (if night % 7 == 0 { 2 } else { 1 })
+        and (at == 0
+          or (state.networks.row(members[at - 1].name) is some(older)
+            and older.seniority <= network.seniority))
+    }
+}
+
+spec fn is_link_for(pair: Pair, terms: Terms, members: [Member], link: Link) -> Bool {
+  members.get(link.first)?.name == some(pair.0)
+    and members.get(link.second)?.name == some(pair.1)
+    and link.capacity_gb == terms.capacity_gb
+    and (terms.deal, link.role) is (:buy_transit, :provider)
+      | (:sell_transit, :customer)
+      | (:peer, :peer)
 }
 
 data KindView is Json { kind: Kind, sends_gb: Int, appetite: Int, ports_gb: Int }

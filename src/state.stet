@@ -84,15 +84,38 @@ pub fn State.is_run_by(self, name: Str, user_id: Str) -> Bool {
 
 // The networks, numbered from 0 as a Topology has them, with the oldest first.
 pub type Roster { pub readonly names: List<Text>, numbers: Map<Text, Size> }
+  claim every name, number in @numbers { @names.get(number) == some(name) }
+  claim every number, name in @names { @numbers.get(name) == some(number) }
 
 pub fn State.roster(self) -> Roster {
-  names = @networks.all_by(it => it.seniority).keys()
+  claim every name: Text { result.names.has(name) == (@networks.row(name) is not none) }
+  claim every i in 1..result.names.size {
+    @networks.row(result.names[i - 1]) is some(older)
+      and @networks.row(result.names[i]) is some(younger)
+      and older.seniority <= younger.seniority
+  }
+
+  rows = @networks.all().to_list()
+  prove every i in 0..rows.size {
+    every j in 0..i { rows[i].0 != rows[j].0 }
+  }
+
+  prove rows.all_distinct(row => row.0)
+  oldest_first = rows.sorted_by(((_, network)) => network.seniority)
+  proof permutation_distinct(oldest_first, @networks.entries(), row => row.0)
+  names = oldest_first.map(((name, _)) => name)
+  prove every i in 0..names.size {
+    every j in 0..i { names[i] != names[j] }
+  }
+
   var numbers = Map<Text, Size>()
   for number, name in names { numbers[name] = number }
   Roster { names, numbers }
 }
 
 pub fn Roster.number(self, name: Str) -> Size {
+  claim result < @names.size and @names[result] == name
+
   @numbers.get(name) else panic("a party to an offer or a contract is a network")
 }
 

@@ -2,12 +2,12 @@
 import graph
 import server/saved_state { Tx }
 import server/store
-import ./billing { Bill, total_cents }
+import ./billing { Bill, Charge, total_cents }
 import ./congestion { Lane }
 import ./kinds { Kind }
 import ./terms { Terms }
 import ./topology { Role, opposite }
-import ./traffic { Layout }
+import ./traffic { Layout, lanes_of }
 
 // A night's work grows with the cube of this, and has to fit in one change.
 pub const max_networks = 200
@@ -139,16 +139,19 @@ pub fn State.free_ports_gb(self, name: Str) -> Int {
   network.kind.ports_gb - contracts.sum(contract => contract.terms.capacity_gb)
 }
 
+// The customer and the provider in a contract, unless it's for peering.
+fn purchase(pair: Pair, terms: Terms) -> (Text, Text)? {
+  match terms.deal {
+    :buy_transit => (pair.0, pair.1)
+    :sell_transit => (pair.1, pair.0)
+    :peer => none
+  }
+}
+
 // This uses the library's search, so that it doesn't share a mistake with the routes' own.
 fn State.has_provider_loop(self) -> Bool {
-  purchases = @contracts.all()
-    .to_list()
-    .filter_map((((from, to), contract)) => match contract.terms.deal {
-      :buy_transit => some((from, to))
-      :sell_transit => some((to, from))
-      :peer => none
-    })
-
+  purchases =
+    @contracts.all().to_list().filter_map(((pair, contract)) => purchase(pair, contract.terms))
   graph.dependency_order(@networks.all().keys(), purchases) is :cycle(_)
 }
 
@@ -157,6 +160,40 @@ fn State.has_settled_bill(self, before: State, name: Str) -> Bool {
     and before.networks.get(name) is some(earlier)
     and @statements.get((network.seniority, @last_night)) is some(statement)
     and network.balance_cents == earlier.balance_cents + statement.bill.profit_cents()
+}
+
+// What each of the night's links carried, by the names at its ends.
+fn Night.carried_gb(self) -> Map<Pair, Size> {
+  var carried_gb = Map<Pair, Size>()
+  for at, link in @layout.links {
+    (forward, back) = lanes_of(at)
+    pair: Pair = (@layout.members[link.first].name, @layout.members[link.second].name)
+    carried_gb[pair] = @lanes[forward].carried_gb + @lanes[back].carried_gb
+  }
+
+  carried_gb
+}
+
+// This works the last night's charges out again from the contracts, and not through billing.stet.
+fn State.has_charged_contracts(self, before: State) -> Bool {
+  carried_gb = (@nights.get(@last_night) else return false).carried_gb()
+  var bought = Map<Text, List<Charge>>(), sold = Map<Text, List<Charge>>()
+  for row in before.contracts.all() {
+    (pair, terms) = (row.key(), row.value().terms)
+    gb = carried_gb.get(pair) else return false
+    (customer, provider) = purchase(pair, terms) else continue
+    cents_per_gb = terms.cents_per_gb
+    charge = Charge { customer, provider, gb, cents_per_gb, cents: gb * cents_per_gb }
+    bought.get_or_insert(customer, []).push(charge)
+    sold.get_or_insert(provider, []).push(charge)
+  }
+
+  carried_gb.size == before.contracts.size()
+    and @networks.all().to_list().all(((name, network)) => {
+      @statements.get((network.seniority, @last_night)) is some(statement)
+        and statement.bill.transit_bought == (bought.get(name) else [])
+        and statement.bill.transit_sold == (sold.get(name) else [])
+    })
 }
 
 // Closes a removed member's network, and leaves past nights as they were. The library calls it as
@@ -264,5 +301,10 @@ pub State is saved_state.Stored {
     })
 
     tx.guard_rule("transit charges add up to transit income", transit_cents == 0)
+
+    tx.guard_rule(
+      "a night charges each contract's price for what its link carried, and nothing else",
+      not is_night or after.has_charged_contracts(before),
+    )
   }
 }

@@ -1,8 +1,7 @@
 // These tests break each rule in `State.rules` on purpose. The routes never do, so nothing else
 // would notice if a rule were weakened or removed.
 
-import ./billing { Charge }
-import ./traffic { Usage }
+import ./traffic { Link, Member, Usage }
 
 // Each network's owner has the same name as it does.
 fn add_network(edit state: State, name: Str) {
@@ -79,15 +78,34 @@ test "two networks have at most one contract, and no network is its own provider
     .contains("own provider")
 }
 
-// Runs a night on which Ann pays 5 cents, and Bo earns `income_cents`.
-fn add_night(edit state: State, income_cents: Int) {
-  charge = Charge { customer: "ann", provider: "bo", gb: 5, cents_per_gb: 1, cents: 5 }
+// Ann buys transit from Bo, at 1 cent for each GB.
+fn trading() -> State {
+  var state = sample()
+  add_contract(edit state, "ann", "bo")
+  state
+}
+
+const due = Charge { customer: "ann", provider: "bo", gb: 5, cents_per_gb: 1, cents: 5 }
+
+// Runs a night on which that link carries 5 GB. Each charge goes on the bill of the network that it
+// names.
+fn add_night(edit state: State, bought: [Charge] = [due], sold: [Charge] = [due]) {
   state.last_night += 1
+  state.nights.put(state.last_night, Night {
+    ran_at: Moment.epoch(),
+    layout: Layout {
+      members: ["ann", "bo", "cy"].map(name => Member { name, sends_gb: 1, appetite: 1 }),
+      links: [Link { first: 0, second: 1, role: :provider, capacity_gb: 100 }],
+    },
+    lanes: [2, 3].map(gb => Lane { capacity_gb: 100, offered_gb: 9, carried_gb: gb }),
+  })
+
   for (name, network) in state.networks.all().to_list() {
-    var bill = Bill { usage: Usage {}, subscriber_cents: 0 }
-    if name == "ann" { bill.transit_bought.push(charge) }
-    if name == "bo" {
-      bill.transit_sold.push(Charge { ..charge, cents: income_cents })
+    bill = Bill {
+      usage: Usage {},
+      subscriber_cents: 0,
+      transit_bought: bought.filter(charge => charge.customer == name),
+      transit_sold: sold.filter(charge => charge.provider == name),
     }
 
     give(edit state, name, bill.profit_cents())
@@ -103,20 +121,45 @@ fn give(edit state: State, name: Str, cents: Int) {
 }
 
 test "money only moves by a night's bills, whose transit adds up" {
-  var state = sample()
-  expect broken_rule(state, "", it => add_night(edit it, 5)) == ""
-  expect broken_rule(state, "", it => add_night(edit it, 6)).contains("add up")
+  var state = trading()
+  expect broken_rule(state, "", it => add_night(edit it)) == ""
+  expect broken_rule(state, "", it => add_night(edit it, sold: [Charge { ..due, cents: 6 }]))
+    .contains("add up")
   expect broken_rule(state, "ann", it => give(edit it, "ann", 1)).contains("one bill")
   expect broken_rule(state, "", it => {
-    add_night(edit it, 5)
+    add_night(edit it)
     give(edit it, "cy", 1)
   }).contains("one bill")
 
   expect broken_rule(state, "", it => { it.last_night += 1 }).contains("one bill")
 
-  add_night(edit state, 5)
+  add_night(edit state)
   expect broken_rule(state, "", it => it.statements.remove((3, 1))).contains("history")
   expect broken_rule(state, "", it => { it.last_night = 0 }).contains("history")
+}
+
+test "a night charges just what the contracts say" {
+  wrong: List<List<Charge>> = [
+    [],
+    [due, due],
+    [Charge { ..due, customer: "bo", provider: "ann" }],
+    [Charge { ..due, provider: "cy" }],
+    [Charge { ..due, cents_per_gb: 2, cents: 10 }],
+    [Charge { ..due, gb: 3, cents: 3 }],
+    [Charge { ..due, cents: 6 }],
+  ]
+
+  for charges in wrong {
+    expect broken_rule(trading(), "", it => add_night(edit it, charges, charges))
+      .contains("contract's price")
+  }
+}
+
+test "a night has a link for each contract, and no others" {
+  expect broken_rule(sample(), "", it => add_night(edit it, [], [])).contains("contract's price")
+  var state = trading()
+  add_contract(edit state, "bo", "cy", Terms { deal: :peer, capacity_gb: 100 })
+  expect broken_rule(state, "", it => add_night(edit it)).contains("contract's price")
 }
 
 test "a removed member's network is closed, and nobody else's is" {

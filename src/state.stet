@@ -139,6 +139,21 @@ pub fn State.free_ports_gb(self, name: Str) -> Int {
   network.kind.ports_gb - contracts.sum(contract => contract.terms.capacity_gb)
 }
 
+fn State.has_dealings(self, name: Str) -> Bool {
+  claim result == any pair: Pair {
+    is_party(name, pair) and (@offers.row(pair) is not none or @contracts.row(pair) is not none)
+  }
+
+  @offers.all_with_key(it => it.party, name).keys().size > 0
+    or @contracts.all_with_key(it => it.party, name).keys().size > 0
+}
+
+spec fn is_party(name: Str, pair: Pair) -> Bool { pair.0 == name or pair.1 == name }
+
+fn State.are_networks(self, pair: Pair) -> Bool {
+  pair.0 != pair.1 and @networks.has(pair.0) and @networks.has(pair.1)
+}
+
 // The customer and the provider in a contract, unless it's for peering.
 fn purchase(pair: Pair, terms: Terms) -> (Text, Text)? {
   match terms.deal {
@@ -211,8 +226,35 @@ pub fn State.remove_member(edit self, edit tx: Tx, _member_id: Str) {
   } = self
 
   (name, _) = @networks.find(it => it.owner, tx.user_id) else return
-  for pair in @offers.all_with_key(it => it.party, name).keys() { @offers.remove(pair) }
-  for pair in @contracts.all_with_key(it => it.party, name).keys() { @contracts.remove(pair) }
+  spec before = self
+  offers = @offers.all_with_key(it => it.party, name).keys()
+  for done, pair in offers {
+    invariant every i in 0..done { @offers.row(offers[i]) is none }
+    invariant every other: Pair {
+      @offers.row(other) is none or before.offers.row(other) is not none
+    }
+
+    @offers.remove(pair)
+  }
+
+  contracts = @contracts.all_with_key(it => it.party, name).keys()
+  for done, pair in contracts {
+    invariant every i in 0..done { @contracts.row(contracts[i]) is none }
+    invariant every other: Pair {
+      @contracts.row(other) is none or before.contracts.row(other) is not none
+    }
+
+    @contracts.remove(pair)
+  }
+
+  prove every pair: Pair {
+    if is_party(name, pair) { @offers.row(pair) is none }
+  }
+
+  prove every pair: Pair {
+    if is_party(name, pair) { @contracts.row(pair) is none }
+  }
+
   @networks.remove(name)
 }
 
@@ -224,8 +266,7 @@ pub State is saved_state.Stored {
   // saved.
   fn rules(before: State, after: State, edit tx: Tx) {
     // A new table won't compile until it's listed here.
-    State { networks, networks_founded: _, offers, contracts, last_night, nights, statements } =
-      after
+    State { networks, networks_founded, offers, contracts, last_night, nights, statements } = after
 
     only_by_owner = networks.all_changes(before.networks, (_, was, now) => match (was, now) {
       (some(earlier), some(later)) => later
@@ -239,6 +280,20 @@ pub State is saved_state.Stored {
       only_by_owner,
     )
     proved require kept_only_by_owner
+
+    // Bills are kept by seniority, so a network that reused one would see another's.
+    seniority_is_new = networks_founded >= before.networks_founded
+      and networks.all_changes(before.networks, (_, was, now) => match (was, now) {
+        (none, some(network)) => before.networks_founded < network.seniority <= networks_founded
+        _ => true
+      })
+
+    kept_seniority_is_new = tx.keeps_rule("a seniority is never reused", seniority_is_new)
+    proved require kept_seniority_is_new
+
+    has_room = networks.size() <= max(before.networks.size(), max_networks)
+    kept_has_room = tx.keeps_rule("the exchange isn't overfilled", has_room)
+    proved require kept_has_room
 
     offers_are_genuine = offers.all_changes(before.offers, ((from, to), _, now) => {
       before.is_run_by(from, tx.user_id) or (now is none and before.is_run_by(to, tx.user_id))
@@ -264,6 +319,28 @@ pub State is saved_state.Stored {
 
     kept_one_per_pair = tx.keeps_rule("two networks have at most one contract", one_per_pair)
     proved require kept_one_per_pair
+
+    // Otherwise a name's next owner would be bound by the last one's terms.
+    leaves_nothing = networks.all_changes(
+      before.networks,
+      (name, _, now) => now is not none or not after.has_dealings(name),
+    )
+
+    kept_leaves_nothing =
+      tx.keeps_rule("a closed network leaves no offer or contract", leaves_nothing)
+    proved require kept_leaves_nothing
+
+    parties_exist = offers.all_changes(
+      before.offers,
+      (pair, _, now) => now is none or after.are_networks(pair),
+    )
+      and contracts.all_changes(
+        before.contracts,
+        (pair, _, now) => now is none or after.are_networks(pair),
+      )
+    kept_parties_exist =
+      tx.keeps_rule("an offer or a contract is between two networks", parties_exist)
+    proved require kept_parties_exist
 
     adds_no_transit = contracts.all_changes(before.contracts, (_, _, now) => {
       now?.terms.deal is none | some(:peer)

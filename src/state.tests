@@ -35,6 +35,24 @@ test "only its owner founds or closes a network" {
   expect broken_rule(sample(), "ann", state => add_network(edit state, "ann")).contains("identity")
 }
 
+test "a seniority is never reused, even after its network has closed" {
+  var state = sample()
+  state.networks.remove("cy")
+  heir = Network { owner: "di", kind: :access, seniority: 3 }
+  expect broken_rule(state, "di", it => it.networks.put("di", heir)).contains("never reused")
+  expect broken_rule(state, "di", it => it.networks.put("di", Network { ..heir, seniority: 4 }))
+    .contains("never reused")
+  expect broken_rule(state, "", it => { it.networks_founded -= 1 }).contains("never reused")
+}
+
+test "the exchange holds 200 networks" {
+  var state = State {}
+  for number in 0..199 { add_network(edit state, "n{number}") }
+  expect broken_rule(state, "ann", it => add_network(edit it, "ann")) == ""
+  add_network(edit state, "ann")
+  expect broken_rule(state, "bo", it => add_network(edit it, "bo")).contains("overfilled")
+}
+
 const cheap_transit = Terms { deal: :buy_transit, cents_per_gb: 1, capacity_gb: 100 }
 
 fn add_offer(edit state: State, from: Str, to: Str) {
@@ -76,6 +94,24 @@ test "two networks have at most one contract, and no network is its own provider
     .contains("one contract")
   expect broken_rule(state, "ann", it => add_contract(edit it, "cy", "ann"))
     .contains("own provider")
+}
+
+test "an offer or a contract is between two networks, and doesn't outlast either" {
+  for to in ["ann", "nobody"] {
+    expect broken_rule(sample(), "ann", it => add_offer(edit it, "ann", to)).contains("between two")
+  }
+
+  var offered = sample()
+  add_offer(edit offered, "ann", "bo")
+  for state in [copy offered, trading()] {
+    for name in ["ann", "bo"] {
+      expect broken_rule(state, name, it => it.networks.remove(name)).contains("leaves no")
+    }
+  }
+
+  offered.networks.remove("ann")
+  expect broken_rule(offered, "bo", it => add_contract(edit it, "ann", "bo"))
+    .contains("between two")
 }
 
 // Ann buys transit from Bo, at 1 cent for each GB.

@@ -13,11 +13,11 @@ spec fn is_chain_between(topology: Topology, chain: [Size], bottom: Size, top: S
 }
 
 // The chain makes a network its own provider.
-spec fn is_loop(topology: Topology, chain: [Size]) -> Bool {
+pub spec fn is_loop(topology: Topology, chain: [Size]) -> Bool {
   is_chain(topology, chain) and chain.size > 1 and chain[0] == chain[chain.size - 1]
 }
 
-spec fn has_no_loop(topology: Topology) -> Bool {
+pub spec fn has_no_loop(topology: Topology) -> Bool {
   every chain: List<Size> { not is_loop(topology, chain) }
 }
 
@@ -41,6 +41,11 @@ pub fn link(edit topology: Topology, network: Size, neighbor: Size, role: Role) 
       :provider => is_chain_between(topology, chain, neighbor, network)
       :peer => false
     }
+  }
+
+  // That chain doesn't depend on the link that would be replaced.
+  claim if result is some(chain) {
+    every i in 1..chain.size { not is_same_pair(chain[i - 1], chain[i], network, neighbor) }
   }
 
   var changed = copy topology

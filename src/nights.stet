@@ -95,6 +95,7 @@ spec fn is_billed(before: State, after: State, layout: Layout, lanes: [Lane], at
 // Returns the exchange as it stands, and the price of each of its links.
 fn survey(state: State, night: Int) -> (Layout, List<Price>) {
   claim is_survey_of(state, night, result.0) and result.1 == agreed_prices(state)
+  claim if state.is_valid() { result.0.has_no_twins() }
 
   roster = state.roster()
   members = roster.names.map(name => {

@@ -4,6 +4,7 @@ import server/saved_state { Tx }
 import server/store
 import ./billing { Bill, Charge, total_cents }
 import ./congestion { Lane }
+import ./dealings { are_single, has_no_loop, signed_role }
 import ./kinds { Kind }
 import ./terms { Terms }
 import ./topology { Role, opposite }
@@ -56,6 +57,8 @@ pub ContractIndexes is store.Indexes<Pair, Contract> {
   }
 }
 
+pub type Contracts = store.Table<Pair, Contract, store.InMemory, ContractIndexes>
+
 // A night's routes aren't stored, since they follow from its layout.
 pub data Night { ran_at: Moment, layout: Layout, lanes: List<Lane> }
 
@@ -67,7 +70,7 @@ pub type State {
   pub networks: store.Table<Text, Network, store.InMemory, NetworkIndexes> = store.Table(),
   pub networks_founded: Int = 0,
   pub offers: store.Table<Pair, Offer, store.InMemory, OfferIndexes> = store.Table(),
-  pub contracts: store.Table<Pair, Contract, store.InMemory, ContractIndexes> = store.Table(),
+  pub contracts: Contracts = store.Table(),
   pub last_night: Int = 0,
   pub nights: store.Table<Int, Night, store.OnDisk> = store.Table(),
   // by the network's seniority, and the night
@@ -77,6 +80,13 @@ pub type State {
 pub State is store.Tables
 
 pub const database = saved_state.Database<State>.new()
+
+// A new server starts out like this, and every change is proved to keep it so.
+pub spec fn State.is_valid(self) -> Bool {
+  are_single(@contracts) and has_no_loop((a, b) => signed_role(@contracts, a, b))
+}
+
+pub proof fn new_state_is_valid() { claim State {}.is_valid() }
 
 pub fn State.is_run_by(self, name: Str, user_id: Str) -> Bool {
   @networks.get(name) is some(network) and network.owner == user_id
@@ -383,5 +393,9 @@ pub State is saved_state.Stored {
       "a night charges each contract's price for what its link carried, and nothing else",
       not is_night or after.has_charged_contracts(before),
     )
+
+    if not tx.skips_proof {
+      proved require if before.is_valid() { after.is_valid() }
+    }
   }
 }

@@ -1,6 +1,6 @@
 // What the signed contracts add up to, in the words that claims use. None of this runs.
 import ./loops
-import ./state { Contracts, Pair, Roster }
+import ./state { Contract, Contracts, Pair }
 import ./terms { Terms }
 import ./topology { Role, Topology, opposite }
 
@@ -91,5 +91,33 @@ pub proof fn no_new_loop(before: fn(Text, Text) -> Role?, after: fn(Text, Text) 
     }
   } {
     has_no_loop(after)
+  }
+}
+
+pub spec fn is_party(name: Str, pair: Pair) -> Bool { pair.0 == name or pair.1 == name }
+
+// The ports that a network's contracts take up.
+pub spec fn used_gb(contracts: Contracts, name: Str) -> Int {
+  claim result >= 0
+
+  contracts.entries().sum(row => taken_gb(row, name))
+}
+
+pub spec fn taken_gb(row: (Pair, Contract), name: Str) -> Int {
+  if is_party(name, row.0) { row.1.terms.capacity_gb } else { 0 }
+}
+
+// Adding up just a network's own rows, in any order, gives its ports in use.
+pub proof fn own_rows_add_up(own: [(Pair, Contract)], all: [(Pair, Contract)], name: Str) {
+  require own.all_distinct(row => row.0) and all.all_distinct(row => row.0)
+  require every row in own { is_party(name, row.0) and all.has(row) }
+  require every row in all { not is_party(name, row.0) or own.has(row) }
+  claim own.sum(row => row.1.terms.capacity_gb) == all.sum(row => taken_gb(row, name))
+
+  if own.last() is some(last) and all.find(last) is some(at) {
+    distinct_without(all, at, row => row.0)
+    distinct_without(own, own.size - 1, row => row.0)
+    sum_without(all, at, row => taken_gb(row, name))
+    own_rows_add_up(own.without(own.size - 1), all.without(at), name)
   }
 }

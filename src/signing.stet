@@ -1,6 +1,6 @@
 // Whether two networks can have a contract, and turning an offer into one.
 import error
-import ./dealings { are_single, has_no_loop, is_drawn, role_after, signed_role }
+import ./dealings { are_single, has_no_loop, is_drawn, role_after, signed_role, used_gb }
 import ./loops
 import ./state { Contract, Pair, Roster, State }
 import ./terms { Terms }
@@ -9,7 +9,16 @@ import ./topology { Topology }
 // Fails if these terms can't replace whatever contract the two networks have now.
 pub fn check_possible(state: State, pair: Pair, terms: Terms) {
   claim if succeeds { pair.0 != pair.1 }
-  claim if succeeds and state.is_valid() { stays_loop_free(state, pair, terms) }
+  claim if succeeds and state.is_valid() {
+    stays_loop_free(state, pair, terms) and both_have_room(state, pair, terms)
+  }
+
+  // Nothing else is refused.
+  claim if fails and state.is_valid() {
+    pair.0 == pair.1
+      or not both_have_room(state, pair, terms)
+      or any chain: List<Text> { is_closed_by(state, pair, terms, chain) }
+  }
 
   if pair.0 == pair.1 {
     fail error.bad_request("a network can't have a contract with itself")
@@ -97,7 +106,20 @@ fn check_no_loop(state: State, pair: Pair, terms: Terms) {
   )
 }
 
+spec fn both_have_room(state: State, pair: Pair, terms: Terms) -> Bool {
+  has_room(state, pair.0, pair.1, terms) and has_room(state, pair.1, pair.0, terms)
+}
+
+// The new link may reuse the ports of the one that it replaces.
+spec fn has_room(state: State, name: Str, partner: Str, terms: Terms) -> Bool {
+  replaced_gb = (state.contracts.row((name, partner))?.terms.capacity_gb else 0)
+    + (state.contracts.row((partner, name))?.terms.capacity_gb else 0)
+  used_gb(state.contracts, name) - replaced_gb + terms.capacity_gb <= state.ports_gb(name)
+}
+
 fn check_ports(state: State, name: Str, partner: Str, terms: Terms) {
+  claim if state.is_valid() { succeeds == has_room(state, name, partner, terms) }
+
   freed_gb = state.contract_between(name, partner)?.1.terms.capacity_gb else 0
   room_gb = state.free_ports_gb(name) + freed_gb
   if terms.capacity_gb <= room_gb { return }

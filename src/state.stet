@@ -4,7 +4,7 @@ import server/saved_state { Tx }
 import server/store
 import ./billing { Bill, Charge, total_cents }
 import ./congestion { Lane }
-import ./dealings { are_single, has_no_loop, signed_role }
+import ./dealings { are_single, has_no_loop, is_party, signed_role, used_gb }
 import ./kinds { Kind }
 import ./terms { Terms }
 import ./topology { Role, opposite }
@@ -83,7 +83,9 @@ pub const database = saved_state.Database<State>.new()
 
 // A new server starts out like this, and every change is proved to keep it so.
 pub spec fn State.is_valid(self) -> Bool {
-  are_single(@contracts) and has_no_loop((a, b) => signed_role(@contracts, a, b))
+  are_single(@contracts)
+    and has_no_loop((a, b) => signed_role(@contracts, a, b))
+    and every name: Text { used_gb(@contracts, name) <= @ports_gb(name) }
 }
 
 pub proof fn new_state_is_valid() { claim State {}.is_valid() }
@@ -144,10 +146,26 @@ pub fn State.neighbors(self, name: Str) -> List<(Text, Role)> {
 }
 
 pub fn State.free_ports_gb(self, name: Str) -> Int {
+  claim result == @ports_gb(name) - used_gb(@contracts, name)
+
   network = @networks.get(name) else panic("only a network has ports")
-  contracts = @contracts.all_with_key(it => it.party, name).values()
-  network.kind.ports_gb - contracts.sum(contract => contract.terms.capacity_gb)
+  own = @contracts.all_with_key(it => it.party, name).to_list()
+  spec all = @contracts.entries()
+  prove every i in 0..own.size {
+    every j in 0..i { own[i].0 != own[j].0 }
+  }
+
+  prove every i in 0..all.size {
+    every j in 0..i { all[i].0 != all[j].0 }
+  }
+
+  prove every row in own { is_party(name, row.0) and all.has(row) }
+  prove every row in all { not is_party(name, row.0) or own.has(row) }
+  proof dealings.own_rows_add_up(own, all, name)
+  network.kind.ports_gb - own.sum(((_, contract)) => contract.terms.capacity_gb)
 }
+
+pub spec fn State.ports_gb(self, name: Str) -> Int { @networks.row(name)?.kind.ports_gb else 0 }
 
 fn State.has_dealings(self, name: Str) -> Bool {
   claim result == any pair: Pair {
@@ -158,7 +176,9 @@ fn State.has_dealings(self, name: Str) -> Bool {
     or @contracts.all_with_key(it => it.party, name).keys().size > 0
 }
 
-spec fn is_party(name: Str, pair: Pair) -> Bool { pair.0 == name or pair.1 == name }
+fn State.is_within_ports(self, name: Str) -> Bool {
+  @networks.has(name) and @free_ports_gb(name) >= 0
+}
 
 fn State.are_networks(self, pair: Pair) -> Bool {
   pair.0 != pair.1 and @networks.has(pair.0) and @networks.has(pair.1)
@@ -254,6 +274,10 @@ pub fn State.remove_member(edit self, edit tx: Tx, _member_id: Str) {
       @contracts.row(other) is none or before.contracts.row(other) is not none
     }
 
+    invariant every other: Text {
+      used_gb(@contracts, other) <= used_gb(before.contracts, other)
+    }
+
     @contracts.remove(pair)
   }
 
@@ -265,6 +289,7 @@ pub fn State.remove_member(edit self, edit tx: Tx, _member_id: Str) {
     if is_party(name, pair) { @contracts.row(pair) is none }
   }
 
+  prove used_gb(@contracts, name) == 0
   @networks.remove(name)
 }
 
@@ -351,6 +376,12 @@ pub State is saved_state.Stored {
     kept_parties_exist =
       tx.keeps_rule("an offer or a contract is between two networks", parties_exist)
     proved require kept_parties_exist
+
+    ports_suffice = contracts.all_changes(before.contracts, ((from, to), _, now) => {
+      now is none or (after.is_within_ports(from) and after.is_within_ports(to))
+    })
+
+    tx.guard_rule("a network's contracts fit its ports", ports_suffice)
 
     adds_no_transit = contracts.all_changes(before.contracts, (_, _, now) => {
       now?.terms.deal is none | some(:peer)

@@ -1,6 +1,7 @@
 // These tests break each rule in `State.rules` on purpose. The routes never do, so nothing else
 // would notice if a rule were weakened or removed.
 
+import ./terms { Capacity }
 import ./traffic { Link, Member, Usage }
 
 // Each network's owner has the same name as it does.
@@ -112,6 +113,23 @@ test "an offer or a contract is between two networks, and doesn't outlast either
   offered.networks.remove("ann")
   expect broken_rule(offered, "bo", it => add_contract(edit it, "ann", "bo"))
     .contains("between two")
+}
+
+// Has Bo sign a peering contract of this size, which Ann has offered.
+fn broken_by_peering(state: State, capacity_gb: Capacity) -> Text {
+  terms = Terms { deal: :peer, capacity_gb }
+  var offered = copy state
+  offered.offers.put(("ann", "bo"), Offer { id: "peering", terms, message: "" })
+  broken_rule(offered, "bo", it => add_contract(edit it, "ann", "bo", terms))
+}
+
+test "a network's contracts fit its ports, whichever side of them it's on" {
+  for (from, to) in [("ann", "cy"), ("cy", "ann"), ("bo", "cy"), ("cy", "bo")] {
+    var state = sample()
+    add_contract(edit state, from, to)
+    expect broken_by_peering(state, 119_900) == ""
+    expect broken_by_peering(state, 119_901).contains("its ports")
+  }
 }
 
 // Ann buys transit from Bo, at 1 cent for each GB.

@@ -6,6 +6,9 @@ SPEC.md is a short brief, so these were decided without the owner.
   nobody would want to connect. Here its own subscribers pay it for the traffic that gets through.
 - **Should price affect a route?** Here it doesn't. After the brief's order come the fewest hops,
   and then the neighbor that was founded first. So explaining a path gives away nobody's prices.
+- **Should prices be secret?** Here they aren't shown to others, but the standings show exact balances,
+  and most prices can be worked out from those. Real secrecy would mean hiding other players' balances,
+  which changes the game.
 - **Can a network go bankrupt?** Here it can't. A balance is a score, and may be negative, so that
   every transit charge is always paid in full.
 
@@ -20,7 +23,9 @@ SPEC.md is a short brief, so these were decided without the owner.
    my balance. I'm billed once for each night.
 5. I'm only bound by terms that I offered or accepted.
 6. No link carries more than its capacity.
-7. My prices and offers are seen only by me and the other party, and my bills only by me.
+7. My prices and offers are shown only to me and the other party, and my bills only to me. Nothing
+   that anyone else is sent depends on my prices, except the balances. Those can give a price away
+   exactly, as README.md explains.
 
 ## Other rules that a player would notice
 - An account runs one network. Its name is 1 to 32 lower-case letters, digits or hyphens, and neither
@@ -30,8 +35,6 @@ SPEC.md is a short brief, so these were decided without the owner.
   ports and loops both when it's made and when it's accepted. One that's refused then stays open.
 - Either party may end a contract at once, at no cost. A night uses the contracts that stand when it's run.
 - A customer and its provider may swap places in one new contract, if no other chain joins them.
-- Every player can see every balance, link, capacity, load and path. So a price can sometimes be worked
-  out from how the balances move.
 - Traffic is in whole GB, and each share is rounded down.
 - Traffic that's lost still crowds every link on its path, and nobody pays for it.
 - No night is run while the exchange is empty. If the server was stopped over several nights, it runs just

@@ -92,6 +92,25 @@ other route but `/exchange` and `/healthz`. A refusal has an `error` code and a 
 | `GET /nights/:night/routes/:from` | A network's path to each of the others, and why it chose it |
 | `GET /nights/:night/routes/:from/:to` | One path hop by hop: who paid, how full the link was, and why each other neighbor lost |
 
+## Where privacy stops
+
+An offer and a contract's price are shown only to their two parties, and a bill only to its network.
+But anyone who signs up sees every balance, link, capacity, load and path. Those give all of a bill but
+its prices: the traffic, what subscribers paid, the profit, and so what the network paid or earned for
+transit in all.
+
+**So don't count on a price staying secret once its link has carried traffic.**
+- If a network has one transit contract, that total divided by the link's load is the exact price.
+  Peering links don't hide it.
+- Once a price is known, it can be taken out of the other party's total. That gives, in one night, the
+  price of every link that isn't part of a ring of transit links.
+- In a ring, different prices can leave the same balances. But a player in the ring knows their own
+  prices, and nights with different loads can settle the rest.
+
+The balances, and the order of the standings, are the only replies to others that depend on a price.
+An offer that was never signed moves no balance, so it stays private. How long a reply takes isn't
+tested, and whoever runs the server can read everything.
+
 ## What's proved, and what isn't
 
 Proved, for any map of links:

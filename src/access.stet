@@ -65,5 +65,9 @@ pub fn contract(state: State, player: Player, partner: Str) -> (Pair, Contract) 
 }
 
 pub fn statements(state: State, player: Player) -> store.Iter<(Int, Int), Statement, store.OnDisk> {
+  claim every key: (Int, Int) {
+    result.plan.rows.get(key) is none or key.0 == player.seniority
+  }
+
   state.statements.all().under(player.seniority)
 }

@@ -402,6 +402,99 @@ test "the explained paths add up to every link's load and every bill" with scena
   })
 }
 
+// ## Privacy
+
+test "before a night, no reply to anyone else depends on a signed price" with scenarios {
+  set_time_limit(5m)
+  two_worlds.run(with_server, worlds => {
+    (ann, bo, cy) = (player("ann"), player("bo"), player("cy"))
+    agree(cy, bo, "buy_transit", 5)
+    _ = worlds.secretly_either(
+      owner: ann,
+      outsiders: [cy, anonymous()],
+      () => accept(bo, offer(ann, "bo", "buy_transit", 7)),
+      () => accept(bo, offer(ann, "bo", "buy_transit", 9_000)),
+    )
+  })
+}
+
+// Ann buys from Bo and the hub, and Bo buys from the hub. Those three links carry the same, so
+// whatever `shift` is, a night leaves the same balances. Returns Ann's bills, and all that those
+// outside the three contracts are sent.
+fn bill_triangle(shift: Int) -> (Text, List<Text>) {
+  var bills = "", sent = List<Text>()
+  with_server(() => {
+    names = ["ann", "bo", "hub", "cy"]
+    [ann, bo, hub, cy] = names.map(name => player(name)) else panic("there are four")
+    for provider in [ann, bo, hub] { agree(cy, provider, "buy_transit", 5, 9_000) }
+    agree(ann, hub, "buy_transit", 50 + shift, 5_000)
+    agree(ann, bo, "buy_transit", 30 - shift, 5_000)
+    agree(hub, bo, "sell_transit", 20 - shift, 5_000)
+    for _ in 0..2 { pass_night() }
+    bills = ann.get("/bills").body
+
+    anns_cursor = ann.get("/bills?limit=1").text_at("next")
+    var paths: List<Text> = [
+      "/exchange",
+      "/networks",
+      "/me",
+      "/offers",
+      "/contracts",
+      "/bills",
+      "/bills?from={anns_cursor}",
+      "/nights/last",
+    ]
+    for name in names {
+      paths += ["/networks/{name}", "/nights/last/links/{name}", "/nights/last/routes/{name}"]
+      for other in names { paths.push("/nights/last/routes/{name}/{other}") }
+    }
+
+    for outsider in [cy, sign_up("newcomer"), anonymous()] {
+      for path in paths { sent.push("{path}: {outsider.get(path).body}") }
+      for name in names {
+        sent.push(offer(outsider, name, "sell_transit", 1).body)
+        sent.push(offer(outsider, name, "peer", capacity: 1_000_000).body)
+      }
+    }
+  })
+
+  (bills, sent.map(reply => without_chance(reply)))
+}
+
+// Blanks the random ids, and the times that the simulated network's delays decide.
+fn without_chance(reply: Str) -> Text {
+  var kept = "", skips = 0
+  for part in reply.split('"') {
+    kept.add(if skips == 1 { `"` } else { "{part}\"" })
+    skips = if part is "id" | "signed_at" | "ran_at" { 2 } else { max(skips - 1, 0) }
+  }
+
+  kept
+}
+
+expect without_chance(`{"id":"7","to":"bo"}`).starts_with(`{"id":"","to":"bo"}`)
+
+// `two_worlds` can't do this one. Once there's a night, it has too many words to try in the three
+// inputs of an explanation. So list each new GET route in `bill_triangle`.
+test "after a night, others learn no more of prices and bills than the balances show"
+    with scenarios {
+  (one, other) = (bill_triangle(0), bill_triangle(11))
+  expect one.0 != other.0
+  for at, reply in one.1 { expect reply == other.1[at] }
+}
+
+// This is where README.md says that privacy stops.
+test "the balances and loads give away the price of a network's only link" with scenarios {
+  with_server(() => {
+    _ = small_exchange()
+    pass_night()
+    eve = sign_up("eve")
+    links = eve.get("/nights/1/links/bo")
+    gb = links.int_at("links.0.carried_gb") + links.int_at("links.1.carried_gb")
+    expect 10 * gb - eve.get("/networks/bo").int_at("balance_cents") == 3 * gb and gb > 0
+  })
+}
+
 // ## Every route
 
 fn set_up_customer(name: Str) -> Customer {
@@ -429,7 +522,8 @@ test "each route keeps players apart" with scenarios {
     :shared("/nights/*"),
     :shared("GET /exchange"),
     :shared_input("POST /networks", "name"),  // Anyone may take a name that's free.
-    // A network sends traffic to all the others, so its takings depend on them.
+    // A network sends traffic to all the others, so its takings depend on them. The tests under
+    // Privacy cover these two, and the nights.
     :shared_reply("GET /me"),
     :shared_reply("GET /bills"),
     :shared_input("POST /offers", "to"),  // Anyone may make an offer to anyone.

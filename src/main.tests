@@ -1,11 +1,16 @@
 // These tests run the real server on a simulated network, disk and clock.
-import json
+import graph
+import json { Json }
 import tasks
 import server/access_test { Customer }
 import server/request_search
 import server/scenarios { TestClient, anonymous, becomes_true, day, kill, move_clock, start, wait }
 import server/two_worlds
+import ./kinds { Kind }
+import ./model
 import ./players { accept, agree, found, is_refused, log_in, offer, player, sign_up }
+import ./terms { Capacity, Deal }
+import ./traffic { Layout, Link, Member }
 
 fn with_server(scenario: fn()) { scenarios.run(main, scenario) }
 
@@ -189,6 +194,18 @@ test "of three acceptances at once that would make a loop, one is refused" with 
     statuses =
       simulate(only: [], () => tasks.map_index(3, i => accept(clients[i], offers[i]).status()))
     expect statuses.sorted() == [201, 201, 409]
+  })
+}
+
+test "of three acceptances at once, only those that fit the ports are signed" with scenarios {
+  with_server(() => {
+    hub = player("hub")
+    clients = ["ann", "bo", "cy"].map(name => player(name))
+    offers = ["ann", "bo", "cy"].map(name => offer(hub, name, "peer", capacity: 60_000))
+    statuses =
+      simulate(only: [], () => tasks.map_index(3, i => accept(clients[i], offers[i]).status()))
+    expect statuses.sorted() == [201, 201, 409]
+    expect hub.get("/me").int_at("free_ports_gb") == 0
   })
 }
 
@@ -400,6 +417,157 @@ test "the explained paths add up to every link's load and every bill" with scena
       }
     }
   })
+}
+
+// ## A whole game
+
+type Seat = Int where 0 <= it < 4
+
+// Three of the largest links would overfill a network that isn't a carrier.
+table Width | gb: Capacity {
+  narrow    | 4_000
+  wide      | 30_000
+  widest    | 60_000
+}
+
+type Move = sign(Seat, Seat, Deal, Width) | end(Seat, Seat) | night | crash
+type Moves = List<Move> where it.size <= 16
+
+// In the model, a contract is its link and its price.
+type Signed = List<(Link, Int)>
+
+const seat_kinds: [Kind; 4] = [:access, :content, :carrier, :access]
+
+fn without_link(signed: Signed, a: Seat, b: Seat) -> Signed {
+  signed.filter(((link, _)) => [link.first, link.second].sorted() != [a, b].sorted())
+}
+
+// Returns the code of the refusal that these contracts call for, if any.
+fn refusal_of(signed: Signed) -> Text? {
+  purchases = signed.filter_map(((link, _)) => purchase(link))
+  if graph.dependency_order([0, 1, 2, 3], purchases) is :cycle(_) { return "provider_loop" }
+  for seat, kind in seat_kinds {
+    own = signed.filter(((link, _)) => link.first == seat or link.second == seat)
+    if own.sum(((link, _)) => link.capacity_gb) > kind.ports_gb { return "no_ports" }
+  }
+
+  none
+}
+
+// The customer and the provider.
+fn purchase(link: Link) -> (Int, Int)? {
+  match link.role {
+    :provider => (link.first, link.second)
+    :customer => (link.second, link.first)
+    :peer => none
+  }
+}
+
+data Line is Json { partner: Text, gb: Int, cents_per_gb: Int, cents: Int }
+
+fn lines_at(bill: json.Node, field: Str) -> List<Line> {
+  bill.at(field).decode<List<Line>>().sorted_by(line => line.partner[..])
+}
+
+// Compares everyone's last bill and paths with the model's, and returns their profits.
+fn check_night(clients: [TestClient], signed: Signed, night: Int) -> List<Int> {
+  members = List.filled_by(4, seat => Member {
+    name: "n{seat}",
+    sends_gb: seat_kinds[seat].sends_gb * if night % 7 == 0 { 2 } else { 1 },
+    appetite: seat_kinds[seat].appetite,
+  })
+
+  expected = model.night(Layout { members, links: signed.map(((link, _)) => link) })
+  List.filled_by(4, seat => {
+    var bought = List<Line>(), sold = List<Line>()
+    for (link, cents_per_gb) in signed {
+      (customer, provider) = purchase(link) else continue
+      gb = expected.lanes[(link.first, link.second)].carried_gb
+        + expected.lanes[(link.second, link.first)].carried_gb
+      line = Line { partner: "n{provider}", gb, cents_per_gb, cents: gb * cents_per_gb }
+      if seat == customer { bought.push(line) }
+      if seat == provider { sold.push(Line { ..line, partner: "n{customer}" }) }
+    }
+
+    page = json.parse(clients[seat].get("/bills?limit=1").body)
+    (bill, usage) = (page.at("bills").item(0), expected.usage[seat])
+    expect bill.at("night").int() == night and bill.at("delivered_gb").int() == usage.delivered_gb
+    expect bill.at("lost_to_crowding_gb").int() == usage.lost_to_crowding_gb
+    expect bill.at("without_route_gb").int() == usage.without_route_gb
+    expect lines_at(bill, "transit_bought") == bought.sorted_by(line => line.partner[..])
+    expect lines_at(bill, "transit_sold") == sold.sorted_by(line => line.partner[..])
+
+    for to in 0..4 {
+      if to == seat { continue }
+      shown = clients[seat].get("/nights/last/routes/n{seat}/n{to}").json_at("route.path")
+      expect shown == json.encode(expected.paths[to][seat].map(at => "n{at}"))
+    }
+
+    10 * usage.delivered_gb + sold.sum(line => line.cents) - bought.sum(line => line.cents)
+  })
+}
+
+fn play(moves: [Move]) {
+  clients = List.filled_by(4, seat => player("n{seat}", seat_kinds[seat].name))
+  var signed = Signed(), balances = List.filled(4, 0), night = 0
+  for turn, move in moves + [:night] {
+    match move {
+      :sign(a, b, deal, width) => {
+        if a == b { continue }
+        price = if deal is :peer { 0 } else { turn + 1 }
+        link = Link { first: a, second: b, role: deal.partner_role, capacity_gb: width.gb }
+        wanted = without_link(signed, a, b) + [(link, price)]
+        offered = offer(clients[a], "n{b}", deal.name, price, width.gb)
+        if refusal_of(wanted) is some(code) {
+          expect is_refused(offered, 409, code)
+        } else {
+          expect accept(clients[b], offered).status() == 201
+          signed = wanted
+        }
+      }
+      :end(a, b) => {
+        left = without_link(signed, a, b)
+        expect clients[a].delete("/contracts/n{b}").status()
+          == if left == signed { 404 } else { 204 }
+        signed = left
+      }
+      :night => {
+        pass_night()
+        night += 1
+        for seat, profit in check_night(clients, signed, night) { balances[seat] += profit }
+      }
+      :crash => {
+        kill()
+        start([])
+      }
+    }
+
+    expect clients.map(client => client.get("/me").int_at("balance_cents")) == balances
+  }
+}
+
+test "contracts, paths, bills and balances are those of a plain model" (moves: Moves)
+    with scenarios {
+  set_time_limit(120s)
+  with_server(() => play(moves))
+}
+
+test "so are those of a game with refusals, a reversal and a rush" with scenarios {
+  opening: List<Move> = [
+    :sign(0, 2, :buy_transit, :widest),
+    :sign(0, 1, :sell_transit, :widest),
+    :sign(3, 0, :peer, :narrow),
+    :sign(2, 1, :buy_transit, :wide),
+    :sign(3, 2, :buy_transit, :wide),
+    :night,
+    :sign(0, 1, :buy_transit, :narrow),
+    :sign(1, 2, :peer, :wide),
+    :crash,
+    :end(2, 0),
+    :sign(1, 3, :sell_transit, :wide),
+  ]
+
+  with_server(() => play(opening + List.filled(6, Move.night)))
 }
 
 // ## Privacy

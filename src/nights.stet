@@ -6,7 +6,6 @@ import server/jobs
 import server/saved_state { Tx }
 import server/verbs { Verbs }
 import ./billing
-import ./congestion { Lane }
 import ./kinds { Kind }
 import ./state { database, max_networks, Night, Pair, State, Statement }
 import ./terms { Price, Terms }
@@ -44,9 +43,13 @@ fn run(edit state: State, edit tx: Tx) {
     state.last_night == old state.last_night + 1
       and state.nights.row(state.last_night) is some(saved)
       and is_survey_of(old state, state.last_night, saved.layout)
-      and (any sent: Traffic { sent.runs_on(saved.layout) and sent.lanes == saved.lanes })
-      and every at in 0..saved.layout.members.size {
-        is_billed(old state, state, saved.layout, saved.lanes, at)
+      and {
+        sent = traffic.send(saved.layout)
+        sent.runs_on(saved.layout)
+          and saved.lanes == sent.lanes
+          and every at in 0..saved.layout.members.size {
+            is_billed(old state, state, saved.layout, sent, at)
+          }
       }
   }
 
@@ -58,7 +61,7 @@ fn run(edit state: State, edit tx: Tx) {
 
   state.last_night = night
   for at, bill in billing.bills(layout, prices, sent) {
-    invariant every i in 0..at { is_billed(before, state, layout, sent.lanes, i) }
+    invariant every i in 0..at { is_billed(before, state, layout, sent, i) }
     invariant every i in at..layout.members.size {
       state.networks.row(layout.members[i].name) == before.networks.row(layout.members[i].name)
     }
@@ -82,12 +85,13 @@ fn run(edit state: State, edit tx: Tx) {
 
 // This member has a bill for the night, at its contracts' prices, and its balance has moved by
 // that.
-spec fn is_billed(before: State, after: State, layout: Layout, lanes: [Lane], at: Int) -> Bool {
+spec fn is_billed(before: State, after: State, layout: Layout, sent: Traffic, at: Int) -> Bool {
   layout.members.get(at) is some(member)
     and before.networks.row(member.name) is some(earlier)
     and after.networks.row(member.name) is some(later)
     and after.statements.row((earlier.seniority, after.last_night)) is some(statement)
-    and statement.bill.is_due(layout, agreed_prices(before), lanes, at)
+    and statement.bill.is_due(layout, agreed_prices(before), sent.lanes, at)
+    and sent.usage.get(at) == some(statement.bill.usage)
     and later.balance_cents == statement.balance_cents
     and later.balance_cents == earlier.balance_cents + billing.exact_profit_cents(statement.bill)
 }

@@ -156,15 +156,43 @@ pub fn Traffic.carried_gb(self, link: Size) -> Size {
   @lanes[forward].carried_gb + @lanes[back].carried_gb
 }
 
+// What `origin` sends to `destination`, along the route that it chose. Only claims call this,
+// since it spreads the routes afresh for each pair.
+fn Exchange.flow_between(self, origin: Size, destination: Size) -> Flow? {
+  if origin == destination { return none }
+  @flow_along(try routing.spread(@topology, destination).path_from(origin))
+}
+
+// The flows to each destination before `end`.
+spec fn flows_before(exchange: Exchange, end: Int) -> [Flow] {
+  if end <= 0 or end > exchange.members.size { return [] }
+  flows_before(exchange, end - 1) + flows_to(exchange, end - 1, exchange.members.size)
+}
+
+// The flows to this destination from each origin before `end`.
+spec fn flows_to(exchange: Exchange, destination: Size, end: Int) -> [Flow] {
+  if end <= 0 or end > exchange.members.size { return [] }
+  earlier = flows_to(exchange, destination, end - 1)
+  if exchange.flow_between(end - 1, destination) is some(flow) { earlier + [flow] } else { earlier }
+}
+
 pub fn send(layout: Layout) -> Traffic {
   claim result.runs_on(layout)
+
+  // There's a flow from each network to each other that it has a route to, and no other flow.
+  claim result.flows == flows_before(Exchange(layout), layout.members.size)
 
   exchange = Exchange(layout)
   size = layout.members.size
   var usage = List.filled(size, Usage {}), flows = List<Flow>(), ends = List<[Size; 2]>()
   for destination in 0..size {
+    invariant flows == flows_before(exchange, destination)
+
     routes = routing.spread(exchange.topology, destination)
     for origin in 0..size {
+      invariant flows
+        == flows_before(exchange, destination) + flows_to(exchange, destination, origin)
+
       if origin == destination { continue }
       if routes.path_from(origin) is some(path) {
         flows.push(exchange.flow_along(path))

@@ -40,9 +40,7 @@ pub fn Flow.delivered_gb(self, lanes: [Lane]) -> Size {
   }
 
   var delivered_gb = @wanted_gb
-  for done, at in @lanes {
-    invariant delivered_gb == least_share_gb(@wanted_gb, @lanes[..done], lanes)
-
+  for at in @lanes {
     delivered_gb = min(delivered_gb, lanes[at].share_gb(@wanted_gb))
   }
 

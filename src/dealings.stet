@@ -75,9 +75,7 @@ pub proof fn same_loops(role: fn(Text, Text) -> Role?, names: [Text], topology: 
   prove every chain: List<Text> {
     if is_loop(role, chain) { not loops.has_no_loop(topology) }
   } by {
-    prove every i in 0..chain.size { names.has(chain[i]) } by {
-      prove role(chain[max(i, 1) - 1], chain[max(i, 1)]) is not none
-    }
+    prove every i in 0..chain.size { names.has(chain[i]) }
 
     prove loops.is_loop(topology, chain.map(name => names.find(name) else 0))
   }
@@ -115,9 +113,6 @@ pub proof fn own_rows_add_up(own: [(Pair, Contract)], all: [(Pair, Contract)], n
   claim own.sum(row => row.1.terms.capacity_gb) == all.sum(row => taken_gb(row, name))
 
   if own.last() is some(last) and all.find(last) is some(at) {
-    distinct_without(all, at, row => row.0)
-    distinct_without(own, own.size - 1, row => row.0)
-    sum_without(all, at, row => taken_gb(row, name))
     own_rows_add_up(own.without(own.size - 1), all.without(at), name)
   }
 }

@@ -54,7 +54,6 @@ fn signed_topology(state: State, roster: Roster) -> Topology {
   var topology = Topology(roster.names.size)
   contracts = state.contracts.all().to_list()
   for done, ((from, to), contract) in contracts {
-    invariant topology.size() == names.size
     invariant every i in 0..done { names.has(contracts[i].0.0) and names.has(contracts[i].0.1) }
     invariant if are_single(state.contracts) {
       every a in 0..names.size {

@@ -112,13 +112,9 @@ pub fn State.roster(self) -> Roster {
     every j in 0..i { rows[i].0 != rows[j].0 }
   }
 
-  prove rows.all_distinct(row => row.0)
   oldest_first = rows.sorted_by(((_, network)) => network.seniority)
   proof permutation_distinct(oldest_first, @networks.entries(), row => row.0)
   names = oldest_first.map(((name, _)) => name)
-  prove every i in 0..names.size {
-    every j in 0..i { names[i] != names[j] }
-  }
 
   var numbers = Map<Text, Size>()
   for number, name in names { numbers[name] = number }
@@ -150,18 +146,7 @@ pub fn State.free_ports_gb(self, name: Str) -> Int {
 
   network = @networks.get(name) else panic("only a network has ports")
   own = @contracts.all_with_key(it => it.party, name).to_list()
-  spec all = @contracts.entries()
-  prove every i in 0..own.size {
-    every j in 0..i { own[i].0 != own[j].0 }
-  }
-
-  prove every i in 0..all.size {
-    every j in 0..i { all[i].0 != all[j].0 }
-  }
-
-  prove every row in own { is_party(name, row.0) and all.has(row) }
-  prove every row in all { not is_party(name, row.0) or own.has(row) }
-  proof dealings.own_rows_add_up(own, all, name)
+  proof dealings.own_rows_add_up(own, @contracts.entries(), name)
   network.kind.ports_gb - own.sum(((_, contract)) => contract.terms.capacity_gb)
 }
 

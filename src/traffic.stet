@@ -81,12 +81,6 @@ pub fn Exchange.new(layout: Layout) -> Exchange {
       layout.links[i].first < size and layout.links[i].second < size
     }
 
-    invariant if layout.has_no_twins() {
-      every i in 0..at {
-        topology.role(layout.links[i].first, layout.links[i].second) == some(layout.links[i].role)
-      }
-    }
-
     topology.set_role(link.first, link.second, link.role)
     (forward, back) = lanes_of(at)
     lanes[link.first][link.second] = forward

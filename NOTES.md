@@ -19,13 +19,14 @@ SPEC.md is a short brief, so these were decided without the owner.
    explanation that I'm shown is of the path that it really took.
 3. No network is ever its own provider, however long the chain. A contract that would do that is
    refused.
-4. Every transit charge on my bill is exactly another player's income, and nothing but a bill moves
-   my balance. I'm billed once for each night.
-5. I'm only bound by terms that I offered or accepted.
-6. No link carries more than its capacity.
+4. Every transit charge on my bill is the price that I agreed, for what that link carried, and is
+   exactly another player's income. Nothing but a bill moves my balance. I'm billed once for each night.
+5. I'm only bound by terms that I offered or accepted, and never by those of my name's last owner.
+6. No link carries more than its capacity, and my traffic is only lost to a crowded link on its path.
 7. My prices and offers are shown only to me and the other party, and my bills only to me. Nothing
    that anyone else is sent depends on my prices, except the balances. Those can give a price away
    exactly, as README.md explains.
+8. My contracts never need more ports than my network has.
 
 ## Other rules that a player would notice
 - An account runs one network. Its name is 1 to 32 lower-case letters, digits or hyphens, and neither

@@ -113,24 +113,46 @@ tested, and whoever runs the server can read everything.
 
 ## What's proved, and what isn't
 
-Proved, for any map of links:
-- Traffic is only sent along paths on which every network in the middle has a customer on at least one
-  side.
+The proofs take the store's word for what it reads and saves, and say nothing of a call that panics.
+
+**Proved of every route and job, and also checked at each change:**
+- A contract is always an offer that its recipient accepted, on exactly those terms. Only a network's
+  owner makes its offers or closes it, and only a party ends a contract.
+- No network is its own provider, no network's contracts need more ports than it has, and two networks
+  have at most one contract. The proofs of the first two start from an empty server, so they don't
+  vouch for data that some other program saved.
+- Offers and contracts are between two networks that exist. A closed network leaves none behind, and
+  the number that its bills are kept under is never given out again.
+- The exchange never grows past 200 networks.
+
+**Proved of signing:** the check on an offer or an acceptance refuses only a contract with oneself, one
+that would really close a loop among the signed contracts, or one that doesn't fit the ports. That the
+routes refuse nothing else that's valid is only tested.
+
+**Proved of each night:**
+- Its map has every network, and one link for each signed contract, with that deal and capacity.
 - Each network chooses the best route that's announced to it, in the order above, and has a route
   whenever one is announced.
-- A link that would close a loop of providers is refused, and the loop check refuses nothing else.
-- No link carries more than its capacity.
-- Each transit charge on a customer's bill is on its provider's as income, for the same amount. So
-  between them, a night's bills gain exactly what subscribers pay.
+- Traffic is sent along each of those routes and no others, and loads just the links on its path, in
+  its own direction. Every network in the middle of a path has a customer on at least one side.
+- A flow delivers exactly its share of the worst link on its path, rounded down, and all of it if none
+  is crowded. A link carries the sum of what its flows deliver, and never more than its capacity.
+- Every network gets a bill, and its balance moves by that bill's profit. Each transit contract is
+  charged once to its customer and paid once to its provider, at its own price, for what its link
+  carried both ways. There are no other charges, so between them the bills gain just what subscribers
+  pay.
 
-Proved of every route and job, and also checked at each change: a contract is always an offer that its
-recipient accepted, on exactly those terms. Only a network's owner makes its offers or closes it, and
-only a party ends a contract.
+That stops short in two places, which are tested against a plain model: how much each network wants
+to send to each other, and adding a network's flows up into the GB that its subscribers pay for.
 
-Checked at each change, which is refused otherwise: the stored contracts have no provider loop, a
-balance moves only by one bill a night, transit charges add up to transit income, and past nights
+**Proved of privacy:** the functions that fetch a player's offers, contracts and bills return only that
+player's. It isn't proved that every route goes through them.
+
+**Checked at each change, which is refused otherwise:** a balance moves only by one bill a night, any
+night's charges are those of the stored contracts and add up to its transit income, and past nights
 never change.
 
-Only tested: building the map from the stored contracts, matching a path to its links, how much
-traffic there is and how much of it gets through, which links are charged and for how much, the limit
-on ports, the explanations, the schedule, and that prices, offers and bills stay private.
+**Only tested:** signing in, the schedule, the explanations, that replies show what's stored, and that
+no reply to anyone else depends on an offer, a price or a bill, except for the balances. For offers,
+and prices before a night, the test finds every route by itself. For bills and prices after a night,
+it has a list of today's GET routes, and also makes offers.

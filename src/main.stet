@@ -1,18 +1,22 @@
 // A game in which players run networks at an internet exchange. topology, loops, routing,
 // congestion, traffic, billing and reasons are the game itself, and store nothing. state.stet has
-// the stored data, access.stet says what's whose, and the modules in `add_routes` have the routes.
+// the stored data, dealings.stet describes it for claims, access.stet says what's whose, and the
+// modules in `add_routes` have the routes.
 //
 // What must never happen, and what stops it:
 // - A network carries others' traffic unpaid. `Exchange.flow_along` only takes a path that's proved
 //   to be paid for.
 // - A network passes over a better route. The claims on `routing.Routes` rule that out.
-// - A network is its own provider. `loops.link` refuses that, and so does `State.rules`.
-// - A charge isn't someone's income, or a night is billed twice. See the claims on `billing.bills`,
-//   and `State.rules`.
-// - A player is bound by terms that they didn't agree to. `State.rules` refuses that.
-// - A link carries more than its capacity. The claim on `congestion.load` rules that out.
-// - A player sees another's prices, offers or bills. Handlers get those from access.stet, and a
-//   stored night has no prices.
+// - A network is its own provider, or uses more ports than it has. signing.stet refuses both, and
+//   `State.rules` proves that every change keeps `State.is_valid`.
+// - A charge isn't what its contract says, or isn't someone's income, or a night is billed twice.
+//   See the claims on `nights.run` and `billing.bills`, and `State.rules`.
+// - A player is bound by terms that they didn't agree to, or inherits a closed network's contracts
+//   or bills. `State.rules` refuses that.
+// - A link carries more than its capacity, or drops traffic without being crowded. The claims on
+//   `congestion.load` and `traffic.send` rule that out.
+// - A player is shown another's prices, offers or bills. Handlers get those from access.stet, and a
+//   stored night has no prices. Balances can still give a price away (see README.md).
 
 import cores
 import error

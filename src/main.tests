@@ -226,6 +226,17 @@ test "an acceptance that races with new terms never signs the new ones" with sce
   })
 }
 
+test "an offer can't be accepted once its sender has left" with scenarios {
+  with_server(() => {
+    (ann, bo) = (player("ann"), player("bo"))
+    offered = offer(ann, "bo", "sell_transit", 5)
+    simulate(only: [], () => {
+      expect ann.delete("/me").status() == 204
+      expect accept(bo, offered).status() == 404
+    })
+  })
+}
+
 // ## Nights
 
 // Ann and Bo each buy transit from the hub. Bo's link is too small for what Bo sends.

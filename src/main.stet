@@ -36,9 +36,12 @@ import ./networks
 import ./nights { Schedule }
 import ./offers
 import ./reports
-import ./state { database }
+import ./state { database, State }
 
 fn add_routes(edit router: http.Router<Text>) {
+  // No route or job deletes an account without first closing its network.
+  claim before members.remove_account(_, id, _, _) { State.remove_member(_, _, id) returned _ }
+
   accounts.add_routes(edit router)
   networks.add_routes(edit router)
   offers.add_routes(edit router)

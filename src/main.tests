@@ -315,12 +315,30 @@ test "a player who leaves takes their contracts away, and their name's next owne
     (ann, _, hub) = small_exchange()
     pass_night()
     expect ann.call("DELETE", "/me", `{"password":"ann password"}`).status() == 204
-    expect becomes_true(1m, () => hub.get("/contracts").int_at("contracts.size") == 1)
+    expect hub.get("/contracts").int_at("contracts.size") == 1
     expect hub.get("/bills").int_at("bills.0.transit_sold.0.cents") == 127_108
 
     heir = sign_up("heir")
     expect found(heir, "ann", "access").int_at("balance_cents") == 0
     expect heir.get("/bills").int_at("bills.size") == 0
+  })
+}
+
+test "whatever fails as a player leaves, their network goes just when their account does"
+    with scenarios {
+  set_time_limit(120s)
+  with_server(() => {
+    (ann, _, hub) = small_exchange()
+    expect offer(hub, "ann", "peer").status() == 201
+    simulate(() => {
+      left = hub.delete("/me")
+      if left.end is :status(204) { expect ann.get("/networks/hub").end is not :status(200) }
+    })
+
+    has_left = hub.get("/networks").status() == 401
+    expect ann.get("/networks/hub").status() == if has_left { 404 } else { 200 }
+    expect ann.get("/offers").int_at("received.size") == if has_left { 0 } else { 1 }
+    expect ann.get("/contracts").int_at("contracts.size") == if has_left { 0 } else { 1 }
   })
 }
 

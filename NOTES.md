@@ -42,6 +42,6 @@ SPEC.md is a short brief, so these were decided without the owner.
   one when it's back.
 - Nights and bills are kept for good. Paths aren't stored, but worked out again from the night's links, so
   a release that changes the routing has to keep the old rules for old nights.
-- Deleting an account closes its network, ends its offers and contracts, and frees its name. Its balance
-  goes with it, even a debt. Past nights and other players' bills still name it.
+- Deleting an account at once closes its network, ends its offers and contracts, and frees its name. Its
+  balance goes with it, even a debt. Past nights and other players' bills still name it.
 - Nothing stops one person from having several accounts.

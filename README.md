@@ -125,6 +125,9 @@ The proofs take the store's word for what it reads and saves, and say nothing of
   the number that its bills are kept under is never given out again.
 - The exchange never grows past 200 networks.
 
+**Proved of leaving:** no route or job deletes an account without first running the step that closes
+its network. That the two are saved together is only tested.
+
 **Proved of signing:** the check on an offer or an acceptance refuses only a contract with oneself, one
 that would really close a loop among the signed contracts, or one that doesn't fit the ports. That the
 routes refuse nothing else that's valid is only tested.

@@ -13,6 +13,7 @@
 //   See the claims on `nights.run` and `billing.bills`, and `State.rules`.
 // - A player is bound by terms that they didn't agree to, or inherits a closed network's contracts
 //   or bills. `State.rules` refuses that.
+// - A network outlives its owner's account. See the claim on `add_routes`.
 // - A link carries more than its capacity, or drops traffic without being crowded. The claims on
 //   `congestion.load` and `traffic.send` rule that out.
 // - A player is shown another's prices, offers or bills. Handlers get those from access.stet, and a

@@ -226,8 +226,8 @@ fn State.has_charged_contracts(self, before: State) -> Bool {
     })
 }
 
-// Closes a removed member's network, and leaves past nights as they were. The library calls it as
-// that member.
+// Closes a member's network, and leaves past nights as they were. The change has to be made as that
+// member.
 pub fn State.remove_member(edit self, edit tx: Tx, _member_id: Str) {
   // A new table won't compile until it's listed here.
   State {

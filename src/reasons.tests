@@ -19,7 +19,13 @@ test "a choice is explained against the next best" {
     == "a chose its provider b over c: the way through c is just as good, but a tie goes to the older network."
 }
 
-test "so is the lack of a route" {
+test "the next best is the best route that lost, even if an older neighbor lost too" {
+  sellers: List<Link> = [(4, 1, :provider), (4, 2, :provider), (4, 3, :provider)]
+  expect explain(sellers + [(0, 1, :provider), (0, 2, :peer), (0, 3, :customer)], 0, 4).why
+    == "a chose its customer d over c: c is a peer, and a customer comes first."
+}
+
+test "the lack of a route is explained" {
   expect explain([], 0, 1).why == "a has no contracts, so it can't reach anyone."
   expect explain([(0, 2, :provider)], 0, 1).why
     == "No neighbor told a of a route to b: c has no route."

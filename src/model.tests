@@ -12,29 +12,34 @@ pub fn gossip(networks: Topology, destination: Size) -> List<List<Size>> {
     is_settled = true
     for me in 0..networks.size() {
       if me == destination { continue }
-      var heard = List<(Int, Int, List<Size>)>()
-      for neighbor, theirs in paths {
-        role = networks.role(me, neighbor) else continue
-        if theirs.is_empty() or theirs.has(me) { continue }
-        is_for_customer = theirs.size == 1 or networks.role(neighbor, theirs[1]) == some(:customer)
-        preference = match role {
-          :customer => 0
-          :peer => 1
-          :provider => 2
-        }
-
-        if is_for_customer or role is :provider {
-          heard.push((preference, theirs.size, [me] + theirs))
-        }
-      }
-
-      best = heard.sorted().first()?.2 else []
+      best = heard_paths(networks, paths, me).first() else []
       if best != paths[me] { is_settled = false }
       paths[me] = best
     }
   }
 
   paths
+}
+
+// The paths that a router is offered while the others use these, with the best first.
+pub fn heard_paths(networks: Topology, paths: [List<Size>], me: Size) -> List<List<Size>> {
+  var heard = List<(Int, Int, List<Size>)>()
+  for neighbor, theirs in paths {
+    role = networks.role(me, neighbor) else continue
+    if theirs.is_empty() or theirs.has(me) { continue }
+    is_for_customer = theirs.size == 1 or networks.role(neighbor, theirs[1]) == some(:customer)
+    preference = match role {
+      :customer => 0
+      :peer => 1
+      :provider => 2
+    }
+
+    if is_for_customer or role is :provider {
+      heard.push((preference, theirs.size, [me] + theirs))
+    }
+  }
+
+  heard.sorted().map(((_, _, path)) => path)
 }
 
 // `lanes` are by sender and receiver, and `paths` by destination and origin.

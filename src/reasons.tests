@@ -1,4 +1,5 @@
 import ./layouts { Link, Number, layout, layout_size }
+import ./model
 
 fn explain(links: [Link], network: Size, destination: Size) -> Choice {
   members = ["a", "b", "c", "d", "e", "f"].map(name => Member { name, sends_gb: 1, appetite: 1 })
@@ -54,5 +55,54 @@ test "every neighbor is judged, and the chosen one is next on the path" (
     chosen = options.filter(option => option.verdict is :chosen)
     expect chosen.map(option => "abcdef".find_bytes(option.neighbor))
       == if next is none { [] } else { [next] }
+  }
+}
+
+// Every two networks are usually linked, so that there are several routes to choose from.
+fn mesh(roles: [Role?]) -> List<Link> {
+  var links = List<Link>()
+  for a in 0..layout_size {
+    for b in 0..a {
+      if roles[a * (a - 1) / 2 + b] is some(role) { links.push((a, b, role)) }
+    }
+  }
+
+  links
+}
+
+test "the options are in the order that gossiping routers prefer, and each verdict is true" (
+  roles: [Role?; 15],
+  destination: Number,
+) {
+  links = mesh(roles)
+  networks = layout(links)
+  paths = model.gossip(networks, destination)
+  for me, own in paths {
+    if me == destination { continue }
+    heard = model.heard_paths(networks, paths, me)
+    explained = explain(links, me, destination)
+    for place, option in explained.options {
+      neighbor = "abcdef".find_bytes(option.neighbor) else panic("a neighbor is a member")
+      expect option.role == networks.role(me, neighbor)
+      if heard.get(place) is some(path) { expect neighbor == path[1] }
+
+      theirs = paths[neighbor]
+      is_heard = place < heard.size
+      is_like_chosen = is_heard and option.role == networks.role(me, own[1])
+      expect match option.verdict {
+        :chosen => is_heard and place == 0
+        :younger => is_like_chosen and theirs.size + 1 == own.size and neighbor > own[1]
+        :longer => is_like_chosen and theirs.size + 1 > own.size
+        :less_preferred => is_heard and not is_like_chosen
+        :not_announced => not is_heard and not theirs.is_empty() and not theirs.has(me)
+        :leads_back => theirs.has(me)
+        :no_route => theirs.is_empty()
+      }
+    }
+
+    expect explained.why.contains("the only neighbor") == (heard.size == 1)
+    if heard.size > 1 {
+      expect explained.why.contains(" over {explained.options[1].neighbor}:")
+    }
   }
 }

@@ -90,7 +90,7 @@ other route but `/exchange` and `/healthz`. A refusal has an `error` code and a 
 | `GET /nights/:night` | A night's crowded links, fullest first. `:night` is a number or `last` |
 | `GET /nights/:night/links/:network` | The load on each of a network's links |
 | `GET /nights/:night/routes/:from` | A network's path to each of the others, and why it chose it |
-| `GET /nights/:night/routes/:from/:to` | One path hop by hop: who paid, how full the link was, and why each other neighbor lost |
+| `GET /nights/:night/routes/:from/:to` | One path hop by hop: who paid, how full the link was, and why each other neighbor lost, best first |
 
 ## Where privacy stops
 

@@ -34,9 +34,7 @@ pub fn heard_paths(networks: Topology, paths: [List<Size>], me: Size) -> List<Li
       :provider => 2
     }
 
-    if is_for_customer or role is :provider {
-      heard.push((preference, theirs.size, [me] + theirs))
-    }
+    if is_for_customer or role is :provider { heard.push((preference, theirs.size, [me] + theirs)) }
   }
 
   heard.sorted().map(((_, _, path)) => path)

@@ -25,15 +25,27 @@ pub fn choice(members: [Member], routes: Routes, network: Size) -> Choice {
   require network != routes.destination
 
   name = members[network].name
-  var options = List<Option>()
+  var judged = List<(Option, Route?)>()
   for neighbor, member in members {
     role = routes.topology.role(network, neighbor) else continue
     (verdict, reason) = judge(routes, network, neighbor, name, member.name)
-    options.push(Option { neighbor: member.name, role, verdict, reason })
+    option = Option { neighbor: member.name, role, verdict, reason }
+    judged.push((option, heard_from(routes, network, neighbor)))
   }
 
-  options.sort_by(option => Int(option.verdict))
+  judged.sort_by(((option, heard)) => place(option.verdict, heard))
+  options = judged.map(((option, _)) => option)
   Choice { why: summarize(name, members[routes.destination].name, options), options }
+}
+
+fn heard_from(routes: Routes, network: Size, neighbor: Size) -> Route? {
+  routing.announcement(routes.topology, neighbor, try routes.chosen[neighbor], network)
+}
+
+// Of two routes that lost for the same reason, the better one comes first.
+fn place(verdict: Verdict, heard: Route?) -> (Int, Int, Int) {
+  route = heard else return (Int(verdict), 0, 0)
+  (Int(verdict), route.source.rank, route.hops)
 }
 
 fn judge(routes: Routes, network: Size, neighbor: Size, name: Str, other: Str) -> (Verdict, Text) {
@@ -42,7 +54,7 @@ fn judge(routes: Routes, network: Size, neighbor: Size, name: Str, other: Str) -
     return (:leads_back, "{other}'s own path goes through {name}")
   }
 
-  heard = routing.announcement(routes.topology, neighbor, theirs, network)
+  heard = heard_from(routes, network, neighbor)
     else return (
       :not_announced,
       "{other} has a route from a {theirs.source}, but only shares that with its customers, since nobody would pay it to carry {name}'s traffic",
@@ -66,7 +78,7 @@ fn judge(routes: Routes, network: Size, neighbor: Size, name: Str, other: Str) -
 
 fn hops(route: Route) -> Text { route.hops.with_noun("hop", "hops") }
 
-// The options are in the order of their verdicts.
+// The best option is first.
 fn summarize(name: Str, destination: Str, options: [Option]) -> Text {
   best = options.first() else return "{name} has no contracts, so it can't reach anyone."
   if best.verdict is not :chosen {

@@ -81,16 +81,16 @@ test "the options are in the order that gossiping routers prefer, and each verdi
     if me == destination { continue }
     heard = model.heard_paths(networks, paths, me)
     explained = explain(links, me, destination)
-    for place, option in explained.options {
+    for at, option in explained.options {
       neighbor = "abcdef".find_bytes(option.neighbor) else panic("a neighbor is a member")
       expect option.role == networks.role(me, neighbor)
-      if heard.get(place) is some(path) { expect neighbor == path[1] }
+      if heard.get(at) is some(path) { expect neighbor == path[1] }
 
       theirs = paths[neighbor]
-      is_heard = place < heard.size
+      is_heard = at < heard.size
       is_like_chosen = is_heard and option.role == networks.role(me, own[1])
       expect match option.verdict {
-        :chosen => is_heard and place == 0
+        :chosen => is_heard and at == 0
         :younger => is_like_chosen and theirs.size + 1 == own.size and neighbor > own[1]
         :longer => is_like_chosen and theirs.size + 1 > own.size
         :less_preferred => is_heard and not is_like_chosen

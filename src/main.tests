@@ -366,6 +366,20 @@ test "an operator can make nights come faster" with scenarios {
   })
 }
 
+test "a night that's late isn't announced for tomorrow" with scenarios {
+  with_server(() => {
+    ann = player("ann")
+    scenarios.set_disk_fault(:full)
+    wait(16h)
+    expect ann.get("/exchange").text_at("next_night.at") == "2027-03-02T00:00:00.000Z"
+
+    scenarios.set_disk_fault(:ok)
+    wait(2m)
+    expect ann.get("/bills").int_at("bills.size") == 1
+    expect ann.get("/exchange").text_at("next_night.at") == "2027-03-03T00:00:00.000Z"
+  })
+}
+
 // ## Reports
 
 test "a night's report shows its crowded links, even after they've gone" with scenarios {

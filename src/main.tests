@@ -380,6 +380,67 @@ test "a night that's late isn't announced for tomorrow" with scenarios {
   })
 }
 
+// Nights are hourly here, so a spell may cover none, one or several.
+type Minutes = Int where 50 <= it <= 150
+type Spell = calm(Minutes) | stopped(Minutes) | disk_full(Minutes) | join_or_leave
+
+data Announced is Json { night: Int, at: Moment }
+
+// Adds what's announced now to `told`, and checks all that was told before against what happened.
+fn check_announced(client: TestClient, edit told: List<Announced>) {
+  exchange = json.parse(client.get("/exchange").body)
+  next = exchange.at("next_night").decode<Announced>()
+  for earlier in told {
+    if earlier.night == next.night {
+      expect earlier.at == next.at
+    } else {
+      report = json.parse(client.get("/nights/{earlier.night}").body)
+      expect report.at("ran_at").decode<Moment>() >= earlier.at
+    }
+  }
+
+  // An empty exchange's night is put off.
+  if exchange.at("networks").int() == 0 { told.clear() } else { told.push(next) }
+}
+
+test "a night keeps the time that it was announced for, and is never run before that" (
+  spells: [Spell; 6],
+) with scenarios {
+  set_time_limit(120s)
+  scenarios.run(main, settings: ["NIGHT_EVERY=1h"], () => {
+    watcher = sign_up("watcher")
+    var told = List<Announced>(), ann: TestClient? = none
+    for spell in [Spell.join_or_leave] + spells[..] {
+      match spell {
+        :calm(minutes) => {
+          wait(1m * minutes)
+          at = json.decode<Moment>(watcher.get("/exchange").json_at("next_night.at"))
+          expect -1m < at - Clock.now() <= 1h
+        }
+        :stopped(minutes) => {
+          kill()
+          wait(1m * minutes)
+          start([])
+        }
+        :disk_full(minutes) => {
+          scenarios.set_disk_fault(:full, optional: true)
+          wait(1m * minutes)
+          check_announced(watcher, edit told)
+          scenarios.set_disk_fault(:ok)
+          wait(2m)
+        }
+        :join_or_leave => if ann.take() is some(leaver) {
+          expect leaver.call("DELETE", "/me", `{"password":"ann password"}`).status() == 204
+        } else {
+          ann = player("ann")
+        }
+      }
+
+      check_announced(watcher, edit told)
+    }
+  })
+}
+
 // ## Reports
 
 test "a night's report shows its crowded links, even after they've gone" with scenarios {

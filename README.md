@@ -78,7 +78,7 @@ other route but `/exchange` and `/healthz`. A refusal has an `error` code and a 
 |-|-|
 | `POST /join`, `POST /login` | Takes a `name` and a `password`, and returns a `token` |
 | `POST /logout`, `DELETE /me` | Ends the session, or deletes the account and closes its network. That may ask for the `password` |
-| `GET /exchange` | The kinds of network, and when the next night is |
+| `GET /exchange` | The kinds of network, and when the next night is. A time in the past means that it's late, and may be run at any moment |
 | `POST /networks` | Founds your network, with a `name` and a `kind` |
 | `GET /networks`, `GET /networks/:name`, `GET /me` | The standings, or one network, with its balance, neighbors and free ports |
 | `POST /offers` | Offers `terms`, worded from your side, `to` a network, with an optional `message`. It replaces any open offer between you, so it's also how to counter |

@@ -81,6 +81,7 @@ fn found(caller: SignedIn<Text>, request: Request, new: NewNetwork) -> Response 
       )
     }
 
+    if state.day_began is none { state.day_began = tx.now }
     state.networks_founded += 1
     network = Network { owner: tx.user_id, kind: new.kind, seniority: state.networks_founded }
     state.networks.insert(new.name, network)

@@ -53,6 +53,7 @@ fn run(edit state: State, edit tx: Tx) {
       }
   }
 
+  state.day_began = tx.now
   if state.networks.size() == 0 { return }
   spec before = state
   night = state.last_night + 1
@@ -170,8 +171,11 @@ data ExchangeView is Json {
 }
 
 fn describe(_: Anyone, request: Request) -> ExchangeView {
-  at = settings.Given<Schedule>.get().next_after(Clock.now())
+  (schedule, now) = (settings.Given<Schedule>.get(), Clock.now())
   database.read(request, state => {
+    // A night that's late keeps its time. The day only begins after `now` if the clock was set
+    // back.
+    at = schedule.next_after(min(state.day_began else now, now))
     night = state.last_night + 1
     ExchangeView {
       networks: state.networks.size(),

@@ -72,6 +72,8 @@ pub type State {
   pub offers: store.Table<Pair, Offer, store.InMemory, OfferIndexes> = store.Table(),
   pub contracts: Contracts = store.Table(),
   pub last_night: Int = 0,
+  // when a night was last run or passed over, or else when the first network was founded
+  pub day_began: Moment? = none,
   pub nights: store.Table<Int, Night, store.OnDisk> = store.Table(),
   // by the network's seniority, and the night
   pub statements: store.Table<(Int, Int), Statement, store.OnDisk> = store.Table(),
@@ -236,6 +238,7 @@ pub fn State.remove_member(edit self, edit tx: Tx, _member_id: Str) {
     offers: _,
     contracts: _,
     last_night: _,
+    day_began: _,
     nights: _,
     statements: _,
   } = self
@@ -286,7 +289,16 @@ pub State is saved_state.Stored {
   // saved.
   fn rules(before: State, after: State, edit tx: Tx) {
     // A new table won't compile until it's listed here.
-    State { networks, networks_founded, offers, contracts, last_night, nights, statements } = after
+    State {
+      networks,
+      networks_founded,
+      offers,
+      contracts,
+      last_night,
+      day_began: _,
+      nights,
+      statements,
+    } = after
 
     only_by_owner = networks.all_changes(before.networks, (_, was, now) => match (was, now) {
       (some(earlier), some(later)) => later

@@ -158,4 +158,4 @@ never change.
 **Only tested:** signing in, the schedule, the explanations, that replies show what's stored, and that
 no reply to anyone else depends on an offer, a price or a bill, except for the balances. For offers,
 and prices before a night, the test finds every route by itself. For bills and prices after a night,
-it has a list of today's GET routes, and also makes offers.
+it finds every GET route, but the only writes that it tries are offers.

@@ -706,20 +706,13 @@ fn bill_triangle(shift: Int) -> (Text, List<Text>) {
     bills = ann.get("/bills").body
 
     anns_cursor = ann.get("/bills?limit=1").text_at("next")
-    var paths: List<Text> = [
-      "/exchange",
-      "/networks",
-      "/me",
-      "/offers",
-      "/contracts",
-      "/bills",
-      "/bills?from={anns_cursor}",
-      "/nights/last",
-    ]
-    for name in names {
-      paths += ["/networks/{name}", "/nights/last/links/{name}", "/nights/last/routes/{name}"]
-      for other in names { paths.push("/nights/last/routes/{name}/{other}") }
+    var paths: List<Text> = ["/bills?from={anns_cursor}"]
+    for (method, pattern) in scenarios.served_routes() {
+      if method != "GET" { continue }
+      paths += scenarios.fill_in_path(pattern, ["ann", "bo", "hub", "cy", "1", "last"])
     }
+
+    expect paths.has("/nights/last/routes/ann/bo")
 
     for outsider in [cy, sign_up("newcomer"), anonymous()] {
       for path in paths { sent.push("{path}: {outsider.get(path).body}") }
@@ -747,7 +740,7 @@ fn without_chance(reply: Str) -> Text {
 expect without_chance(`{"id":"7","to":"bo"}`).starts_with(`{"id":"","to":"bo"}`)
 
 // `two_worlds` can't do this one. Once there's a night, it has too many words to try in the three
-// inputs of an explanation. So list each new GET route in `bill_triangle`.
+// inputs of an explanation.
 test "after a night, others learn no more of prices and bills than the balances show"
     with scenarios {
   (one, other) = (bill_triangle(0), bill_triangle(11))

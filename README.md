@@ -118,6 +118,7 @@ The proofs take the store's word for what it reads and saves, and say nothing of
 **Proved of every route and job, and also checked at each change:**
 - A contract is always an offer that its recipient accepted, on exactly those terms. Only a network's
   owner makes its offers or closes it, and only a party ends a contract.
+- Two networks have at most one offer open, and accepting it uses it up.
 - No network is its own provider, no network's contracts need more ports than it has, and two networks
   have at most one contract. The proofs of the first two start from an empty server, so they don't
   vouch for data that some other program saved.
@@ -153,8 +154,8 @@ that player's, as they're stored, and nobody else's. The one that words terms fr
 `buy_transit` only to the party that would pay. It isn't proved that every route goes through them.
 
 **Checked at each change, which is refused otherwise:** a balance moves only by one bill a night, any
-night's charges are those of the stored contracts and add up to its transit income, and past nights
-never change.
+night's charges are those of the stored contracts and add up to its transit income, past nights
+never change, and an open offer's terms never change under the same id.
 
 **Only tested:** signing in, the schedule, the explanations, that replies show what's stored, and that
 no reply to anyone else depends on an offer, a price or a bill, except for the balances. For offers,

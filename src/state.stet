@@ -374,6 +374,28 @@ pub State is saved_state.Stored {
       tx.keeps_rule("an offer or a contract is between two networks", parties_exist)
     proved require kept_parties_exist
 
+    // Otherwise a player could be bound by terms that they'd moved on from.
+    one_offer = offers.all_changes(before.offers, ((from, to), _, now) => {
+      now is none or not offers.has((to, from))
+    })
+
+    kept_one_offer = tx.keeps_rule("two networks have at most one offer open", one_offer)
+    proved require kept_one_offer
+
+    is_used_up =
+      contracts.all_changes(before.contracts, (pair, _, now) => now is none or not offers.has(pair))
+    kept_is_used_up = tx.keeps_rule("an offer is used up when it's accepted", is_used_up)
+    proved require kept_is_used_up
+
+    // An offer is accepted by its id, so the id has to stand for the terms that were seen.
+    ids_fix_terms = offers.all_changes(before.offers, (pair, _, now) => {
+      offer = now else return true
+      (earlier_pair, earlier) = before.offers.find(it => it.id, offer.id) else return true
+      earlier_pair == pair and earlier.terms == offer.terms
+    })
+
+    tx.guard_rule("an offer's terms never change under the same id", ids_fix_terms)
+
     ports_suffice = contracts.all_changes(before.contracts, ((from, to), _, now) => {
       now is none or (after.is_within_ports(from) and after.is_within_ports(to))
     })

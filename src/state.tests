@@ -70,6 +70,7 @@ test "only its sender makes an offer, and only a party drops it" {
 }
 
 fn add_contract(edit state: State, from: Str, to: Str, terms: Terms = cheap_transit) {
+  state.offers.remove((from, to))
   state.contracts.put((from, to), Contract { terms, signed_at: Moment.epoch() })
 }
 
@@ -84,6 +85,22 @@ test "a contract is an accepted offer, and only a party ends it" {
     .contains("accepted")
   add_contract(edit state, "ann", "bo")
   expect broken_rule(state, "cy", it => it.contracts.remove(("ann", "bo"))).contains("a party")
+}
+
+test "an offer doesn't outlast its acceptance or a counter-offer, and its id fixes its terms" {
+  var state = sample()
+  add_offer(edit state, "ann", "bo")
+  expect broken_rule(state, "bo", it => add_offer(edit it, "bo", "ann")).contains("one offer")
+
+  signed = Contract { terms: cheap_transit, signed_at: Moment.epoch() }
+  expect broken_rule(state, "bo", it => it.contracts.put(("ann", "bo"), signed)).contains("used up")
+
+  reversed = Offer { id: "ann bo", terms: cheap_transit.mirrored(), message: "" }
+  expect broken_rule(state, "ann", it => it.offers.put(("ann", "bo"), reversed)).contains("same id")
+  expect broken_rule(state, "ann", it => it.offers.put(("ann", "bo"), Offer {
+    ..reversed,
+    id: "new",
+  })) == ""
 }
 
 test "two networks have at most one contract, and no network is its own provider" {
@@ -219,8 +236,8 @@ test "a night has a link for each contract, and no others" {
 test "a removed member's network is closed, and nobody else's is" {
   var state = sample(), tx = saved_state.fake_tx("ann", Moment.epoch())
   for (from, to) in [("ann", "bo"), ("bo", "cy"), ("cy", "ann")] {
-    add_offer(edit state, from, to)
     add_contract(edit state, from, to)
+    add_offer(edit state, from, to)
   }
 
   state.remove_member(edit tx, "ann")

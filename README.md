@@ -139,15 +139,17 @@ routes refuse nothing else that's valid is only tested.
   whenever one is announced.
 - Traffic is sent along each of those routes and no others, and loads just the links on its path, in
   its own direction. Every network in the middle of a path has a customer on at least one side.
+- A flow wants its destination's share, by appetite, of what its origin sends, rounded down.
 - A flow delivers exactly its share of the worst link on its path, rounded down, and all of it if none
   is crowded. A link carries the sum of what its flows deliver, and never more than its capacity.
+- Subscribers pay for just what's delivered by the flows that begin or end at their network, and the
+  rest of those flows is what's counted as lost to crowding.
 - Every network gets a bill, and its balance moves by that bill's profit. Each transit contract is
   charged once to its customer and paid once to its provider, at its own price, for what its link
   carried both ways. There are no other charges, so between them the bills gain just what subscribers
   pay.
 
-That stops short in two places, which are tested against a plain model: how much each network wants
-to send to each other, and adding a network's flows up into the GB that its subscribers pay for.
+A bill's count of the GB that had no route, which moves no money, is only tested against a plain model.
 
 **Proved of privacy:** the functions that fetch a player's offers, contracts and bills return all of
 that player's, as they're stored, and nobody else's. The one that words terms from a player's side says

@@ -47,7 +47,7 @@ pub fn Flow.delivered_gb(self, lanes: [Lane]) -> Size {
   delivered_gb
 }
 
-spec fn least_share_gb(wanted_gb: Int, path: [Size], lanes: [Lane]) -> Int {
+pub spec fn least_share_gb(wanted_gb: Int, path: [Size], lanes: [Lane]) -> Int {
   at = path.last() else return wanted_gb
   lane = lanes.get(at) else return 0
   min(least_share_gb(wanted_gb, path[..path.size - 1], lanes), exact_share_gb(lane, wanted_gb))

@@ -1,5 +1,5 @@
 // One night's traffic: what each network wants to send to each other, and how much gets there.
-import ./congestion { Flow, Lane, are_loaded_by }
+import ./congestion { Flow, Lane, are_loaded_by, least_share_gb }
 import ./routing { Routes, is_paid_for }
 import ./topology { Role, Topology, is_same_pair, opposite }
 
@@ -94,6 +94,12 @@ pub fn Exchange.new(layout: Layout) -> Exchange {
 // A network splits what it sends among all the others, by their appetites.
 pub fn Exchange.wanted_gb(self, origin: Size, destination: Size) -> Size {
   require origin != destination
+  claim {
+    others = @members.without(origin).sum(member => member.appetite)
+    result * others
+      <= @members[origin].sends_gb * @members[destination].appetite
+      < (result + 1) * others
+  }
 
   sender = @members[origin]
   sender.sends_gb * @members[destination].appetite / (@total_appetite - sender.appetite)
@@ -170,22 +176,52 @@ spec fn flows_to(exchange: Exchange, destination: Size, end: Int) -> [Flow] {
   if exchange.flow_between(end - 1, destination) is some(flow) { earlier + [flow] } else { earlier }
 }
 
+// How many of the flow's two ends are at this member.
+spec fn Layout.ends_at(self, flow: Flow, member: Int) -> Int {
+  first = flow.lanes.first() else return 0
+  last = flow.lanes.last() else return 0
+  (if @lane(first)?.first == some(member) { 1 } else { 0 })
+    + (if @lane(last)?.second == some(member) { 1 } else { 0 })
+}
+
+// The usage counts the flows that begin or end at this member, and none that only pass through it.
+spec fn Usage.adds_up(self, layout: Layout, flows: [Flow], lanes: [Lane], member: Int) -> Bool {
+  @delivered_gb == flows.sum(
+    flow => least_share_gb(flow.wanted_gb, flow.lanes, lanes) * layout.ends_at(flow, member)
+  )
+    and @delivered_gb + @lost_to_crowding_gb
+      == flows.sum(flow => flow.wanted_gb * layout.ends_at(flow, member))
+}
+
+spec fn are_ends_of(layout: Layout, flows: [Flow], ends: [[Size; 2]]) -> Bool {
+  ends.size == flows.size and every at, flow in flows {
+    flow.lanes.size > 0
+      and layout.lane(flow.lanes[0])?.first == some(ends[at][0])
+      and layout.lane(flow.lanes[flow.lanes.size - 1])?.second == some(ends[at][1])
+  }
+}
+
 pub fn send(layout: Layout) -> Traffic {
   claim result.runs_on(layout)
 
   // There's a flow from each network to each other that it has a route to, and no other flow.
   claim result.flows == flows_before(Exchange(layout), layout.members.size)
+  claim every member, usage in result.usage {
+    usage.adds_up(layout, result.flows, result.lanes, member)
+  }
 
   exchange = Exchange(layout)
   size = layout.members.size
   var usage = List.filled(size, Usage {}), flows = List<Flow>(), ends = List<[Size; 2]>()
   for destination in 0..size {
     invariant flows == flows_before(exchange, destination)
+    invariant are_ends_of(layout, flows, ends)
 
     routes = routing.spread(exchange.topology, destination)
     for origin in 0..size {
       invariant flows
         == flows_before(exchange, destination) + flows_to(exchange, destination, origin)
+      invariant are_ends_of(layout, flows, ends)
 
       if origin == destination { continue }
       if routes.path_from(origin) is some(path) {
@@ -201,6 +237,8 @@ pub fn send(layout: Layout) -> Traffic {
   capacities_gb = List.filled_by(2 * layout.links.size, lane => layout.links[lane / 2].capacity_gb)
   lanes = congestion.load(capacities_gb, flows)
   for at, flow in flows {
+    invariant every member in 0..size { usage[member].adds_up(layout, flows[..at], lanes, member) }
+
     delivered_gb = flow.delivered_gb(lanes)
     for end in ends[at] {
       usage[end].delivered_gb += delivered_gb

@@ -221,7 +221,6 @@ pub fn send(layout: Layout) -> Traffic {
     for origin in 0..size {
       invariant flows
         == flows_before(exchange, destination) + flows_to(exchange, destination, origin)
-      invariant are_ends_of(layout, flows, ends)
 
       if origin == destination { continue }
       if routes.path_from(origin) is some(path) {

@@ -2,6 +2,17 @@
 
 ## Open questions
 SPEC.md is a short brief, so these were decided without the owner.
+- **Should anyone be able to join?** Here they can, with as many accounts as they like, and nobody can
+  be removed. So one person can take all 200 places in two seconds, and keep them. Or they can have a
+  second network pay their first $10 million in a night, and then delete it with its debt. Invitations
+  would stop both. A limit on debt would only blunt the second.
+- **Should traffic that's lost still crowd the rest of its path?** Here it does, and nobody pays for it.
+  So a customer with a 1 GB link can crowd all of its provider's other links for nothing: in a trial,
+  that cost another customer 65% of a flow, on a link that was left two thirds empty. The provider's only
+  cure is to end the contract. The alternative is to count only what reaches each link, which would
+  change the bills wherever a link is crowded.
+- **Is it all right to round each share down to a whole GB?** A crowded link then wastes up to 1 GB for
+  each flow, so a tiny link with many flows may carry nothing. The alternative is a smaller unit.
 - **What does a network earn, apart from transit?** The brief doesn't say, and without an income
   nobody would want to connect. Here its own subscribers pay it for the traffic that gets through.
 - **Should price affect a route?** Here it doesn't. After the brief's order come the fewest hops,
@@ -36,12 +47,9 @@ SPEC.md is a short brief, so these were decided without the owner.
   ports and loops both when it's made and when it's accepted. One that's refused then stays open.
 - Either party may end a contract at once, at no cost. A night uses the contracts that stand when it's run.
 - A customer and its provider may swap places in one new contract, if no other chain joins them.
-- Traffic is in whole GB, and each share is rounded down.
-- Traffic that's lost still crowds every link on its path, and nobody pays for it.
 - No night is run while the exchange is empty. If the server was stopped over several nights, it runs just
-  one when it's back.
+  one when it's back. A night that can't be saved is tried again at least once a minute.
 - Nights and bills are kept for good. Paths aren't stored, but worked out again from the night's links, so
   a release that changes the routing has to keep the old rules for old nights.
 - Deleting an account at once closes its network, ends its offers and contracts, and frees its name. Its
   balance goes with it, even a debt. Past nights and other players' bills still name it.
-- Nothing stops one person from having several accounts.

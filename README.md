@@ -156,8 +156,8 @@ that player's, as they're stored, and nobody else's. The one that words terms fr
 `buy_transit` only to the party that would pay. It isn't proved that every route goes through them.
 
 **Checked at each change, which is refused otherwise:** a balance moves only by one bill a night, any
-night's charges are those of the stored contracts and add up to its transit income, past nights
-never change, and an open offer's terms never change under the same id.
+night's charges are those of the stored contracts and add up to its transit income, past nights never
+change, and an open offer's terms never change under the same id.
 
 **Only tested:** signing in, the schedule, the explanations, that replies show what's stored, and that
 no reply to anyone else depends on an offer, a price or a bill, except for the balances. For offers,

@@ -151,9 +151,10 @@ routes refuse nothing else that's valid is only tested.
 
 A bill's count of the GB that had no route, which moves no money, is only tested against a plain model.
 
-**Proved of privacy:** the functions that fetch a player's offers, contracts and bills return all of
-that player's, as they're stored, and nobody else's. The one that words terms from a player's side says
-`buy_transit` only to the party that would pay. It isn't proved that every route goes through them.
+**Proved of privacy:** the functions that fetch a player's offers, contracts and bills return only that
+player's, as they're stored, and the lists of offers and contracts leave none out. The one that words
+terms from a player's side says `buy_transit` only to the party that would pay. It isn't proved that
+every route goes through them.
 
 **Checked at each change, which is refused otherwise:** a balance moves only by one bill a night, any
 night's charges are those of the stored contracts and add up to its transit income, past nights never

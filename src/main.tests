@@ -523,6 +523,54 @@ test "the explained paths add up to every link's load and every bill" with scena
   })
 }
 
+// ## Crowding
+
+// The hub is founded first, and sells transit to home and to tiny. Returns the three in that order.
+fn hub_home_and_tiny(tiny_gb: Int) -> List<TestClient> {
+  (hub, home, tiny) = (player("hub", "carrier"), player("home"), player("tiny", "content"))
+  agree(home, hub, "buy_transit", 3, 10_000)
+  agree(tiny, hub, "buy_transit", 3, tiny_gb)
+  [hub, home, tiny]
+}
+
+// What each network delivered to each of the others, in the order that they were founded.
+fn deliveries(client: TestClient, night: Int) -> List<List<Int>> {
+  names = json.decode<List<Text>>(client.get("/nights/{night}").json_at("networks"))
+  names.map(name => {
+    reply = client.get("/nights/{night}/routes/{name}")
+    List.filled_by(names.size - 1, at => reply.int_at("routes.{at}.delivered_gb"))
+  })
+}
+
+data Load is Json { from: Text, to: Text, offered_gb: Int, carried_gb: Int, is_crowded: Bool }
+
+// Each crowded link, with what it carried.
+fn crowded(client: TestClient, night: Int) -> List<Text> {
+  json.decode<List<Load>>(client.get("/nights/{night}").json_at("crowded"))
+    .map(load => "{load.from} to {load.to}: {load.carried_gb}")
+}
+
+fn load_of(client: TestClient, night: Int, from: Str, to: Str) -> Load {
+  loads = json.decode<List<Load>>(client.get("/nights/{night}/links/{from}").json_at("links"))
+  loads.first_where(load => load.from == from and load.to == to) else panic("they have a link")
+}
+
+fn profits(clients: [TestClient]) -> List<Int> {
+  clients.map(client => client.get("/bills").int_at("bills.0.profit_cents"))
+}
+
+test "traffic that one link loses takes no room on the others" with scenarios {
+  with_server(() => {
+    clients = hub_home_and_tiny(1)
+    pass_night()
+    expect deliveries(clients[0], 1) == [[8_000, 0], [6_666, 0], [0, 0]]
+    expect crowded(clients[0], 1) == ["tiny to hub: 0", "hub to tiny: 0"]
+    expect load_of(clients[0], 1, "hub", "home")
+      == Load { from: "hub", to: "home", offered_gb: 79_111, carried_gb: 8_000, is_crowded: false }
+    expect profits(clients) == [190_658, 102_662, 0]
+  })
+}
+
 // ## A whole game
 
 type Seat = Int where 0 <= it < 4

@@ -60,6 +60,11 @@ pub fn load(capacities_gb: [Size], flows: [Flow]) -> List<Lane> {
   claim every at in 0..result.size { result[at].carried_gb <= capacities_gb[at] }
   claim are_loaded_by(result, flows)
 
+  // A crowded lane is full, but for less than 1 GB for each flow over it.
+  claim every at, lane in result {
+    if lane.is_crowded() { lane.capacity_gb - lane.carried_gb < crossings(flows, at) }
+  }
+
   lanes = offer(capacities_gb, flows)
   var carried_gb = List.filled(capacities_gb.size, Size(0))
   for done, flow in flows {
@@ -136,6 +141,11 @@ proof fn same_through(flows: [Flow], lanes: [Lane], others: [Lane], at: Int) {
 // What these flows want of one lane.
 spec fn demand_gb(flows: [Flow], at: Int) -> Int {
   flows.sum(flow => flow.wanted_gb * flow.lanes.count(lane => lane == at))
+}
+
+// How many of these flows are over one lane.
+spec fn crossings(flows: [Flow], at: Int) -> Int {
+  flows.sum(flow => flow.lanes.count(lane => lane == at))
 }
 
 // Flows that want `wanted_gb` of a lane carry no more than their fraction of its capacity.

@@ -18,3 +18,26 @@ test "a lane that's exactly full loses nothing" {
 test "shares are rounded down" {
   expect load([10], List.filled(3, Flow { wanted_gb: 10, lanes: [0] }))[0].carried_gb == 9
 }
+
+// Amounts are small, so that ties and exact fits are common.
+type Gb = Int where 0 <= it <= 24
+type Position = Int where 0 <= it < 5
+
+fn flows_of(drawn: [(Gb, Set<Position>)]) -> List<Flow> {
+  drawn.map(((wanted_gb, path)) => Flow { wanted_gb, lanes: path.map(at => Size(at)) })
+}
+
+test "a flow only loses traffic to a lane on its path that's full" (
+  capacities_gb: [Gb; 5],
+  drawn: List<(Gb, Set<Position>)>,
+) {
+  flows = flows_of(drawn)
+  lanes = load(capacities_gb.map(gb => Size(gb)), flows)
+  for flow in flows {
+    expect flow.delivered_gb(lanes) == flow.wanted_gb or flow.lanes.any(at => {
+      over = flows.filter(other => other.lanes.has(at))
+      spare_gb = capacities_gb[at] - over.sum(other => other.delivered_gb(lanes))
+      lanes[at].is_crowded() and 0 <= spare_gb < over.size
+    })
+  }
+}

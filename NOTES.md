@@ -6,11 +6,6 @@ SPEC.md is a short brief, so these were decided without the owner.
   be removed. So one person can take all 200 places in two seconds, and keep them. Or they can have a
   second network pay their first $10 million in a night, and then delete it with its debt. Invitations
   would stop both. A limit on debt would only blunt the second.
-- **Should traffic that's lost still crowd the rest of its path?** Here it does, and nobody pays for it.
-  So a customer with a 1 GB link can crowd all of its provider's other links for nothing: in a trial,
-  that cost another customer 65% of a flow, on a link that was left two thirds empty. The provider's only
-  cure is to end the contract. The alternative is to count only what reaches each link, which would
-  change the bills wherever a link is crowded.
 - **Is it all right to round each share down to a whole GB?** A crowded link then wastes up to 1 GB for
   each flow, so a tiny link with many flows may carry nothing. The alternative is a smaller unit.
 - **What does a network earn, apart from transit?** The brief doesn't say, and without an income
@@ -34,10 +29,13 @@ SPEC.md is a short brief, so these were decided without the owner.
    exactly another player's income. Nothing but a bill moves my balance. I'm billed once for each night.
 5. I'm only bound by terms that I offered or accepted, and never by those of my name's last owner.
 6. No link carries more than its capacity, and my traffic is only lost to a crowded link on its path.
+   A crowded link is full, but for less than 1 GB for each flow over it, except on a night that an
+   older release ran.
 7. My prices and offers are shown only to me and the other party, and my bills only to me. Nothing
    that anyone else is sent depends on my prices, except the balances. Those can give a price away
    exactly, as README.md explains.
 8. My contracts never need more ports than my network has.
+9. A night that has been run never changes what it shows.
 
 ## Other rules that a player would notice
 - An account runs one network. Its name is 1 to 32 lower-case letters, digits or hyphens, and neither
@@ -49,7 +47,8 @@ SPEC.md is a short brief, so these were decided without the owner.
 - A customer and its provider may swap places in one new contract, if no other chain joins them.
 - No night is run while the exchange is empty. If the server was stopped over several nights, it runs just
   one when it's back. A night that can't be saved is tried again at least once a minute.
-- Nights and bills are kept for good. Paths aren't stored, but worked out again from the night's links, so
-  a release that changes the routing has to keep the old rules for old nights.
+- Nights and bills are kept for good. Paths and what each delivered aren't stored, but worked out again
+  from the night's links and their fractions, so a release that changes how has to keep the old rules for
+  old nights.
 - Deleting an account at once closes its network, ends its offers and contracts, and frees its name. Its
   balance goes with it, even a debt. Past nights and other players' bills still name it.

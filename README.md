@@ -62,8 +62,20 @@ refused.
 It tells only its customers about the rest. It prefers a route from a customer, then from a peer, and
 then from a provider. Among those it takes the fewest hops, and then the oldest neighbor.
 
-**Crowding.** Traffic doesn't go around a crowded link. The link gives every flow the same fraction of
-what it wants, and a flow delivers as much as the worst link on its path allows.
+**Crowding.** Traffic doesn't go around a crowded link, and what isn't delivered takes no room on any
+link. Each direction is shared as a link of its own, and every flow that has a route starts unsettled.
+1. A link's room is its capacity, less what settled flows deliver over it. Its fraction is that room
+   divided by what its unsettled flows want, compared exactly.
+2. The link with the smallest fraction below 1 is crowded, and so are any that tie with it. Each
+   unsettled flow over them is settled at that fraction of what it wants, rounded down to a whole GB.
+3. That's repeated until no fraction is below 1. The remaining flows deliver everything.
+
+A link's `offered_gb` is all that wanted the link, including what was lost elsewhere on its path. So it
+can be above the capacity of a link that isn't crowded: one of 10,000 GB may be offered 79,111, carry
+8,000 and lose nothing itself. Go by `is_crowded` to see where more capacity would help.
+
+A night that an older release ran still shows what it did then, when every link that was offered more
+than its capacity was crowded, and gave each flow its capacity over what it was offered.
 
 **Money.** Your subscribers pay you 10 cents for each GB of theirs that's delivered, whether they sent
 or received it. A customer pays its provider for each delivered GB that crossed their link, in either
@@ -87,7 +99,7 @@ other route but `/exchange` and `/healthz`. A refusal has an `error` code and a 
 | `DELETE /offers/:id` | Declines or withdraws an offer |
 | `GET /contracts`, `DELETE /contracts/:partner` | Lists your contracts, or ends one |
 | `GET /bills` | Your bills, newest first. It takes a `limit`, and `from`, which is the last page's `next` |
-| `GET /nights/:night` | A night's crowded links, fullest first. `:night` is a number or `last` |
+| `GET /nights/:night` | A night's crowded links, those offered the most for their capacity first. `:night` is a number or `last` |
 | `GET /nights/:night/links/:network` | The load on each of a network's links |
 | `GET /nights/:night/routes/:from` | A network's path to each of the others, and why it chose it |
 | `GET /nights/:night/routes/:from/:to` | One path hop by hop: who paid, how full the link was, and why each other neighbor lost, best first |

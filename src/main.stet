@@ -14,8 +14,10 @@
 // - A player is bound by terms that they didn't agree to, or inherits a closed network's contracts
 //   or bills. `State.rules` refuses that.
 // - A network outlives its owner's account. See the claim on `add_routes`.
-// - A link carries more than its capacity, or drops traffic without being crowded. The claims on
-//   `congestion.load` and `traffic.send` rule that out.
+// - A link carries more than its capacity, drops traffic without being crowded, or is crowded
+//   without being full. The claims on `congestion.load` and `traffic.send` rule that out.
+// - A past night changes what it shows. `State.rules` refuses to rewrite one, and its lanes keep
+//   the shares that they gave. A test opens the data of an older release.
 // - A player is shown another's prices, offers or bills. Handlers get those from access.stet, and a
 //   stored night has no prices. Balances can still give a price away (see README.md).
 

@@ -571,6 +571,56 @@ test "traffic that one link loses takes no room on the others" with scenarios {
   })
 }
 
+test "the tightest link is shared first, and the others share what that leaves" with scenarios {
+  with_server(() => {
+    clients = hub_home_and_tiny(9_000)
+    pass_night()
+    expect deliveries(clients[0], 1) == [[2_000, 2_000], [3_333, 6_666], [999, 8_000]]
+    expect crowded(clients[0], 1)
+      == ["tiny to hub: 8999", "hub to home: 10000", "home to hub: 9999"]
+    expect load_of(clients[0], 1, "hub", "tiny")
+      == Load { from: "hub", to: "tiny", offered_gb: 15_333, carried_gb: 8_666, is_crowded: false }
+    expect profits(clients) == [196_312, 139_993, 123_655]
+  })
+}
+
+test "links that tie are all crowded" with scenarios {
+  with_server(() => {
+    hub = player("hub", "carrier")
+    for name in ["east", "west"] { agree(player(name, "carrier"), hub, "buy_transit", 3, 3_333) }
+    pass_night()
+    expect deliveries(hub, 1) == List.filled(3, List.filled(2, 1_666))
+    expect crowded(hub, 1)
+      == ["east to hub: 3332", "hub to east: 3332", "west to hub: 3332", "hub to west: 3332"]
+  })
+}
+
+// The data folder of a release that saved `LaneV1`, after `hub_home_and_tiny(1)` and one night.
+const old_night = embed "../test/old-night/"
+
+test "a night that an older release ran still shows what it did" with scenarios {
+  scenarios.run(main, autostart: false, () => {
+    for (name, contents) in old_night { scenarios.write_file("data/{name}", contents) }
+    move_clock(16h)
+    start([])
+    clients = ["hub", "home", "tiny"].map(name => log_in(name))
+    home = clients[1]
+    pass_night()
+    start([])
+
+    expect deliveries(home, 1) == [[1_011, 0], [3_333, 0], [0, 0]]
+    expect crowded(home, 1)
+      == ["tiny to hub: 0", "hub to tiny: 0", "hub to home: 1011", "home to hub: 3333"]
+    expect home.get("/nights/1/routes/hub/home").json_at("steps.0.link.is_crowded") == "true"
+    expect home.get("/bills").int_at("bills.1.profit_cents") == 30_408
+
+    expect deliveries(home, 2) == [[8_000, 0], [6_666, 0], [0, 0]]
+    expect crowded(home, 2) == ["tiny to hub: 0", "hub to tiny: 0"]
+    expect profits(clients) == [190_658, 102_662, 0]
+    expect home.get("/me").int_at("balance_cents") == 133_070
+  })
+}
+
 // ## A whole game
 
 type Seat = Int where 0 <= it < 4

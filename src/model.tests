@@ -1,5 +1,5 @@
 // A slow, plain version of a night, written from README.md. It shares no logic with the real one.
-import ./congestion { Lane }
+import ./congestion
 import ./topology { Topology }
 import ./traffic { Layout, Usage }
 
@@ -40,6 +40,13 @@ pub fn heard_paths(networks: Topology, paths: [List<Size>], me: Size) -> List<Li
   heard.sorted().map(((_, _, path)) => path)
 }
 
+pub data Lane {
+  capacity_gb: Size,
+  offered_gb: Size = 0,
+  carried_gb: Size = 0,
+  is_crowded: Bool = false,
+}
+
 // `lanes` are by sender and receiver, and `paths` by destination and origin.
 pub data Outcome {
   paths: List<List<List<Size>>>,
@@ -71,19 +78,11 @@ pub fn night(layout: Layout) -> Outcome {
     }
   }
 
-  for (from, to, wanted) in trips {
-    for hop in hops(paths[to][from]) { lanes[hop].offered_gb += wanted }
-  }
-
+  routed = trips.map(((from, to, wanted)) => (wanted, hops(paths[to][from])))
+  delivered = share_out(edit lanes, routed)
   var usage = List.filled(size, Usage {})
-  for (from, to, wanted) in trips {
-    path = paths[to][from]
-    var through = wanted
-    for hop in hops(path) {
-      through = min(through, wanted * lanes[hop].capacity_gb / max(lanes[hop].offered_gb, 1))
-    }
-
-    for hop in hops(path) { lanes[hop].carried_gb += through }
+  for at, (from, to, wanted) in trips {
+    (path, through) = (paths[to][from], delivered[at])
     for end in [from, to] {
       if path.is_empty() {
         usage[end].without_route_gb += wanted
@@ -95,6 +94,53 @@ pub fn night(layout: Layout) -> Outcome {
   }
 
   Outcome { paths, lanes, usage }
+}
+
+// Takes what each flow wants and the lanes on its path. Fills in the lanes, and returns what each
+// flow delivers.
+pub fn share_out<K: Key + Copy>(edit lanes: Map<K, Lane>, flows: [(Size, List<K>)]) -> List<Size> {
+  var settled = Map<Int, Size>()
+  loop {
+    var fractions = List<(K, Size, Size)>()
+    for key, lane in lanes {
+      var room = lane.capacity_gb, unsettled = 0
+      for at, (wanted, path) in flows {
+        if not path.has(key) { continue }
+        if settled.get(at) is some(gb) { room -= gb } else { unsettled += wanted }
+      }
+
+      if room < unsettled { fractions.push((key, room, unsettled)) }
+    }
+
+    taken = fractions.filter(((_, a, b)) => fractions.all(((_, c, d)) => a * d <= c * b))
+    if taken.is_empty() { break }
+    for (key, room, unsettled) in taken {
+      lanes[key].is_crowded = true
+      for at, (wanted, path) in flows {
+        if path.has(key) and not settled.has(at) { settled[at] = wanted * room / unsettled }
+      }
+    }
+  }
+
+  delivered = List.filled_by(flows.size, at => settled.get(at) else flows[at].0)
+  for at, (wanted, path) in flows {
+    for key in path {
+      lanes[key].offered_gb += wanted
+      lanes[key].carried_gb += delivered[at]
+    }
+  }
+
+  delivered
+}
+
+// A real lane, in the model's form.
+pub fn lane_of(lane: congestion.Lane) -> Lane {
+  Lane {
+    capacity_gb: lane.capacity_gb,
+    offered_gb: lane.offered_gb,
+    carried_gb: lane.carried_gb,
+    is_crowded: lane.is_crowded(),
+  }
 }
 
 fn hops(path: [Size]) -> List<(Size, Size)> {

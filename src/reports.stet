@@ -52,7 +52,7 @@ fn lane_view(layout: Layout, from: Size, to: Size, to_is: Role, lane: Lane) -> L
   }
 }
 
-// The fullest lane is first.
+// The lane that was offered the most for its capacity is first.
 fn lane_views(night: Night) -> List<LaneView> {
   var views = List<LaneView>()
   for at, link in night.layout.links {

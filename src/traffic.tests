@@ -25,9 +25,10 @@ test "a peer only takes its own traffic" {
 
 test "what a crowded link loses is lost to both ends" {
   traffic = through_hub(:provider, 400)
-  expect traffic.lanes[2] == Lane { capacity_gb: 400, offered_gb: 800, carried_gb: 400 }
+  expect model.lane_of(traffic.lanes[2])
+    == model.Lane { capacity_gb: 400, offered_gb: 800, carried_gb: 400, is_crowded: true }
   expect traffic.usage[1] == Usage { delivered_gb: 510, lost_to_crowding_gb: 400 }
-  expect traffic.usage[0] == Usage { delivered_gb: 519, lost_to_crowding_gb: 311 }
+  expect traffic.usage[0] == Usage { delivered_gb: 530, lost_to_crowding_gb: 300 }
 }
 
 test "a network on its own has nobody to send to" {
@@ -54,8 +55,8 @@ test "a night's traffic is that of the plain model" (wanted: List<layouts.Link>,
   (traffic, expected) = (send(layout), model.night(layout))
   expect traffic.usage == expected.usage
   for at, link in layout.links {
-    expect traffic.lanes[2 * at] == expected.lanes[(link.first, link.second)]
-    expect traffic.lanes[2 * at + 1] == expected.lanes[(link.second, link.first)]
+    expect model.lane_of(traffic.lanes[2 * at]) == expected.lanes[(link.first, link.second)]
+    expect model.lane_of(traffic.lanes[2 * at + 1]) == expected.lanes[(link.second, link.first)]
   }
 }
 

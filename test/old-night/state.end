@@ -1,0 +1,2 @@
+
+2203815698 8602 8 3 7344

@@ -145,15 +145,17 @@ its network. That the two are saved together is only tested.
 that would really close a loop among the signed contracts, or one that doesn't fit the ports. That the
 routes refuse nothing else that's valid is only tested.
 
-**Proved of each night:**
+**Proved of each night that this release runs:**
 - Its map has every network, and one link for each signed contract, with that deal and capacity.
 - Each network chooses the best route that's announced to it, in the order above, and has a route
   whenever one is announced.
 - Traffic is sent along each of those routes and no others, and loads just the links on its path, in
   its own direction. Every network in the middle of a path has a customer on at least one side.
 - A flow wants its destination's share, by appetite, of what its origin sends, rounded down.
-- A flow delivers exactly its share of the worst link on its path, rounded down, and all of it if none
-  is crowded. A link carries the sum of what its flows deliver, and never more than its capacity.
+- A flow delivers the smallest fraction that a crowded link on its path gave, rounded down, and all
+  that it wants if none is crowded. A link carries the sum of what its flows deliver, and never more
+  than its capacity.
+- A crowded link is full, but for less than 1 GB for each flow over it.
 - Subscribers pay for just what's delivered by the flows that begin or end at their network, and the
   rest of those flows is what's counted as lost to crowding.
 - Every network gets a bill, and its balance moves by that bill's profit. Each transit contract is
@@ -161,7 +163,8 @@ routes refuse nothing else that's valid is only tested.
   carried both ways. There are no other charges, so between them the bills gain just what subscribers
   pay.
 
-A bill's count of the GB that had no route, which moves no money, is only tested against a plain model.
+A bill's count of the GB that had no route, which moves no money, is only tested against a plain model. So
+is that the rounds of sharing, taken together, pick just the links and fractions that the rules do.
 
 **Proved of privacy:** the functions that fetch a player's offers, contracts and bills return only that
 player's, as they're stored, and the lists of offers and contracts leave none out. The one that words
@@ -172,7 +175,8 @@ every route goes through them.
 night's charges are those of the stored contracts and add up to its transit income, past nights never
 change, and an open offer's terms never change under the same id.
 
-**Only tested:** signing in, the schedule, the explanations, that replies show what's stored, and that
-no reply to anyone else depends on an offer, a price or a bill, except for the balances. For offers,
-and prices before a night, the test finds every route by itself. For bills and prices after a night,
-it finds every GET route, but the only writes that it tries are offers.
+**Only tested:** signing in, the schedule, the explanations, that replies show what's stored, that an
+older release's nights show what they did, and that no reply to anyone else depends on an offer, a
+price or a bill, except for the balances. For offers, and prices before a night, the test finds every
+route by itself. For bills and prices after a night, it finds every GET route, but the only writes
+that it tries are offers.

@@ -1,6 +1,8 @@
 // Sharing crowded links among the traffic that wants them.
 import bytes { Bytes }
 
+part proofs/congestion
+
 // A fraction below 1: the room on a lane, over what its unsettled flows want.
 pub data Share { room_gb: Size, wanted_gb: Size } where room_gb < wanted_gb
 
@@ -38,8 +40,6 @@ pub data Flow { wanted_gb: Size, lanes: List<Size> }
 pub fn Lane.is_crowded(self) -> Bool { @share is not none }
 
 fn Share.is_below(self, other: Share) -> Bool {
-  claim result == (@room_gb * other.wanted_gb < other.room_gb * @wanted_gb)
-
   @room_gb * other.wanted_gb < other.room_gb * @wanted_gb
 }
 
@@ -98,18 +98,63 @@ pub fn load(capacities_gb: [Size], flows: [Flow]) -> List<Lane> {
   claim result.size == capacities_gb.size
   claim every at in 0..result.size { result[at].capacity_gb == capacities_gb[at] }
   claim every at in 0..result.size { result[at].carried_gb <= capacities_gb[at] }
-  claim are_loaded_by(result, flows)
-
-  // A crowded lane is full, but for less than 1 GB for each flow over it.
-  claim every at, lane in result {
-    if lane.is_crowded() { lane.capacity_gb - lane.carried_gb < crossings(flows, at) }
-  }
+  claim are_loaded_by(result, flows) and are_full_where_crowded(result, flows)
 
   var lanes = offer(capacities_gb, flows), sharing = Sharing(lanes, flows)
-  crossing = flows_by_lane(lanes.size, flows)
+
+  // The last share that was given. None of the lanes has a smaller fraction left.
+  spec var level = Share { room_gb: 0, wanted_gb: 1 }
   while sharing.tightest() is some((share, tied)) {
-    for at in tied { lanes[at].share = share }
-    sharing.settle(tied.flat_map(at => crossing[at]), share)
+    invariant sharing.flows == flows and sharing.capacities_gb == capacities_gb
+    invariant lanes.size == capacities_gb.size
+    invariant every at in 0..lanes.size {
+      lanes[at].capacity_gb == capacities_gb[at] and lanes[at].offered_gb == demand_gb(flows, at)
+    }
+
+    invariant every at in 0..lanes.size {
+      level.room_gb * sharing.waiting_gb[at] <= sharing.room_gb[at] * level.wanted_gb
+    }
+
+    invariant every at in 0..lanes.size {
+      if lanes[at].is_crowded() {
+        sharing.waiting_gb[at] == 0 and sharing.room_gb[at] < crossings(flows, at)
+      }
+    }
+
+    invariant are_settled_by(lanes, flows, sharing.settled_gb, level)
+
+    spec before = sharing
+    spec earlier = lanes
+    crowd(edit lanes, tied, share)
+    sharing.settle(tied, share)
+    prove not share.is_below(level) by {
+      prove level.room_gb * before.waiting_gb[tied[0]] <= before.room_gb[tied[0]] * level.wanted_gb
+      is_no_lower(level, share, before.room_gb[tied[0]], before.waiting_gb[tied[0]])
+    }
+
+    proof stay_settled(
+      earlier, lanes, flows, before.settled_gb, sharing.settled_gb, tied, level, share,
+    )
+    prove every at in 0..lanes.size {
+      share.room_gb * sharing.waiting_gb[at] <= sharing.room_gb[at] * share.wanted_gb
+        and sharing.room_gb[at] <= before.room_gb[at]
+        and sharing.waiting_gb[at] <= before.waiting_gb[at]
+        and if tied.has(at) {
+          sharing.waiting_gb[at] == 0 and sharing.room_gb[at] < crossings(flows, at)
+        }
+    } by {
+      round_on_lane(flows, before.settled_gb, sharing.settled_gb, tied, share, at)
+      room_is_left(
+        share,
+        before.room_gb[at],
+        before.waiting_gb[at],
+        sharing.room_gb[at],
+        sharing.waiting_gb[at],
+        crossings(flows, at),
+      )
+    }
+
+    spec level = share
   }
 
   // The flows that are still unsettled deliver everything.
@@ -118,52 +163,146 @@ pub fn load(capacities_gb: [Size], flows: [Flow]) -> List<Lane> {
     carried_gb: capacities_gb[at] - sharing.room_gb[at] + sharing.waiting_gb[at],
   })
 
-  prove every at in 0..lanes.size {
-    through_gb(flows, lanes, at) == through_gb(flows, loaded, at)
-  } by {
+  prove every at in 0..lanes.size { loaded[at].carried_gb == through_gb(flows, loaded, at) } by {
+    all_goes_through(lanes, flows, sharing.settled_gb, level, at)
     same_through(flows, lanes, loaded, at)
   }
 
   loaded
 }
 
-// The flows, partway through being settled. For each lane, `room_gb` is what the settled ones leave
-// of it, and `waiting_gb` is what the unsettled ones want.
-type Sharing { flows: [Flow], settled_gb: List<Size?>, room_gb: List<Size>, waiting_gb: List<Size> }
+// Flows that are partway through being settled. `settled_gb` is what each of them delivers. For
+// each lane, `room_gb` is what the settled ones leave of it, and `waiting_gb` is what the rest
+// want.
+type Sharing {
+  flows: [Flow],
+  settled_gb: List<Size?>,
+  crossing: List<List<Size>>,
+  capacities_gb: List<Size>,
+  room_gb: List<Size>,
+  waiting_gb: List<Size>,
+}
+  claim @settled_gb.size == @flows.size and are_flows_by_lane(@crossing, @flows)
+  claim @room_gb.size == @waiting_gb.size == @capacities_gb.size == @crossing.size
+  claim every at in 0..@room_gb.size {
+    @room_gb[at] == @capacities_gb[at] - taken_gb(@flows, @settled_gb, at)
+      and @waiting_gb[at] == unsettled_gb(@flows, @settled_gb, at)
+  }
 
 fn Sharing.new(lanes: [Lane], flows: [Flow]) -> Sharing {
   from flows
+  proved require every at in 0..lanes.size { lanes[at].offered_gb == demand_gb(flows, at) }
+  claim result.flows == flows and result.capacities_gb == lanes.map(lane => lane.capacity_gb)
+  claim every gb in result.settled_gb { gb is none }
 
+  settled_gb: List<Size?> = List.filled_by(flows.size, _ => none)
+  prove every at in 0..lanes.size {
+    taken_gb(flows, settled_gb, at) == 0
+      and unsettled_gb(flows, settled_gb, at) == demand_gb(flows, at)
+  } by {
+    none_settled(flows, settled_gb, at)
+  }
+
+  capacities_gb = lanes.map(lane => lane.capacity_gb)
   Sharing {
     flows,
-    settled_gb: List.filled_by(flows.size, _ => none),
-    room_gb: lanes.map(lane => lane.capacity_gb),
+    settled_gb,
+    crossing: flows_by_lane(lanes.size, flows),
+    capacities_gb,
+    room_gb: capacities_gb,
     waiting_gb: lanes.map(lane => lane.offered_gb),
   }
 }
 
 // The smallest fraction below 1, and every lane that has it.
 fn Sharing.tightest(self) -> (Share, List<Size>)? {
+  claim if result is some((share, tied)) {
+    @is_tightest(share, tied, @room_gb.size)
+  } else {
+    every at in 0..@room_gb.size { @room_gb[at] >= @waiting_gb[at] }
+  }
+
   var least: Share? = none, tied = List<Size>()
   for at, room_gb in @room_gb {
+    invariant if least is some(leading) {
+      @is_tightest(leading, tied, at)
+    } else {
+      tied.is_empty() and every other in 0..at { @room_gb[other] >= @waiting_gb[other] }
+    }
+
     if room_gb >= @waiting_gb[at] { continue }
     share = Share { room_gb, wanted_gb: @waiting_gb[at] }
-    if least is some(leading) and leading.is_below(share) { continue }
-    if least is some(leading) and share.is_below(leading) { tied.clear() }
-    least = share
-    tied.push(at)
+    if least is some(leading) and not share.is_below(leading) {
+      if not leading.is_below(share) { tied.push(at) }
+    } else {
+      prove every other in 0..at {
+        @waiting_gb[other] == 0
+          or share.room_gb * @waiting_gb[other] < @room_gb[other] * share.wanted_gb
+      } by {
+        stays_above(share, least, @room_gb[other], @waiting_gb[other])
+      }
+
+      least = share
+      tied = [at]
+    }
   }
 
   (try least, tied)
 }
 
-// Settles the flows at these positions at this share, unless they're settled already.
-fn Sharing.settle(edit self, positions: [Size], share: Share) {
-  for position in positions {
+// Of the lanes before `end`, none has a smaller fraction, and `tied` are just those that have this.
+spec fn Sharing.is_tightest(self, share: Share, tied: [Size], end: Int) -> Bool {
+  end <= @room_gb.size == @waiting_gb.size
+    and tied.size > 0
+    and (every at in tied { at < end })
+    and every at in 0..end {
+      share.room_gb * @waiting_gb[at] <= @room_gb[at] * share.wanted_gb
+        and tied.has(at)
+          == (@waiting_gb[at] > 0
+            and share.room_gb * @waiting_gb[at] == @room_gb[at] * share.wanted_gb)
+    }
+}
+
+fn crowd(edit lanes: List<Lane>, tied: [Size], share: Share) {
+  claim lanes.size == (old lanes).size
+  claim every at in 0..lanes.size {
+    lanes[at] == if tied.has(at) { Lane { ..(old lanes)[at], share } } else { (old lanes)[at] }
+  }
+
+  for at in tied { lanes[at].share = share }
+}
+
+// Settles each unsettled flow over these lanes at this share.
+fn Sharing.settle(edit self, tied: [Size], share: Share) {
+  claim @flows == old @flows and @capacities_gb == old @capacities_gb
+  claim is_round(@flows, old @settled_gb, @settled_gb, tied, share)
+
+  positions = tied.flat_map(at => @crossing[at])
+  prove every i in 0..@flows.size { positions.has(i) == is_over(@flows[i].lanes, tied) }
+  for done, position in positions {
+    invariant every i in 0..@flows.size {
+      if (old @settled_gb)[i] is none and positions[..done].has(i) {
+        @settled_gb[i] is some(gb) and gb == exact_share_gb(share, @flows[i].wanted_gb)
+      } else {
+        @settled_gb[i] == (old @settled_gb)[i]
+      }
+    }
+
     if @settled_gb[position] is not none { continue }
     flow = @flows[position]
     gb = share.allowed_gb(flow.wanted_gb)
+    spec before = @settled_gb
     @settled_gb[position] = gb
+    prove every at: Int {
+      taken_gb(@flows, @settled_gb, at)
+          == taken_gb(@flows, before, at) + gb * flow.lanes.count(lane => lane == at)
+        and unsettled_gb(@flows, @settled_gb, at)
+          == unsettled_gb(@flows, before, at)
+            - flow.wanted_gb * flow.lanes.count(lane => lane == at)
+    } by {
+      one_settled(@flows, before, @settled_gb, position, gb, at)
+    }
+
     add_along(edit @room_gb, flow.lanes, -gb)
     add_along(edit @waiting_gb, flow.lanes, -flow.wanted_gb)
   }
@@ -171,9 +310,24 @@ fn Sharing.settle(edit self, positions: [Size], share: Share) {
 
 // The positions of the flows over each lane.
 fn flows_by_lane(lane_count: Size, flows: [Flow]) -> List<List<Size>> {
+  claim result.size == lane_count and are_flows_by_lane(result, flows)
+
   var crossing = List.filled(lane_count, List<Size>())
   for position, flow in flows {
-    for at in flow.lanes { crossing[at].push(position) }
+    invariant crossing.size == lane_count and are_flows_by_lane(crossing, flows[..position])
+
+    spec before = crossing
+    for done, at in flow.lanes {
+      invariant crossing.size == lane_count and every i in 0..done { flow.lanes[i] < lane_count }
+      invariant every lane in 0..lane_count {
+        every i: Size {
+          crossing[lane].has(i)
+            == (before[lane].has(i) or (i == position and flow.lanes[..done].has(lane)))
+        }
+      }
+
+      crossing[at].push(position)
+    }
   }
 
   crossing
@@ -184,6 +338,13 @@ pub spec fn are_loaded_by(lanes: [Lane], flows: [Flow]) -> Bool {
   every at in 0..lanes.size {
     lanes[at].offered_gb == demand_gb(flows, at)
       and lanes[at].carried_gb == through_gb(flows, lanes, at)
+  }
+}
+
+// A crowded lane is full, but for less than 1 GB for each flow over it.
+pub spec fn are_full_where_crowded(lanes: [Lane], flows: [Flow]) -> Bool {
+  every at, lane in lanes {
+    if lane.is_crowded() { lane.capacity_gb - lane.carried_gb < crossings(flows, at) }
   }
 }
 

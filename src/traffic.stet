@@ -1,5 +1,5 @@
 // One night's traffic: what each network wants to send to each other, and how much gets there.
-import ./congestion { Flow, Lane, are_loaded_by, least_share_gb }
+import ./congestion { Flow, Lane, are_full_where_crowded, are_loaded_by, least_share_gb }
 import ./routing { Routes, is_paid_for }
 import ./topology { Role, Topology, is_same_pair, opposite }
 
@@ -147,6 +147,7 @@ pub spec fn Traffic.runs_on(self, layout: Layout) -> Bool {
       lane.carried_gb <= lane.capacity_gb == layout.links[at / 2].capacity_gb
     })
     and are_loaded_by(@lanes, @flows)
+    and are_full_where_crowded(@lanes, @flows)
     and every flow in @flows { layout.is_paid_walk(flow.lanes) }
 }
 

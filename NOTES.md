@@ -1,22 +1,7 @@
 # Notes
 
 ## Open questions
-SPEC.md is a short brief, so these were decided without the owner.
-- **Should anyone be able to join?** Here they can, with as many accounts as they like, and nobody can
-  be removed. So one person can take all 200 places in two seconds, and keep them. Or they can have a
-  second network pay their first $10 million in a night, and then delete it with its debt. Invitations
-  would stop both. A limit on debt would only blunt the second.
-- **Is it all right to round each share down to a whole GB?** A crowded link then wastes up to 1 GB for
-  each flow, so a tiny link with many flows may carry nothing. The alternative is a smaller unit.
-- **What does a network earn, apart from transit?** The brief doesn't say, and without an income
-  nobody would want to connect. Here its own subscribers pay it for the traffic that gets through.
-- **Should price affect a route?** Here it doesn't. After the brief's order come the fewest hops,
-  and then the neighbor that was founded first. So explaining a path gives away nobody's prices.
-- **Should prices be secret?** Here they aren't shown to others, but the standings show exact balances,
-  and most prices can be worked out from those. Real secrecy would mean hiding other players' balances,
-  which changes the game.
-- **Can a network go bankrupt?** Here it can't. A balance is a score, and may be negative, so that
-  every transit charge is always paid in full.
+None.
 
 ## Rules that must always hold
 1. My network never carries traffic between two others unless one of the two neighbors that it
@@ -36,15 +21,24 @@ SPEC.md is a short brief, so these were decided without the owner.
    exactly, as README.md explains.
 8. My contracts never need more ports than my network has.
 9. A night that has been run never changes what it shows.
+10. One invitation founds at most one network, ever. While `INVITATIONS` is set, no network is founded
+    without one.
+11. No reply, log or startup message shows an invitation's code.
 
 ## Other rules that a player would notice
 - An account runs one network. Its name is 1 to 32 lower-case letters, digits or hyphens, and neither
   that nor its kind can change.
+- Founding uses a code up for good, even if the network closes, or the code leaves the list and returns.
+  A refused founding uses up nothing, and nor does one while `INVITATIONS` is unset.
+- `not_invited` comes after every other refusal. An `invitation` that isn't text counts as an unlisted code.
+- A space or an empty item makes `INVITATIONS` malformed, and so does a comma at its end.
 - An offer's message is at most 500 bytes.
 - An offer stays open until it's accepted, dropped or replaced. It reserves no ports, and is checked for
   ports and loops both when it's made and when it's accepted. One that's refused then stays open.
 - Either party may end a contract at once, at no cost. A night uses the contracts that stand when it's run.
 - A customer and its provider may swap places in one new contract, if no other chain joins them.
+- Price never picks a route.
+- Nobody goes bankrupt. A balance is a score, and may be negative, so every transit charge is paid in full.
 - No night is run while the exchange is empty. If the server was stopped over several nights, it runs just
   one when it's back. A night that can't be saved is tried again at least once a minute.
 - Nights and bills are kept for good. Paths and what each delivered aren't stored, but worked out again

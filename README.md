@@ -13,6 +13,39 @@ them. You come back to a bill, the links that were crowded, and the reason for e
 `HOST` and `PORT` (127.0.0.1 and 8080), and keeps its data in the folder `DATA` (data). To serve it
 under a domain name, list that in `HOSTS`.
 
+**Cap its memory** with `STET_MEMORY`, as in `STET_MEMORY=1G tmp/main`. Otherwise it may use all that
+the machine or its container has, and anyone can make it store more by signing up. At three quarters
+of the cap, it refuses writes that add data, with 507. In a container, set it to two thirds of the
+container's limit.
+
+**Back up before you upgrade.** Stop the server, and copy the whole `DATA` folder. A new release may
+convert the data as it starts, and the one before then refuses it, so that copy is the only way back.
+Restoring it loses all that came after, including which invitations were used, so take those off the list.
+
+## Who may play
+
+Without `INVITATIONS`, the exchange is open, and anyone who can reach it may found a network for each
+account that they sign up. Nobody can be removed. So one person can take all 200 places in seconds,
+and lock everyone else out. Or they can have a throwaway network pay their real one millions of dollars
+in a night, and then delete it with its debt.
+
+To choose who plays, make a random code for each player, and list them with commas and no spaces:
+
+```sh
+for player in ann bo cy; do echo "$player $(openssl rand -hex 16)"; done >> ~/codes.txt
+INVITATIONS=$(cut -d' ' -f2 ~/codes.txt | paste -sd, -) tmp/main
+```
+
+- A code is 12 to 64 ASCII letters, digits or hyphens, and is matched exactly. The server doesn't
+  start if the list is empty or malformed. It doesn't limit guesses, so don't make codes up by hand.
+- Send each player one code, in private. They give it as `invitation` in `POST /networks`. Someone with
+  two codes can still run a throwaway network.
+- A code founds one network, ever, so a player who leaves needs a new one to come back. A code that's
+  missing, unlisted or used gets 403 `not_invited`.
+- To add a code, or withdraw one that's unused, change the list and restart. Keep your own record of who
+  has which, since the server never shows a code.
+- Networks that exist play on, whatever the list says. Signing up and watching need no code.
+
 ## A first game
 
 ```sh
@@ -91,7 +124,7 @@ other route but `/exchange` and `/healthz`. A refusal has an `error` code and a 
 | `POST /join`, `POST /login` | Takes a `name` and a `password`, and returns a `token` |
 | `POST /logout`, `DELETE /me` | Ends the session, or deletes the account and closes its network. That may ask for the `password` |
 | `GET /exchange` | The kinds of network, and when the next night is. A time in the past means that it's late, and may be run at any moment |
-| `POST /networks` | Founds your network, with a `name` and a `kind` |
+| `POST /networks` | Founds your network, with a `name`, a `kind` and, if the host asks for one, an `invitation` |
 | `GET /networks`, `GET /networks/:name`, `GET /me` | The standings, or one network, with its balance, neighbors and free ports |
 | `POST /offers` | Offers `terms`, worded from your side, `to` a network, with an optional `message`. It replaces any open offer between you, so it's also how to counter |
 | `GET /offers` | The offers that you've sent and received, each with `your_terms` |
@@ -137,6 +170,11 @@ The proofs take the store's word for what it reads and saves, and say nothing of
 - Offers and contracts are between two networks that exist. A closed network leaves none behind, and
   the number that its bills are kept under is never given out again.
 - The exchange never grows past 200 networks.
+- An invitation is only marked as used along with a new network, and then stays so.
+
+**Proved of invitations:** when there's a list, the check passes just a code that's on it and unused,
+going by its SHA-256, and marks it as used. With no list, it passes anything and marks nothing. That
+founding goes through the check, how the list is read, and that no code is shown are only tested.
 
 **Proved of leaving:** no route or job deletes an account without first running the step that closes
 its network. That the two are saved together is only tested.

@@ -6,5 +6,6 @@ limits src/main.stet
   may read $BACKUP_SENT
   // `including` lets an operator link a subfolder to another disk, which they name in MORE_DATA.
   may edit ($DATA or data) including $MORE_DATA
+  only src/invitations may use settings.Secret.expose
   // A change that used this would be left out of the proofs in `State.rules`.
   nobody may use saved_state.Tx.skip_proof

@@ -13,6 +13,10 @@
 //   See the claims on `nights.run` and `billing.bills`, and `State.rules`.
 // - A player is bound by terms that they didn't agree to, or inherits a closed network's contracts
 //   or bills. `State.rules` refuses that.
+// - A network is founded uninvited, or two with one invitation. See the claim on
+//   `Invitations.use_up`. `State.rules` proves that a used one stays used.
+// - An invitation's code is shown. package.stet lets only invitations.stet read the host's list,
+//   and nothing keeps more than a code's hash.
 // - A network outlives its owner's account. See the claim on `add_routes`.
 // - A link carries more than its capacity, drops traffic without being crowded, or is crowded
 //   without being full. The claims on `congestion.load` and `traffic.send` rule that out.
@@ -35,6 +39,7 @@ import server/saved_state_disk
 import ./accounts
 import ./bills
 import ./contracts
+import ./invitations { Invitations }
 import ./networks
 import ./nights { Schedule }
 import ./offers
@@ -74,6 +79,7 @@ fn main() {
   host = settings.host("HOST") else "127.0.0.1"
   port = settings.port("PORT") else 8080
   schedule = Schedule.from_settings()
+  invited = Invitations.from_settings()
 
   http_config = http.Config {
     max_body: 65_536,
@@ -83,7 +89,8 @@ fn main() {
   // Check the settings first, since opening the data may upgrade it, and that can't be undone.
   http_config.validate(host)
   with saved_state.Store = saved_state_disk.open(database),
-      settings.Given = settings.give(schedule) {
+      settings.Given = settings.give(schedule),
+      settings.Given = settings.give(invited) {
     cores.each(config.core_count(port), _ => {
       http.serve(
         host,

@@ -63,6 +63,137 @@ test "an old session needs the password to delete the account" with scenarios {
   })
 }
 
+// ## Invitations
+
+const first_code = "first-code-0001"
+const second_code = "second-code-0002"
+const third_code = "third-code-0003"
+
+fn with_two_codes(scenario: fn()) {
+  scenarios.run(main, settings: ["INVITATIONS={first_code},{second_code}"], scenario)
+}
+
+fn found_with(client: TestClient, name: Str, code: Str) -> scenarios.Reply {
+  body = json.object().put("name", name).put("kind", "access").put("invitation", code)
+  client.post("/networks", body.finish())
+}
+
+fn is_uninvited(reply: scenarios.Reply) -> Bool { is_refused(reply, 403, "not_invited") }
+
+test "founding takes a listed code that's unused, and a refusal uses none up" with scenarios {
+  with_two_codes(() => {
+    (ann, bo) = (sign_up("ann"), sign_up("bo"))
+    missing = found(ann, "homenet", "access")
+    expect is_uninvited(missing) and missing.text_at("message").contains("ask the host")
+    for code in ["FIRST-CODE-0001", "", " {first_code}"[..], "{first_code},{second_code}"[..]] {
+      expect found_with(ann, "homenet", code).body == missing.body
+    }
+
+    expect is_uninvited(ann.post("/networks", `{"name":"homenet","kind":"access","invitation":1}`))
+    expect found_with(ann, "homenet", first_code).status() == 201
+    expect bo.get("/networks").int_at("networks.size") == 1
+
+    used = found_with(bo, "flix", first_code)
+    expect used.status() == 403 and used.body == missing.body
+    for code in [first_code, second_code, third_code] {
+      expect is_refused(found_with(bo, "homenet", code), 409, "name_taken")
+      expect is_refused(found_with(ann, "second", code), 409, "has_network")
+      expect found_with(bo, "Flix", code).status() == 400
+    }
+
+    expect found_with(bo, "flix", second_code).status() == 201
+  })
+}
+
+test "a code stays used after its network has closed, and after it has left the list"
+    with scenarios {
+  with_two_codes(() => {
+    (ann, bo, cy, di) = (sign_up("ann"), sign_up("bo"), sign_up("cy"), sign_up("di"))
+    expect found_with(ann, "homenet", first_code).status() == 201
+    expect found_with(bo, "flix", second_code).status() == 201
+    expect ann.delete("/me").status() == 204
+    pass_night()
+    start(["INVITATIONS={third_code}"])
+    pass_night()
+    start(["INVITATIONS={first_code},{second_code},{third_code},{third_code}"])
+    expect is_uninvited(found_with(cy, "cy", first_code))
+
+    replies = simulate(only: [], () => tasks.map_index(2, i => {
+      found_with(if i == 0 { cy } else { di }, "net{i}", third_code)
+    }))
+
+    expect replies.map(reply => reply.status()).sorted() == [201, 403]
+    pass_night()
+    expect bo.get("/bills").int_at("bills.size") == 3
+  })
+}
+
+test "whatever fails during a founding, its code is used up just when its network is saved"
+    with scenarios {
+  set_time_limit(120s)
+  with_two_codes(() => {
+    (ann, bo) = (sign_up("ann"), sign_up("bo"))
+    simulate(() => { _ = found_with(ann, "ann", first_code) })
+    expect becomes_true(
+      5m,
+      () => found_with(bo, "bo", first_code).end is :status(201) | :status(403),
+    )
+    expect bo.get("/networks").int_at("networks.size") == 1
+  })
+}
+
+test "an open exchange ignores an invitation, and leaves it unused" with scenarios {
+  with_server(() => {
+    expect found_with(sign_up("ann"), "ann", first_code).status() == 201
+    bo = player("bo")
+    odd = sign_up("di").post("/networks", `{"name":"di","kind":"access","invitation":[1]}`)
+    expect odd.status() == 201
+
+    start(["INVITATIONS={first_code}"])
+    cy = sign_up("cy")
+    expect found_with(cy, "cy", first_code).status() == 201
+    agree(bo, cy, "peer")
+  })
+}
+
+// test/empty-invitations.sh tries the empty list.
+test "a list of codes that's malformed stops the server" with scenarios {
+  list = each(",", "short", "first-code-0001,short", "first-code-0001,")
+  scenarios.run(main, autostart: false, settings: ["INVITATIONS={list}"], () => {
+    ran = scenarios.run_command("")
+    expect ran.exit_code == 2 and ran.stderr.contains("INVITATIONS")
+    expect not (ran.stdout + ran.stderr).contains(first_code)
+  })
+}
+
+test "no reply, log or file has a code" with scenarios {
+  with_two_codes(() => {
+    since = scenarios.checkpoint()
+    start([])
+    (ann, bo) = (sign_up("ann"), sign_up("bo"))
+    var replies: List<scenarios.Reply> = [
+      found_with(ann.with_header("idempotency-key", "once"), "homenet", first_code),
+      found_with(bo, "flix", first_code),
+      found_with(bo, "flix", third_code),
+      found_with(bo, "homenet", second_code),
+      found_with(bo, "Flix", second_code),
+      bo.post("/networks", `{"name":"flix","kind":"access","invitation":["second-code-0002"]}`),
+    ]
+
+    pass_night()
+    for (method, pattern) in scenarios.served_routes() {
+      if method != "GET" { continue }
+      replies += scenarios.fill_in_path(pattern, ["homenet", "1"]).map(path => ann.get(path))
+    }
+
+    expect replies[0].status() == 201 and scenarios.count_writes_containing("homenet") > 0
+    for code in [first_code, second_code, third_code] {
+      expect not replies.any(reply => reply.contains(code)) and not since.output().contains(code)
+      expect since.places_reached(code).is_empty() and scenarios.count_writes_containing(code) == 0
+    }
+  })
+}
+
 // ## Offers
 
 test "each party sees an offer from its own side, and a counter-offer replaces it" with scenarios {
@@ -861,7 +992,8 @@ test "the balances and loads give away the price of a network's only link" with 
 // ## Every route
 
 fn set_up_customer(name: Str) -> Customer {
-  (owner, spare, partner) = (player(name), log_in(name), player("{name}-partner", "carrier"))
+  (owner, spare, partner) = (sign_up(name), log_in(name), player("{name}-partner", "carrier"))
+  expect found_with(owner, name, "{name}-invitation").status() == 201
   password = json.object().put("password", "{name}-quitter password").finish()
   expect player("{name}-quitter", "content").call("DELETE", "/me", password).status() == 204
   agree(partner, spare, "peer")

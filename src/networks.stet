@@ -1,9 +1,11 @@
 // Founding a network, and looking at the others.
 import error
 import json { Json }
+import settings
 import server/http { Created, Reply, Request, Response, SignedIn }
 import server/verbs { Verbs }
 import ./access
+import ./invitations { Invitations }
 import ./kinds { Kind }
 import ./state { database, max_networks, Name, Network, State }
 import ./topology { Role }
@@ -62,9 +64,11 @@ fn show_own(caller: SignedIn<Text>, request: Request) -> NetworkView {
   database.read(request, state => view(state, access.player(state, caller.id).name))
 }
 
-data NewNetwork is Json { name: Name, kind: Kind }
+// `invitation` may be any JSON, so that an open exchange ignores it whatever it is.
+data NewNetwork is Json { name: Name, kind: Kind, invitation: json.RawJson? }
 
 fn found(caller: SignedIn<Text>, request: Request, new: NewNetwork) -> Response {
+  code = if new.invitation is some(sent) { json.try_decode<Text>(sent.text()) } else { none }
   database.write(request, caller, (state, tx) => {
     if state.networks.find(it => it.owner, tx.user_id) is not none {
       fail error.conflict("you already run a network", code: "has_network")
@@ -83,6 +87,7 @@ fn found(caller: SignedIn<Text>, request: Request, new: NewNetwork) -> Response 
 
     if state.day_began is none { state.day_began = tx.now }
     state.networks_founded += 1
+    settings.Given<Invitations>.get().use_up(edit state, code)
     network = Network { owner: tx.user_id, kind: new.kind, seniority: state.networks_founded }
     state.networks.insert(new.name, network)
     Created(view(state, new.name)).respond()

@@ -65,10 +65,15 @@ pub data Night { ran_at: Moment, layout: Layout, lanes: List<Lane> }
 // A bill, and the balance that it left.
 pub data Statement { bill: Bill, balance_cents: Int }
 
+// The SHA-256 of an invitation's code.
+pub type CodeHash = [u8; 32]
+
 pub type State {
   // by name
   pub networks: store.Table<Text, Network, store.InMemory, NetworkIndexes> = store.Table(),
   pub networks_founded: Int = 0,
+  // the seniority of the network that each invitation founded
+  pub used_codes: store.Table<CodeHash, Int> = store.Table(),
   pub offers: store.Table<Pair, Offer, store.InMemory, OfferIndexes> = store.Table(),
   pub contracts: Contracts = store.Table(),
   pub last_night: Int = 0,
@@ -235,6 +240,7 @@ pub fn State.remove_member(edit self, edit tx: Tx, _member_id: Str) {
   State {
     networks: _,
     networks_founded: _,
+    used_codes: _,
     offers: _,
     contracts: _,
     last_night: _,
@@ -292,6 +298,7 @@ pub State is saved_state.Stored {
     State {
       networks,
       networks_founded,
+      used_codes,
       offers,
       contracts,
       last_night,
@@ -322,6 +329,16 @@ pub State is saved_state.Stored {
 
     kept_seniority_is_new = tx.keeps_rule("a seniority is never reused", seniority_is_new)
     proved require kept_seniority_is_new
+
+    stay_used = used_codes.all_changes(before.used_codes, (_, was, now) => {
+      was is none
+        and now is some(seniority)
+        and before.networks_founded < seniority <= networks_founded
+    })
+
+    kept_stay_used =
+      tx.keeps_rule("only a founding uses up an invitation, and that's for good", stay_used)
+    proved require kept_stay_used
 
     has_room = networks.size() <= max(before.networks.size(), max_networks)
     kept_has_room = tx.keeps_rule("the exchange isn't overfilled", has_room)

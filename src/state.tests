@@ -46,6 +46,26 @@ test "a seniority is never reused, even after its network has closed" {
   expect broken_rule(state, "", it => { it.networks_founded -= 1 }).contains("never reused")
 }
 
+test "only a founding uses up an invitation, and it stays used" {
+  var state = sample()
+  hash: CodeHash = [7; 32]
+  expect broken_rule(state, "di", it => {
+    add_network(edit it, "di")
+    it.used_codes.put(hash, 4)
+  }) == ""
+
+  for seniority in [3, 4] {
+    expect broken_rule(state, "di", it => it.used_codes.put(hash, seniority)).contains("invitation")
+  }
+
+  state.used_codes.put(hash, 3)
+  expect broken_rule(state, "cy", it => it.used_codes.remove(hash)).contains("invitation")
+  expect broken_rule(state, "di", it => {
+    add_network(edit it, "di")
+    it.used_codes.put(hash, 4)
+  }).contains("invitation")
+}
+
 test "the exchange holds 200 networks" {
   var state = State {}
   for number in 0..199 { add_network(edit state, "n{number}") }

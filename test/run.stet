@@ -1,9 +1,10 @@
 // Runs the built server with a full exchange: first as one chain of providers, which has the
-// longest paths, and then with a contract between every two networks. It prints how long each part
-// takes.
+// longest paths, and then with a contract between every two networks, which has the most crowded
+// links. It prints how long each part takes.
 import exec
 import json { Json }
 import settings
+import system
 import tasks
 import web
 
@@ -22,8 +23,12 @@ data Bill is Json {
 data Bills is Json { bills: List<Bill> }
 data Route is Json { path: List<Text> }
 data Explanation is Json { route: Route }
+data Load is Json { capacity_gb: Int, carried_gb: Int }
+data Summary is Json { crowded: List<Load> }
 data NextNight is Json { night: Int }
 data Exchange is Json { next_night: NextNight }
+
+fn code(number: Int) -> Text { number.zero_pad(64) }
 
 // Starts the server, and waits until it says that it's ready.
 fn start(is_fast: Bool) -> exec.Child {
@@ -31,7 +36,13 @@ fn start(is_fast: Bool) -> exec.Child {
   options = exec.Start {
     output: :pipe,
     overrides: exec.any_environment(),
-    settings: [exec.EnvVar { name: "NIGHT_EVERY", value: if is_fast { "3s" } else { "24h" } }],
+    settings: [
+      exec.EnvVar { name: "NIGHT_EVERY", value: if is_fast { "3s" } else { "24h" } },
+      exec.EnvVar {
+        name: "INVITATIONS",
+        value: system.any_setting(List.filled_by(size, code).join(",")),
+      },
+    ],
   }
 
   :started(server) = exec.start(program, options) else panic("the server didn't start")
@@ -49,13 +60,21 @@ fn sign_up(number: Int) -> web.Client {
 
 // Returns the reply's status.
 fn found(api: web.Client, number: Int) -> Int {
-  body = json.object().put("name", "n{number}").put("kind", "carrier")
+  body =
+    json.object().put("name", "n{number}").put("kind", "carrier").put("invitation", code(number))
   api.send("/networks", web.Request { method: "POST", body: :json(body.finish()) }).status()
     else panic("the server didn't answer")
 }
 
-fn agree(players: [web.Client], proposer: Int, partner: Int, deal: Str, price: Int) {
-  terms = json.object().put("deal", deal).put("cents_per_gb", price).put("capacity_gb", 3_000)
+fn agree(
+  players: [web.Client],
+  proposer: Int,
+  partner: Int,
+  deal: Str,
+  price: Int,
+  gb: Int = 3_000,
+) {
+  terms = json.object().put("deal", deal).put("cents_per_gb", price).put("capacity_gb", gb)
   body = json.object().put("to", "n{partner}").object("terms", terms)
   id = players[proposer].post_json<Offered>("/offers", body.finish()).id
   _ = players[partner].post("/offers/{id}/accept", :json("\{}"))
@@ -93,7 +112,14 @@ fn check_night(players: [web.Client], longest_path: Int) {
   if net_cents != 0 { panic("transit charges don't match incomes") }
   api = players[0]
   timed("standings", () => { _ = api.get("/networks") })
-  timed("crowded links", () => { _ = api.get("/nights/last") })
+  timed("crowded links", () => {
+    crowded = api.get_json<Summary>("/nights/last").crowded
+    if crowded.is_empty() { panic("no link is crowded") }
+    if crowded.any(load => load.carried_gb > load.capacity_gb) {
+      panic("a link carries more than its capacity")
+    }
+  })
+
   timed("one network's links", () => { _ = api.get("/nights/last/links/n0") })
   timed("one network's routes", () => { _ = api.get("/nights/last/routes/n0") })
   timed("one explanation", () => {
@@ -116,7 +142,10 @@ fn main() {
 
   timed("peering everyone else", () => {
     _ = tasks.map_index(size, 32, one => {
-      for other in one + 2..size { agree(players, one, other, "peer", 0) }
+      // Each network wants to send 50 GB to each other.
+      for other in one + 2..size {
+        agree(players, one, other, "peer", 0, 1 + (one + other) % 60)
+      }
     })
   })
 

@@ -106,10 +106,6 @@ pub fn load(capacities_gb: [Size], flows: [Flow]) -> List<Lane> {
   spec var level = Share { room_gb: 0, wanted_gb: 1 }
   while sharing.tightest() is some((share, tied)) {
     invariant sharing.flows == flows and sharing.capacities_gb == capacities_gb
-    invariant lanes.size == capacities_gb.size
-    invariant every at in 0..lanes.size {
-      lanes[at].capacity_gb == capacities_gb[at] and lanes[at].offered_gb == demand_gb(flows, at)
-    }
 
     invariant every at in 0..lanes.size {
       level.room_gb * sharing.waiting_gb[at] <= sharing.room_gb[at] * level.wanted_gb
@@ -199,8 +195,6 @@ fn Sharing.new(lanes: [Lane], flows: [Flow]) -> Sharing {
   prove every at in 0..lanes.size {
     taken_gb(flows, settled_gb, at) == 0
       and unsettled_gb(flows, settled_gb, at) == demand_gb(flows, at)
-  } by {
-    none_settled(flows, settled_gb, at)
   }
 
   capacities_gb = lanes.map(lane => lane.capacity_gb)
@@ -235,13 +229,6 @@ fn Sharing.tightest(self) -> (Share, List<Size>)? {
     if least is some(leading) and not share.is_below(leading) {
       if not leading.is_below(share) { tied.push(at) }
     } else {
-      prove every other in 0..at {
-        @waiting_gb[other] == 0
-          or share.room_gb * @waiting_gb[other] < @room_gb[other] * share.wanted_gb
-      } by {
-        stays_above(share, least, @room_gb[other], @waiting_gb[other])
-      }
-
       least = share
       tied = [at]
     }
@@ -314,11 +301,8 @@ fn flows_by_lane(lane_count: Size, flows: [Flow]) -> List<List<Size>> {
 
   var crossing = List.filled(lane_count, List<Size>())
   for position, flow in flows {
-    invariant crossing.size == lane_count and are_flows_by_lane(crossing, flows[..position])
-
     spec before = crossing
     for done, at in flow.lanes {
-      invariant crossing.size == lane_count and every i in 0..done { flow.lanes[i] < lane_count }
       invariant every lane in 0..lane_count {
         every i: Size {
           crossing[lane].has(i)

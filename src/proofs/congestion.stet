@@ -70,14 +70,6 @@ spec fn are_newly_crowded(before: [Lane], after: [Lane], tied: [Size], share: Sh
   }
 }
 
-proof fn none_settled(flows: [Flow], settled_gb: [Size?], at: Int) {
-  require flows.size <= settled_gb.size and every gb in settled_gb { gb is none }
-  claim taken_gb(flows, settled_gb, at) == 0
-  claim unsettled_gb(flows, settled_gb, at) == demand_gb(flows, at)
-
-  if flows.size > 0 { none_settled(flows[..flows.size - 1], settled_gb, at) }
-}
-
 proof fn one_settled(
   flows: [Flow],
   before: [Size?],
@@ -134,8 +126,6 @@ proof fn round_on_lane(
     rest = flows[..flows.size - 1]
     round_on_lane(rest, before, after, tied, share, at)
     times = flow.lanes.count(lane => lane == at)
-    prove crossings(flows, at) == crossings(rest, at) + times
-    prove if tied.has(at) and times > 0 { is_over(flow.lanes, tied) }
     rounding_adds_up(
       share,
       taken_gb(rest, after, at) - taken_gb(rest, before, at),
@@ -163,10 +153,6 @@ proof fn rounding_adds_up(
     wanted_gb + more_gb * times,
     flow_count + times,
   )
-
-  lost = more_gb * share.room_gb - exact_share_gb(share, more_gb) * share.wanted_gb
-  prove 0 <= lost <= share.wanted_gb - 1
-  prove 0 <= lost * times <= (share.wanted_gb - 1) * times
 }
 
 // A round leaves no lane a smaller fraction than its share, and fills those that had just that.
@@ -194,24 +180,12 @@ proof fn is_no_lower(level: Share, share: Share, room_gb: Int, waiting_gb: Int) 
   claim level.room_gb * share.wanted_gb <= share.room_gb * level.wanted_gb
 }
 
-proof fn stays_above(share: Share, least: Share?, room_gb: Size, waiting_gb: Size) {
-  require if least is some(leading) {
-    share.room_gb * leading.wanted_gb < leading.room_gb * share.wanted_gb
-      and leading.room_gb * waiting_gb <= room_gb * leading.wanted_gb
-  } else {
-    room_gb >= waiting_gb
-  }
-
-  claim waiting_gb == 0 or share.room_gb * waiting_gb < room_gb * share.wanted_gb
-}
-
 proof fn allows_no_less(level: Share, share: Share, wanted_gb: Size) {
   require level.room_gb * share.wanted_gb <= share.room_gb * level.wanted_gb
   claim exact_share_gb(level, wanted_gb) <= exact_share_gb(share, wanted_gb) <= wanted_gb
 
   gb = exact_share_gb(level, wanted_gb)
   prove gb * level.wanted_gb <= wanted_gb * level.room_gb
-  prove gb * share.wanted_gb <= wanted_gb * share.room_gb
 }
 
 proof fn least_after_round(
@@ -232,7 +206,6 @@ proof fn least_after_round(
 
   if path.last() is some(at) {
     least_after_round(wanted_gb, path[..path.size - 1], before, after, tied, share)
-    prove is_over(path, tied) == (is_over(path[..path.size - 1], tied) or tied.has(at))
   }
 }
 

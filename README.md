@@ -170,7 +170,7 @@ The proofs take the store's word for what it reads and saves, and say nothing of
 - Offers and contracts are between two networks that exist. A closed network leaves none behind, and
   the number that its bills are kept under is never given out again.
 - The exchange never grows past 200 networks.
-- An invitation is only marked as used along with a new network, and then stays so.
+- An invitation that's marked as used stays so.
 
 **Proved of invitations:** when there's a list, the check passes just a code that's on it and unused,
 going by its SHA-256, and marks it as used. With no list, it passes anything and marks nothing. That

@@ -106,7 +106,6 @@ pub fn load(capacities_gb: [Size], flows: [Flow]) -> List<Lane> {
   spec var level = Share { room_gb: 0, wanted_gb: 1 }
   while sharing.tightest() is some((share, tied)) {
     invariant sharing.flows == flows and sharing.capacities_gb == capacities_gb
-
     invariant every at in 0..lanes.size {
       level.room_gb * sharing.waiting_gb[at] <= sharing.room_gb[at] * level.wanted_gb
     }
@@ -168,8 +167,8 @@ pub fn load(capacities_gb: [Size], flows: [Flow]) -> List<Lane> {
 }
 
 // Flows that are partway through being settled. `settled_gb` is what each of them delivers. For
-// each lane, `room_gb` is what the settled ones leave of it, and `waiting_gb` is what the rest
-// want.
+// each lane, `crossing` has the positions of the flows over it, `room_gb` is what the settled ones
+// leave of it, and `waiting_gb` is what the rest want.
 type Sharing {
   flows: [Flow],
   settled_gb: List<Size?>,

@@ -128,6 +128,18 @@ test "a code stays used after its network has closed, and after it has left the 
   })
 }
 
+test "of three who send one code at once, one founds a network" with scenarios {
+  with_two_codes(() => {
+    clients = ["ann", "bo", "cy"].map(name => sign_up(name))
+    statuses = simulate(only: [], () => tasks.map_index(3, i => {
+      found_with(clients[i], "net{i}", first_code).status()
+    }))
+
+    expect statuses.sorted() == [201, 403, 403]
+    expect clients[0].get("/networks").int_at("networks.size") == 1
+  })
+}
+
 test "whatever fails during a founding, its code is used up just when its network is saved"
     with scenarios {
   set_time_limit(120s)

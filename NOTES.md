@@ -6,8 +6,9 @@ None.
 ## Rules that must always hold
 1. My network never carries traffic between two others unless one of the two neighbors that it
    passes between is my paying customer.
-2. My traffic goes through a customer if it can, or else a peer, and only then a provider. The
-   explanation that I'm shown is of the path that it really took.
+2. My traffic goes through a customer if one announces a route, or else a peer, and only then a
+   provider, whatever my policy says. The explanation that I'm shown is of the path that it really
+   took, under that night's policies.
 3. No network is ever its own provider, however long the chain. A contract that would do that is
    refused.
 4. Every transit charge on my bill is the price that I agreed, for what that link carried, and is
@@ -20,10 +21,15 @@ None.
    that anyone else is sent depends on my prices, except the balances. Those can give a price away
    exactly, as README.md explains.
 8. My contracts never need more ports than my network has.
-9. A night that has been run never changes what it shows.
+9. A night that has been run never changes what it shows, whatever policies change later.
 10. One invitation founds at most one network, ever. While `INVITATIONS` is set, no network is founded
     without one.
 11. No reply, log or startup message shows an invitation's code.
+12. Steering never makes a loop or unpaid carriage. Whether I have a route to a network depends only on
+    the contracts, and on where that network hides. No network hides from its customer.
+13. Until a night has used my policy, nothing that anyone else is sent depends on it.
+14. Only I set my policy. A link's settings, and the pins via it, go when its contract ends or its roles
+    change, and the pins to a network go when it closes. My name's next owner inherits none of them.
 
 ## Other rules that a player would notice
 - An account runs one network. Its name is 1 to 32 lower-case letters, digits or hyphens, and neither
@@ -38,11 +44,14 @@ None.
 - Either party may end a contract at once, at no cost. A night uses the contracts that stand when it's run.
 - A customer and its provider may swap places in one new contract, if no other chain joins them.
 - Price never picks a route.
+- In a policy, a `partner`, `to` or `via` that couldn't be a network's name is a bad value, and so is a
+  null or an unknown field. Naming myself as a `partner` or a `via` gets 404, since I have no such contract.
+- A pin may be to the partner that it's via. One that can't be followed stays, and is tried each night.
 - Nobody goes bankrupt. A balance is a score, and may be negative, so every transit charge is paid in full.
 - No night is run while the exchange is empty. If the server was stopped over several nights, it runs just
   one when it's back. A night that can't be saved is tried again at least once a minute.
 - Nights and bills are kept for good. Paths and what each delivered aren't stored, but worked out again
-  from the night's links and their fractions, so a release that changes how has to keep the old rules for
-  old nights.
+  from the night's links, policies and fractions, so a release that changes how has to keep the old rules
+  for old nights.
 - Deleting an account at once closes its network, ends its offers and contracts, and frees its name. Its
   balance goes with it, even a debt. Past nights and other players' bills still name it.

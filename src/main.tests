@@ -764,6 +764,32 @@ test "a night that an older release ran still shows what it did" with scenarios 
   })
 }
 
+// ## Steering
+
+// The data folder of the last release without policies, after one night. dear and cheap peer, home
+// buys from both, and flix buys from dear.
+const unsteered_night = embed "../test/unsteered-night/"
+
+// Each line is the path of one of that night's reports, and what that release replied.
+const unsteered_reports: Str = embed "../test/unsteered-reports.txt"
+
+fn check_unsteered_reports(client: TestClient) {
+  expect unsteered_reports.lines().size == 21
+  for line in unsteered_reports.lines() {
+    (path, body) = line.cut(' ')
+    expect client.get(path).body == body
+  }
+}
+
+test "a night from before there were policies keeps every report" with scenarios {
+  scenarios.run(main, autostart: false, () => {
+    for (name, contents) in unsteered_night { scenarios.write_file("data/{name}", contents) }
+    move_clock(17h)
+    start([])
+    check_unsteered_reports(log_in("flix"))
+  })
+}
+
 // ## A whole game
 
 type Seat = Int where 0 <= it < 4

@@ -1,7 +1,7 @@
-// A game in which players run networks at an internet exchange. topology, loops, routing,
-// congestion, traffic, billing and reasons are the game itself, and store nothing. state.stet has
-// the stored data, dealings.stet describes it for claims, access.stet says what's whose, and the
-// modules in `add_routes` have the routes.
+// A game in which players run networks at an internet exchange. topology, loops, routers,
+// routing, congestion, traffic, billing and reasons are the game itself, and store nothing.
+// state.stet has the stored data, dealings.stet describes it for claims, access.stet says what's
+// whose, and the modules in `add_routes` have the routes.
 //
 // What must never happen, and what stops it:
 // - A network carries others' traffic unpaid. `Exchange.flow_along` only takes a path that's proved

@@ -27,7 +27,7 @@ pub fn choice(members: [Member], routes: Routes, network: Size) -> Choice {
   name = members[network].name
   var judged = List<(Option, Route?)>()
   for neighbor, member in members {
-    role = routes.topology.role(network, neighbor) else continue
+    role = routes.routers.topology.role(network, neighbor) else continue
     (verdict, reason) = judge(routes, network, neighbor, name, member.name)
     option = Option { neighbor: member.name, role, verdict, reason }
     judged.push((option, heard_from(routes, network, neighbor)))
@@ -39,7 +39,7 @@ pub fn choice(members: [Member], routes: Routes, network: Size) -> Choice {
 }
 
 fn heard_from(routes: Routes, network: Size, neighbor: Size) -> Route? {
-  routing.announcement(routes.topology, neighbor, try routes.chosen[neighbor], network)
+  routing.announcement(routes.routers, neighbor, try routes.chosen[neighbor], network)
 }
 
 // Of two routes that lost for the same reason, the better one comes first.

@@ -1,10 +1,11 @@
 import ./layouts { Link, Number, layout, layout_size }
 import ./model
+import ./routers { Routers }
 
 fn explain(links: [Link], network: Size, destination: Size) -> Choice {
   members = ["a", "b", "c", "d", "e", "f"].map(name => Member { name, sends_gb: 1, appetite: 1 })
-  networks = layout(links)
-  choice(members, routing.spread(networks, destination), network)
+  routers = Routers(layout(links))
+  choice(members, routing.spread(routers, destination), network)
 }
 
 test "a choice is explained against the next best" {
@@ -45,13 +46,14 @@ test "every neighbor is judged, and the chosen one is next on the path" (
   destination: Number,
 ) {
   networks = layout(links)
+  routers = Routers(networks)
   for network in 0..layout_size {
     if network == destination { continue }
     options = explain(links, network, destination).options
     roles = List.filled_by(layout_size, other => networks.role(network, other))
     expect options.size == roles.count(role => role is not none)
 
-    next = routing.spread(networks, destination).path_from(network).map(path => path[1])
+    next = routing.spread(routers, destination).path_from(network).map(path => path[1])
     chosen = options.filter(option => option.verdict is :chosen)
     expect chosen.map(option => "abcdef".find_bytes(option.neighbor))
       == if next is none { [] } else { [next] }

@@ -98,7 +98,7 @@ fn links(_: SignedIn<Text>, request: Request, night: Str, network: Name) -> Link
 data RouteView is Json { to: Text, path: List<Text>, wanted_gb: Int, delivered_gb: Int, why: Text }
 
 fn route_view(night: Night, exchange: Exchange, routes: Routes, origin: Size) -> RouteView {
-  proved require identical(routes.topology, exchange.topology)
+  proved require identical(routes.routers, exchange.routers)
 
   var view = RouteView {
     to: exchange.members[routes.destination].name,
@@ -125,9 +125,7 @@ fn list_routes(_: SignedIn<Text>, request: Request, night: Str, from: Name) -> R
     var views = List<RouteView>()
     for destination in 0..exchange.members.size {
       if destination == origin { continue }
-      views.push(
-        route_view(found, exchange, routing.spread(exchange.topology, destination), origin)
-      )
+      views.push(route_view(found, exchange, routing.spread(exchange.routers, destination), origin))
     }
 
     RouteList { night: number, routes: views }
@@ -145,15 +143,16 @@ data Step is Json {
 }
 
 fn steps(night: Night, exchange: Exchange, routes: Routes, origin: Size) -> List<Step> {
-  proved require identical(routes.topology, exchange.topology)
+  proved require identical(routes.routers, exchange.routers)
 
   path = routes.path_from(origin) else return [bare_step(exchange, routes, origin)]
   flow = exchange.flow_along(path)
   List.filled_by(flow.lanes.size, at => {
     (network, next) = (path[at], path[at + 1])
     sides: List<Size> = if at == 0 { [] } else { [path[at - 1], next] }
-    payers = sides.filter(side => exchange.topology.role(network, side) == some(:customer))
-    role = exchange.topology.role(network, next) else panic("each step of a path is over a link")
+    payers = sides.filter(side => exchange.routers.topology.role(network, side) == some(:customer))
+    role =
+      exchange.routers.topology.role(network, next) else panic("each step of a path is over a link")
     Step {
       ..bare_step(exchange, routes, network),
       paid_by: payers.map(payer => exchange.members[payer].name),
@@ -186,7 +185,7 @@ fn explain_route(
   database.read(request, state => {
     (number, found) = find_night(state, night)
     (exchange, origin) = (Exchange(found.layout), find_member(found.layout, from))
-    routes = routing.spread(exchange.topology, find_member(found.layout, to))
+    routes = routing.spread(exchange.routers, find_member(found.layout, to))
     Explanation {
       night: number,
       route: route_view(found, exchange, routes, origin),

@@ -1,5 +1,6 @@
 // Spreading one destination's route announcements, and choosing among them.
 import json { Json }
+import ./routers { Routers }
 import ./topology { Role, Topology, opposite }
 
 // Whom a network learned a route from. A lower rank is preferred.
@@ -36,44 +37,44 @@ pub fn Route.beats(self, other: Route) -> Bool {
 }
 
 // The route that `listener` hears from `speaker`, who has chosen `route`.
-pub fn announcement(topology: Topology, speaker: Size, route: Route, listener: Size) -> Route? {
-  role = try topology.role(speaker, listener)
+pub fn announcement(routers: Routers, speaker: Size, route: Route, listener: Size) -> Route? {
+  role = try routers.topology.role(speaker, listener)
   if not is_announced(route.source, role) { return none }
   Route { source: source_of(opposite(role)), hops: route.hops + 1, via: speaker }
 }
 
 // The route that each network has chosen to one destination, once announcements have stopped.
 pub type Routes {
-  pub readonly topology: read Topology,
+  pub readonly routers: read Routers,
   pub readonly destination: Size,
   pub readonly chosen: List<Route?>,
 }
-  claim are_all_heard(@topology, @destination, @chosen)
+  claim are_all_heard(@routers, @destination, @chosen)
   claim every speaker in 0..@chosen.size {
-    every listener in 0..@chosen.size { has_nothing_better(@topology, @chosen, speaker, listener) }
+    every listener in 0..@chosen.size { has_nothing_better(@routers, @chosen, speaker, listener) }
   }
 
 // The destination has its own route, and every other route was announced by its `via`.
-spec fn are_all_heard(topology: Topology, destination: Size, chosen: [Route?]) -> Bool {
-  chosen.size == topology.size()
+spec fn are_all_heard(routers: Routers, destination: Size, chosen: [Route?]) -> Bool {
+  chosen.size == routers.size()
     and destination < chosen.size
     and chosen[destination] == some(Route { source: :own, hops: 0, via: destination })
     and every network in 0..chosen.size {
       if network != destination and chosen[network] is some(route) {
         route.via < chosen.size
           and chosen[route.via] is some(onward)
-          and would_hear(topology, network, route.via, onward)
-          and is_learned_from(route.source, topology.role(network, route.via))
+          and would_hear(routers, network, route.via, onward)
+          and is_learned_from(route.source, routers.topology.role(network, route.via))
           and route.hops == onward.hops + 1
       }
     }
 }
 
 // `speaker` has a link to `listener`, and is the destination or is paid by one side.
-spec fn would_hear(topology: Topology, listener: Int, speaker: Int, onward: Route) -> Bool {
-  0 <= listener < topology.size()
-    and 0 <= speaker < topology.size()
-    and topology.role(speaker, listener) is some(role)
+spec fn would_hear(routers: Routers, listener: Int, speaker: Int, onward: Route) -> Bool {
+  0 <= listener < routers.size()
+    and 0 <= speaker < routers.size()
+    and routers.topology.role(speaker, listener) is some(role)
     and (onward.source is :own | :customer or role is :customer)
 }
 
@@ -86,19 +87,19 @@ spec fn is_learned_from(source: Source, role: Role?) -> Bool {
 // If `listener` hears from `speaker`, it has a route that's at least as good: customers come before
 // peers and peers before providers, then fewer hops, and then the older neighbor.
 spec fn has_nothing_better(
-  topology: Topology,
+  routers: Routers,
   chosen: [Route?],
   speaker: Int,
   listener: Int,
 ) -> Bool {
-  chosen.size == topology.size()
+  chosen.size == routers.size()
     and 0 <= listener < chosen.size
     and 0 <= speaker < chosen.size
-    and if chosen[speaker] is some(onward) and would_hear(topology, listener, speaker, onward) {
+    and if chosen[speaker] is some(onward) and would_hear(routers, listener, speaker, onward) {
       chosen[listener] is some(route) and {
         is_shorter =
           route.hops <= onward.hops or (route.hops == onward.hops + 1 and route.via <= speaker)
-        match (route.source, topology.role(listener, speaker)) {
+        match (route.source, routers.topology.role(listener, speaker)) {
           (:own, _) => true
           (:customer, some(:customer)) | (:peer, some(:peer)) | (:provider, some(:provider)) =>
             is_shorter
@@ -109,123 +110,62 @@ spec fn has_nothing_better(
     }
 }
 
-// An announcement always gives a worse route than its speaker has. So if networks speak in the
-// order of their routes, best first, none of them ever changes its mind, and each speaks only once.
-pub fn spread(topology: Topology, destination: Size) -> Routes {
-  require destination < topology.size()
-  claim identical(result.topology, topology) and result.destination == destination
+// A route climbs from customers to their providers, crosses at most one peering link, and then only
+// descends. So if networks speak in that order, each has heard all that it could choose by its
+// turn, and speaks only once.
+pub fn spread(routers: Routers, destination: Size) -> Routes {
+  require destination < routers.size()
+  claim identical(result.routers, routers) and result.destination == destination
 
-  var chosen: List<Route?> = List.filled_by(topology.size(), _ => none)
-  var has_spoken = List.filled(topology.size(), false)
+  var chosen: List<Route?> = List.filled_by(routers.size(), _ => none)
   chosen[destination] = Route { source: :own, hops: 0, via: destination }
-  while next_speaker(chosen, has_spoken) is some(speaker) {
-    invariant are_all_heard(topology, destination, chosen) and has_spoken.size == chosen.size
-    invariant are_in_order(chosen, has_spoken, destination)
-    invariant every a in 0..chosen.size {
-      every b in 0..chosen.size {
-        if has_spoken[a] { has_nothing_better(topology, chosen, a, b) }
-      }
-    }
-
-    has_spoken[speaker] = true
-    announce(topology, edit chosen, speaker)
+  for speaker in routers.bottom_up {
+    if chosen[speaker]?.source is some(:own | :customer) { announce(routers, edit chosen, speaker) }
   }
 
-  Routes { topology, destination, chosen }
-}
-
-// Those who have spoken have better routes than the rest, and every route comes from one of them.
-spec fn are_in_order(chosen: [Route?], has_spoken: [Bool], destination: Int) -> Bool {
-  chosen.size == has_spoken.size
-    and (every a in 0..chosen.size {
-      if chosen[a] is some(route) {
-        a == destination or (route.via < chosen.size and has_spoken[route.via])
-      } else {
-        not has_spoken[a]
-      }
-    })
-    and every a in 0..chosen.size {
-      every b in 0..chosen.size {
-        if has_spoken[a]
-            and not has_spoken[b]
-            and chosen[a] is some(early)
-            and chosen[b] is some(late) {
-          not late.beats(early)
-        }
-      }
+  for _, speaker in reverse routers.bottom_up {
+    if chosen[speaker]?.source is some(:peer | :provider) {
+      announce(routers, edit chosen, speaker)
     }
-}
-
-// Of the networks that have a route and haven't announced it, the one whose route is best.
-fn next_speaker(chosen: [Route?], has_spoken: [Bool]) -> Size? {
-  require chosen.size == has_spoken.size
-  claim if result is some(speaker) {
-    speaker < chosen.size
-      and not has_spoken[speaker]
-      and chosen[speaker] is some(best)
-      and every other in 0..chosen.size {
-        if not has_spoken[other] and chosen[other] is some(route) { not route.beats(best) }
-      }
-  } else {
-    every other in 0..chosen.size { has_spoken[other] or chosen[other] is none }
   }
 
-  var best: (Size, Route)? = none
-  for network, choice in chosen {
-    invariant if best is some((speaker, leading)) {
-      speaker < network
-        and not has_spoken[speaker]
-        and chosen[speaker] == some(leading)
-        and every other in 0..network {
-          if not has_spoken[other] and chosen[other] is some(route) { not route.beats(leading) }
-        }
-    } else {
-      every other in 0..network { has_spoken[other] or chosen[other] is none }
-    }
-
-    if has_spoken[network] { continue }
-    route = choice else continue
-    if best is some((_, leading)) and not route.beats(leading) { continue }
-    best = (network, route)
-  }
-
-  (try best).0
+  Routes { routers, destination, chosen }
 }
 
 // Each neighbor that hears `speaker` takes its route, unless it has one that's as good.
-fn announce(topology: Topology, edit chosen: List<Route?>, speaker: Size) {
-  require chosen.size == topology.size() and speaker < chosen.size and chosen[speaker] is not none
+fn announce(routers: Routers, edit chosen: List<Route?>, speaker: Size) {
+  require chosen.size == routers.size() and speaker < chosen.size and chosen[speaker] is not none
   claim chosen.size == (old chosen).size
   claim every listener in 0..chosen.size {
-    has_listened(topology, old chosen, chosen, speaker, listener)
+    has_listened(routers, old chosen, chosen, speaker, listener)
   }
 
   route = chosen[speaker] else panic("a speaker has a route")
   for listener in 0..chosen.size {
-    heard = announcement(topology, speaker, route, listener) else continue
+    heard = announcement(routers, speaker, route, listener) else continue
     if chosen[listener] is some(current) and not heard.beats(current) { continue }
     chosen[listener] = heard
   }
 }
 
 spec fn has_listened(
-  topology: Topology,
+  routers: Routers,
   before: [Route?],
   after: [Route?],
   speaker: Int,
   listener: Int,
 ) -> Bool {
-  before.size == after.size == topology.size()
+  before.size == after.size == routers.size()
     and 0 <= speaker < before.size
     and 0 <= listener < before.size
     and before[speaker] is some(onward)
-    and if would_hear(topology, listener, speaker, onward) {
+    and if would_hear(routers, listener, speaker, onward) {
       after[listener] is some(route)
-        and has_nothing_better(topology, before.with_item_at(listener, route), speaker, listener)
+        and has_nothing_better(routers, before.with_item_at(listener, route), speaker, listener)
         and if after[listener] != before[listener] {
           route.via == speaker
             and route.hops == onward.hops + 1
-            and is_learned_from(route.source, topology.role(listener, speaker))
+            and is_learned_from(route.source, routers.topology.role(listener, speaker))
             and if before[listener] is some(earlier) { route.beats(earlier) }
         }
     } else {
@@ -241,7 +181,7 @@ pub fn Routes.path_from(self, origin: Size) -> List<Size>? {
     path.size > 0
       and path[0] == origin
       and path[path.size - 1] == @destination
-      and is_paid_for(@topology, path)
+      and is_paid_for(@routers.topology, path)
       and every i in 1..path.size { @chosen[path[i - 1]]?.via == some(path[i]) }
   }
 
@@ -249,7 +189,7 @@ pub fn Routes.path_from(self, origin: Size) -> List<Size>? {
   var path: List<Size> = [origin], at = origin
   while at != @destination {
     // `at` has told the network before it of its route, so one of its two sides is a customer.
-    invariant is_paid_for(@topology, path)
+    invariant is_paid_for(@routers.topology, path)
     invariant path.size > 0 and path[0] == origin and path[path.size - 1] == at
     invariant every i in 1..path.size {
       path[i - 1] != @destination and @chosen[path[i - 1]]?.via == some(path[i])

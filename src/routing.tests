@@ -2,8 +2,8 @@ import ./layouts { Link, Number, layout }
 import ./model { gossip }
 
 fn path(links: [Link], origin: Size, destination: Size) -> List<Size> {
-  networks = layout(links)
-  spread(networks, destination).path_from(origin) else []
+  routers = Routers(layout(links))
+  spread(routers, destination).path_from(origin) else []
 }
 
 test "a long way through customers beats a peer, and a long way through a peer beats a provider" {

@@ -1,5 +1,6 @@
 // One night's traffic: what each network wants to send to each other, and how much gets there.
 import ./congestion { Flow, Lane, are_full_where_crowded, are_loaded_by, least_share_gb }
+import ./routers { Routers }
 import ./routing { Routes, is_paid_for }
 import ./topology { Role, Topology, is_same_pair, opposite }
 
@@ -37,12 +38,12 @@ pub spec fn Layout.has_no_twins(self) -> Bool {
 pub type Exchange {
   pub readonly layout: read Layout,
   pub readonly members: [Member],
-  pub readonly topology: Topology,
+  pub readonly routers: Routers,
   lanes: List<List<Size?>>,  // by sender and receiver
   total_appetite: Int,
 }
   claim @members == @layout.members and @total_appetite == @members.sum(member => member.appetite)
-  claim are_lanes_of(@layout, @topology, @lanes)
+  claim are_lanes_of(@layout, @routers.topology, @lanes)
 
 // Wherever the topology has a link, the layout has it too, and `lanes` has its lane.
 spec fn are_lanes_of(layout: Layout, topology: Topology, lanes: [List<Size?>]) -> Bool {
@@ -68,7 +69,7 @@ pub fn Exchange.new(layout: Layout) -> Exchange {
   // No link is left out.
   claim if layout.has_no_twins() {
     every link in layout.links {
-      result.topology.role(link.first, link.second) == some(link.role)
+      result.routers.topology.role(link.first, link.second) == some(link.role)
     }
   }
 
@@ -88,7 +89,7 @@ pub fn Exchange.new(layout: Layout) -> Exchange {
   }
 
   total_appetite = layout.members.sum(member => member.appetite)
-  Exchange { layout, members: layout.members, topology, lanes, total_appetite }
+  Exchange { layout, members: layout.members, routers: Routers(topology), lanes, total_appetite }
 }
 
 // A network splits what it sends among all the others, by their appetites.
@@ -107,7 +108,7 @@ pub fn Exchange.wanted_gb(self, origin: Size, destination: Size) -> Size {
 
 // This is the only way that traffic gets onto links, so none of it is carried unpaid.
 pub fn Exchange.flow_along(self, path: [Size]) -> Flow {
-  proved require is_paid_for(@topology, path)
+  proved require is_paid_for(@routers.topology, path)
   claim result.wanted_gb == @wanted_gb(path[0], path[path.size - 1])
   claim result.lanes.size == path.size - 1 and every step, lane in result.lanes {
     @layout.lane(lane) is some(link) and link.first == path[step] and link.second == path[step + 1]
@@ -161,7 +162,7 @@ pub fn Traffic.carried_gb(self, link: Size) -> Size {
 // since it spreads the routes afresh for each pair.
 fn Exchange.flow_between(self, origin: Size, destination: Size) -> Flow? {
   if origin == destination { return none }
-  @flow_along(try routing.spread(@topology, destination).path_from(origin))
+  @flow_along(try routing.spread(@routers, destination).path_from(origin))
 }
 
 // The flows to each destination before `end`.
@@ -218,7 +219,7 @@ pub fn send(layout: Layout) -> Traffic {
     invariant flows == flows_before(exchange, destination)
     invariant are_ends_of(layout, flows, ends)
 
-    routes = routing.spread(exchange.topology, destination)
+    routes = routing.spread(exchange.routers, destination)
     for origin in 0..size {
       invariant flows
         == flows_before(exchange, destination) + flows_to(exchange, destination, origin)

@@ -1,4 +1,4 @@
-// A game in which players run networks at an internet exchange. topology, loops, routers,
+// A game in which players run networks at an internet exchange. topology, loops, policy, routers,
 // routing, congestion, traffic, billing and reasons are the game itself, and store nothing.
 // state.stet has the stored data, dealings.stet describes it for claims, access.stet says what's
 // whose, and the modules in `add_routes` have the routes.

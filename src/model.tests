@@ -1,18 +1,19 @@
 // A slow, plain version of a night, written from README.md. It shares no logic with the real one.
 import ./congestion
+import ./policy { Policy, Settings }
 import ./topology { Topology }
 import ./traffic { Layout, Usage }
 
 // Routers pass whole paths to each other, as they do in BGP, until nobody changes their mind. An
 // empty path is no route.
-pub fn gossip(networks: Topology, destination: Size) -> List<List<Size>> {
+pub fn gossip(networks: Topology, policies: [Policy<Size>], destination: Size) -> List<List<Size>> {
   var paths = List.filled(networks.size(), List<Size>()), is_settled = false
   paths[destination] = [destination]
   while not is_settled {
     is_settled = true
     for me in 0..networks.size() {
       if me == destination { continue }
-      best = heard_paths(networks, paths, me).first() else []
+      best = heard_paths(networks, policies, paths, me).first()?.1 else []
       if best != paths[me] { is_settled = false }
       paths[me] = best
     }
@@ -21,23 +22,51 @@ pub fn gossip(networks: Topology, destination: Size) -> List<List<Size>> {
   paths
 }
 
+// A path's score at each step of the choice. The lowest wins.
+pub type Scores = List<Int>
+
 // The paths that a router is offered while the others use these, with the best first.
-pub fn heard_paths(networks: Topology, paths: [List<Size>], me: Size) -> List<List<Size>> {
-  var heard = List<(Int, Int, List<Size>)>()
+pub fn heard_paths(
+  networks: Topology,
+  policies: [Policy<Size>],
+  paths: [List<Size>],
+  me: Size,
+) -> List<(Scores, List<Size>)> {
+  var heard = List<(Scores, List<Size>)>()
   for neighbor, theirs in paths {
     role = networks.role(me, neighbor) else continue
-    if theirs.is_empty() or theirs.has(me) { continue }
+    destination = theirs.last() else continue
+    if theirs.has(me) { continue }
+    if neighbor == destination and settings(policies[neighbor], me).hide { continue }
     is_for_customer = theirs.size == 1 or networks.role(neighbor, theirs[1]) == some(:customer)
-    preference = match role {
-      :customer => 0
-      :peer => 1
-      :provider => 2
-    }
+    if not is_for_customer and role is not :provider { continue }
 
-    if is_for_customer or role is :provider { heard.push((preference, theirs.size, [me] + theirs)) }
+    path: List<Size> = [me] + theirs
+    is_pinned = policies[me].pins.any(pin => pin.to == destination and pin.via == neighbor)
+    scores: Scores = [
+      match role {
+        :customer => 0
+        :peer => 1
+        :provider => 2
+      },
+      if is_pinned { 0 } else { 1 },
+      -settings(policies[me], neighbor).preference,
+      hops(path).sum(((listener, speaker)) => 1 + settings(policies[speaker], listener).prepend),
+      neighbor,
+    ]
+
+    heard.push((scores, path))
   }
 
-  heard.sorted().map(((_, _, path)) => path)
+  heard.sorted()
+}
+
+pub fn settings(policy: Policy<Size>, partner: Size) -> Settings<Size> {
+  for link in policy.links {
+    if link.partner == partner { return link }
+  }
+
+  Settings { partner, preference: 100, prepend: 0, hide: false }
 }
 
 pub data Lane {
@@ -63,7 +92,8 @@ pub fn night(layout: Layout) -> Outcome {
     lanes[(link.second, link.first)] = Lane { capacity_gb: link.capacity_gb }
   }
 
-  paths = List.filled_by(size, to => gossip(networks, to))
+  policies = layout.members.map(member => member.policy)
+  paths = List.filled_by(size, to => gossip(networks, policies, to))
   var trips = List<(Size, Size, Size)>()
   for from, sender in layout.members {
     var others = 0

@@ -39,7 +39,13 @@ pub fn choice(members: [Member], routes: Routes, network: Size) -> Choice {
 }
 
 fn heard_from(routes: Routes, network: Size, neighbor: Size) -> Route? {
-  routing.announcement(routes.routers, neighbor, try routes.chosen[neighbor], network)
+  routing.announcement(
+    routes.routers,
+    routes.destination,
+    neighbor,
+    try routes.chosen[neighbor],
+    network,
+  )
 }
 
 // Of two routes that lost for the same reason, the better one comes first.

@@ -1,10 +1,11 @@
-import ./layouts { Link, Number, layout, layout_size }
+import ./layouts { Link, Number, layout, layout_size, mesh, policies }
 import ./model
 import ./routers { Routers }
 
 fn explain(links: [Link], network: Size, destination: Size) -> Choice {
   members = ["a", "b", "c", "d", "e", "f"].map(name => Member { name, sends_gb: 1, appetite: 1 })
-  routers = Routers(layout(links))
+  networks = layout(links)
+  routers = Routers(networks, policies(networks, []))
   choice(members, routing.spread(routers, destination), network)
 }
 
@@ -46,7 +47,7 @@ test "every neighbor is judged, and the chosen one is next on the path" (
   destination: Number,
 ) {
   networks = layout(links)
-  routers = Routers(networks)
+  routers = Routers(networks, policies(networks, []))
   for network in 0..layout_size {
     if network == destination { continue }
     options = explain(links, network, destination).options
@@ -60,33 +61,21 @@ test "every neighbor is judged, and the chosen one is next on the path" (
   }
 }
 
-// Every two networks are usually linked, so that there are several routes to choose from.
-fn mesh(roles: [Role?]) -> List<Link> {
-  var links = List<Link>()
-  for a in 0..layout_size {
-    for b in 0..a {
-      if roles[a * (a - 1) / 2 + b] is some(role) { links.push((a, b, role)) }
-    }
-  }
-
-  links
-}
-
 test "the options are in the order that gossiping routers prefer, and each verdict is true" (
   roles: [Role?; 15],
   destination: Number,
 ) {
   links = mesh(roles)
   networks = layout(links)
-  paths = model.gossip(networks, destination)
+  paths = model.gossip(networks, policies(networks, []), destination)
   for me, own in paths {
     if me == destination { continue }
-    heard = model.heard_paths(networks, paths, me)
+    heard = model.heard_paths(networks, policies(networks, []), paths, me)
     explained = explain(links, me, destination)
     for at, option in explained.options {
       neighbor = "abcdef".find_bytes(option.neighbor) else panic("a neighbor is a member")
       expect option.role == networks.role(me, neighbor)
-      if heard.get(at) is some(path) { expect neighbor == path[1] }
+      if heard.get(at) is some((_, path)) { expect neighbor == path[1] }
 
       theirs = paths[neighbor]
       is_heard = at < heard.size

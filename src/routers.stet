@@ -1,17 +1,52 @@
 // All that decides a night's routes, arranged for spreading them.
+import ./policy { Policy, Settings }
 import ./topology { Topology }
 
-pub type Routers { pub readonly topology: Topology, pub readonly bottom_up: List<Size> }
+pub type Routers {
+  pub readonly topology: Topology,
+  pub readonly bottom_up: List<Size>,
+  links: List<List<Settings<Size>>>,  // by network and partner
+  pins: List<List<Size?>>,            // by network and destination
+}
   claim is_bottom_up(@topology, @bottom_up)
+  claim @links.size == @topology.size() and every row in @links { row.size == @links.size }
+  claim @pins.size == @topology.size() and every row in @pins { row.size == @pins.size }
 
-pub fn Routers.new(take topology: Topology) -> Routers {
-  claim identical(result.topology, old topology)
+// `policies` has one for each network.
+pub fn Routers.new(take topology: Topology, policies: [Policy<Size>]) -> Routers {
+  require policies.size == topology.size()
+  claim identical(result.topology, old topology) and result.follow(policies)
 
-  bottom_up = customers_first(topology)
-  Routers { topology, bottom_up }
+  size = topology.size()
+  Routers {
+    bottom_up: customers_first(topology),
+    topology,
+    links: policies.map(policy => List.filled_by(size, partner => policy.settings(partner))),
+    pins: policies.map(policy => List.filled_by(size, destination => policy.pin(destination))),
+  }
 }
 
 pub fn Routers.size(self) -> Size { @topology.size() }
+
+pub fn Routers.settings(self, network: Size, partner: Size) -> Settings<Size> {
+  require network < @size() and partner < @size()
+
+  @links[network][partner]
+}
+
+pub fn Routers.pin(self, network: Size, destination: Size) -> Size? {
+  require network < @size() and destination < @size()
+
+  @pins[network][destination]
+}
+
+pub spec fn Routers.follow(self, policies: [Policy<Size>]) -> Bool {
+  policies.size == @size() and every a in 0..@size() {
+    every b in 0..@size() {
+      @settings(a, b) == policies[a].settings(b) and @pin(a, b) == policies[a].pin(b)
+    }
+  }
+}
 
 // `order` has every network, and none of them comes before one of its customers.
 spec fn is_bottom_up(topology: Topology, order: [Size]) -> Bool {

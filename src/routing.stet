@@ -1,5 +1,6 @@
 // Spreading one destination's route announcements, and choosing among them.
 import json { Json }
+import ./policy { Preference }
 import ./routers { Routers }
 import ./topology { Role, Topology, opposite }
 
@@ -20,7 +21,18 @@ table source_of(role: Role) -> Source {
 }
 
 // `via` is the neighbor to hand traffic to. In the destination's own route, it's the destination.
-pub data Route { source: Source, hops: Size, via: Size }
+// `is_pinned` and `preference` are what the policy of the route's holder says of that neighbor.
+// `hops` are the real ones, and `prepends` are those that were added along the way.
+pub data Route {
+  source: Source,
+  is_pinned: Bool = false,
+  preference: Preference = 0,
+  hops: Size = 0,
+  prepends: Size = 0,
+  via: Size,
+}
+
+pub fn Route.length(self) -> Size { @hops + @prepends }
 
 // Whether a network tells a neighbor about a route that it has from `source`. An announcement
 // invites traffic, so it's only made if the traffic is the network's own or someone pays for it.
@@ -32,15 +44,32 @@ table is_announced(source: Source, listener: Role) -> Bool {
 
 pub fn Route.beats(self, other: Route) -> Bool {
   if @source != other.source { return @source.rank < other.source.rank }
-  if @hops != other.hops { return @hops < other.hops }
+  if @is_pinned != other.is_pinned { return @is_pinned }
+  if @preference != other.preference { return @preference > other.preference }
+  if @length() != other.length() { return @length() < other.length() }
   @via < other.via
 }
 
-// The route that `listener` hears from `speaker`, who has chosen `route`.
-pub fn announcement(routers: Routers, speaker: Size, route: Route, listener: Size) -> Route? {
+// The route to `destination` that `listener` hears from `speaker`, who has chosen `route`.
+pub fn announcement(
+  routers: Routers,
+  destination: Size,
+  speaker: Size,
+  route: Route,
+  listener: Size,
+) -> Route? {
   role = try routers.topology.role(speaker, listener)
   if not is_announced(route.source, role) { return none }
-  Route { source: source_of(opposite(role)), hops: route.hops + 1, via: speaker }
+  outward = routers.settings(speaker, listener)
+  if speaker == destination and outward.hide { return none }
+  Route {
+    source: source_of(opposite(role)),
+    is_pinned: routers.pin(listener, destination) == some(speaker),
+    preference: routers.settings(listener, speaker).preference,
+    hops: route.hops + 1,
+    prepends: route.prepends + outward.prepend,
+    via: speaker,
+  }
 }
 
 // The route that each network has chosen to one destination, once announcements have stopped.
@@ -51,31 +80,56 @@ pub type Routes {
 }
   claim are_all_heard(@routers, @destination, @chosen)
   claim every speaker in 0..@chosen.size {
-    every listener in 0..@chosen.size { has_nothing_better(@routers, @chosen, speaker, listener) }
+    every listener in 0..@chosen.size {
+      has_nothing_better(@routers, @destination, @chosen, speaker, listener)
+    }
   }
 
 // The destination has its own route, and every other route was announced by its `via`.
 spec fn are_all_heard(routers: Routers, destination: Size, chosen: [Route?]) -> Bool {
   chosen.size == routers.size()
     and destination < chosen.size
-    and chosen[destination] == some(Route { source: :own, hops: 0, via: destination })
+    and chosen[destination] == some(Route { source: :own, via: destination })
     and every network in 0..chosen.size {
       if network != destination and chosen[network] is some(route) {
         route.via < chosen.size
           and chosen[route.via] is some(onward)
-          and would_hear(routers, network, route.via, onward)
-          and is_learned_from(route.source, routers.topology.role(network, route.via))
-          and route.hops == onward.hops + 1
+          and is_heard_as(routers, destination, network, onward, route)
       }
     }
 }
 
-// `speaker` has a link to `listener`, and is the destination or is paid by one side.
-spec fn would_hear(routers: Routers, listener: Int, speaker: Int, onward: Route) -> Bool {
+// `speaker` has a link to `listener`, and is paid by one side, or is the destination and doesn't
+// hide.
+spec fn would_hear(
+  routers: Routers,
+  destination: Size,
+  listener: Int,
+  speaker: Int,
+  onward: Route,
+) -> Bool {
   0 <= listener < routers.size()
     and 0 <= speaker < routers.size()
     and routers.topology.role(speaker, listener) is some(role)
     and (onward.source is :own | :customer or role is :customer)
+    and not (speaker == destination and routers.settings(speaker, listener).hide)
+}
+
+// `route` is what `listener` makes of `onward`, which its `via` has chosen.
+spec fn is_heard_as(
+  routers: Routers,
+  destination: Size,
+  listener: Int,
+  onward: Route,
+  route: Route,
+) -> Bool {
+  destination < routers.size()
+    and would_hear(routers, destination, listener, route.via, onward)
+    and is_learned_from(route.source, routers.topology.role(listener, route.via))
+    and route.is_pinned == (routers.pin(listener, destination) == some(route.via))
+    and route.preference == routers.settings(listener, route.via).preference
+    and route.hops == onward.hops + 1
+    and route.prepends == onward.prepends + routers.settings(route.via, listener).prepend
 }
 
 spec fn is_learned_from(source: Source, role: Role?) -> Bool {
@@ -85,29 +139,42 @@ spec fn is_learned_from(source: Source, role: Role?) -> Bool {
 }
 
 // If `listener` hears from `speaker`, it has a route that's at least as good: customers come before
-// peers and peers before providers, then fewer hops, and then the older neighbor.
+// peers and peers before providers, then the pinned partner, the higher preference, the fewer hops
+// and prepends, and the older neighbor.
 spec fn has_nothing_better(
   routers: Routers,
+  destination: Size,
   chosen: [Route?],
   speaker: Int,
   listener: Int,
 ) -> Bool {
-  chosen.size == routers.size()
+  destination < chosen.size == routers.size()
     and 0 <= listener < chosen.size
     and 0 <= speaker < chosen.size
-    and if chosen[speaker] is some(onward) and would_hear(routers, listener, speaker, onward) {
-      chosen[listener] is some(route) and {
-        is_shorter =
-          route.hops <= onward.hops or (route.hops == onward.hops + 1 and route.via <= speaker)
-        match (route.source, routers.topology.role(listener, speaker)) {
-          (:own, _) => true
-          (:customer, some(:customer)) | (:peer, some(:peer)) | (:provider, some(:provider)) =>
-            is_shorter
-          (:customer, _) | (:peer, some(:provider)) => true
-          _ => false
+    and if chosen[speaker] is some(onward)
+        and would_hear(routers, destination, listener, speaker, onward) {
+          chosen[listener] is some(route) and {
+            is_pinned = routers.pin(listener, destination) == some(speaker)
+            preference = routers.settings(listener, speaker).preference
+            length = onward.hops + onward.prepends + 1 + routers.settings(speaker, listener).prepend
+            is_shorter = route.hops + route.prepends < length
+              or (route.hops + route.prepends == length and route.via <= speaker)
+            is_preferred =
+              route.preference > preference or (route.preference == preference and is_shorter)
+            match (route.source, routers.topology.role(listener, speaker)) {
+              (:own, _) => true
+              (:customer, some(:customer))
+                | (:peer, some(:peer))
+                | (:provider, some(:provider)) => if route.is_pinned == is_pinned {
+                  is_preferred
+                } else {
+                  route.is_pinned
+                }
+              (:customer, _) | (:peer, some(:provider)) => true
+              _ => false
+            }
+          }
         }
-      }
-    }
 }
 
 // A route climbs from customers to their providers, crosses at most one peering link, and then only
@@ -118,14 +185,16 @@ pub fn spread(routers: Routers, destination: Size) -> Routes {
   claim identical(result.routers, routers) and result.destination == destination
 
   var chosen: List<Route?> = List.filled_by(routers.size(), _ => none)
-  chosen[destination] = Route { source: :own, hops: 0, via: destination }
+  chosen[destination] = Route { source: :own, via: destination }
   for speaker in routers.bottom_up {
-    if chosen[speaker]?.source is some(:own | :customer) { announce(routers, edit chosen, speaker) }
+    if chosen[speaker]?.source is some(:own | :customer) {
+      announce(routers, destination, edit chosen, speaker)
+    }
   }
 
   for _, speaker in reverse routers.bottom_up {
     if chosen[speaker]?.source is some(:peer | :provider) {
-      announce(routers, edit chosen, speaker)
+      announce(routers, destination, edit chosen, speaker)
     }
   }
 
@@ -133,16 +202,17 @@ pub fn spread(routers: Routers, destination: Size) -> Routes {
 }
 
 // Each neighbor that hears `speaker` takes its route, unless it has one that's as good.
-fn announce(routers: Routers, edit chosen: List<Route?>, speaker: Size) {
-  require chosen.size == routers.size() and speaker < chosen.size and chosen[speaker] is not none
+fn announce(routers: Routers, destination: Size, edit chosen: List<Route?>, speaker: Size) {
+  require destination < chosen.size == routers.size()
+  require speaker < chosen.size and chosen[speaker] is not none
   claim chosen.size == (old chosen).size
   claim every listener in 0..chosen.size {
-    has_listened(routers, old chosen, chosen, speaker, listener)
+    has_listened(routers, destination, old chosen, chosen, speaker, listener)
   }
 
   route = chosen[speaker] else panic("a speaker has a route")
   for listener in 0..chosen.size {
-    heard = announcement(routers, speaker, route, listener) else continue
+    heard = announcement(routers, destination, speaker, route, listener) else continue
     if chosen[listener] is some(current) and not heard.beats(current) { continue }
     chosen[listener] = heard
   }
@@ -150,6 +220,7 @@ fn announce(routers: Routers, edit chosen: List<Route?>, speaker: Size) {
 
 spec fn has_listened(
   routers: Routers,
+  destination: Size,
   before: [Route?],
   after: [Route?],
   speaker: Int,
@@ -159,13 +230,18 @@ spec fn has_listened(
     and 0 <= speaker < before.size
     and 0 <= listener < before.size
     and before[speaker] is some(onward)
-    and if would_hear(routers, listener, speaker, onward) {
+    and if would_hear(routers, destination, listener, speaker, onward) {
       after[listener] is some(route)
-        and has_nothing_better(routers, before.with_item_at(listener, route), speaker, listener)
+        and has_nothing_better(
+          routers,
+          destination,
+          before.with_item_at(listener, route),
+          speaker,
+          listener,
+        )
         and if after[listener] != before[listener] {
           route.via == speaker
-            and route.hops == onward.hops + 1
-            and is_learned_from(route.source, routers.topology.role(listener, speaker))
+            and is_heard_as(routers, destination, listener, onward, route)
             and if before[listener] is some(earlier) { route.beats(earlier) }
         }
     } else {

@@ -1,8 +1,9 @@
-import ./layouts { Link, Number, layout }
+import ./layouts { Link, Number, Steer, layout, layout_size, mesh, policies }
 import ./model { gossip }
 
-fn path(links: [Link], origin: Size, destination: Size) -> List<Size> {
-  routers = Routers(layout(links))
+fn path(links: [Link], origin: Size, destination: Size, steps: [Steer] = []) -> List<Size> {
+  networks = layout(links)
+  routers = Routers(networks, policies(networks, steps))
   spread(routers, destination).path_from(origin) else []
 }
 
@@ -28,11 +29,59 @@ test "a tie goes to the older neighbor" {
   expect path(links, 0, 3) == [0, 1, 3]
 }
 
+test "a pin beats a preference, which beats the length, and none of them beats a peer" {
+  links: List<Link> = [(0, 1, :provider), (0, 2, :provider), (4, 1, :provider), (4, 2, :provider)]
+  longer: List<Steer> = [:prepend(4, 1, 1)]
+  preferred = longer + [:prefer(0, 1, 101)]
+  pinned = preferred + [:pin(0, 4, 2)]
+  expect path(links, 0, 4, longer) == [0, 2, 4]
+  expect path(links, 0, 4, preferred) == [0, 1, 4]
+  expect path(links, 0, 4, pinned) == [0, 2, 4]
+  expect path(links + [(0, 4, :peer)], 0, 4, pinned + [:prefer(0, 4, 0), :prepend(4, 0, 5)])
+    == [0, 4]
+}
+
+test "a network passes on the long route that it prefers, and pins what it carries" {
+  links: List<Link> = [
+    (0, 1, :provider),
+    (1, 4, :customer),
+    (1, 2, :customer),
+    (2, 3, :customer),
+    (3, 4, :customer),
+  ]
+  expect path(links, 0, 4) == [0, 1, 4]
+  expect path(links, 0, 4, [:prefer(1, 2, 200)]) == [0, 1, 2, 3, 4]
+  expect path(links, 0, 4, [:pin(1, 4, 2)]) == [0, 1, 2, 3, 4]
+}
+
+test "a network that hides still sends, and still announces its customers" {
+  links: List<Link> = [(1, 0, :provider), (2, 1, :provider)]
+  expect path(links, 0, 1, [:hide(1, 0)]) == []
+  expect path(links, 1, 0, [:hide(1, 0)]) == [1, 0]
+  expect path(links, 0, 2, [:hide(1, 0)]) == [0, 1, 2]
+}
+
 test "the paths are those that gossiping routers settle on" (
   links: List<Link>,
   destination: Number,
 ) {
-  for origin, expected in gossip(layout(links), destination) {
+  networks = layout(links)
+  for origin, expected in gossip(networks, policies(networks, []), destination) {
     expect path(links, origin, destination) == expected
+  }
+}
+
+test "so are steered paths, and only hiding changes who has one" (
+  roles: [Role?; 15],
+  steps: [Steer; 40],
+) {
+  links = mesh(roles)
+  networks = layout(links)
+  hides = steps.filter(step => step is :hide(_, _))
+  for destination in 0..layout_size {
+    for origin, expected in gossip(networks, policies(networks, steps), destination) {
+      expect path(links, origin, destination, steps) == expected
+      expect path(links, origin, destination, hides).is_empty() == expected.is_empty()
+    }
   }
 }

@@ -1,10 +1,11 @@
 // One night's traffic: what each network wants to send to each other, and how much gets there.
 import ./congestion { Flow, Lane, are_full_where_crowded, are_loaded_by, least_share_gb }
+import ./policy { Policy }
 import ./routers { Routers }
 import ./routing { Routes, is_paid_for }
 import ./topology { Role, Topology, is_same_pair, opposite }
 
-pub data Member { name: Text, sends_gb: Size, appetite: Size }
+pub data Member { name: Text, sends_gb: Size, appetite: Size, policy: Policy<Size> = Policy {} }
 
 // `first` and `second` are positions among the members, and `role` is what the second is to the
 // first.
@@ -43,6 +44,7 @@ pub type Exchange {
   total_appetite: Int,
 }
   claim @members == @layout.members and @total_appetite == @members.sum(member => member.appetite)
+  claim @routers.follow(@members.map(member => member.policy))
   claim are_lanes_of(@layout, @routers.topology, @lanes)
 
 // Wherever the topology has a link, the layout has it too, and `lanes` has its lane.
@@ -89,7 +91,8 @@ pub fn Exchange.new(layout: Layout) -> Exchange {
   }
 
   total_appetite = layout.members.sum(member => member.appetite)
-  Exchange { layout, members: layout.members, routers: Routers(topology), lanes, total_appetite }
+  routers = Routers(topology, layout.members.map(member => member.policy))
+  Exchange { layout, members: layout.members, routers, lanes, total_appetite }
 }
 
 // A network splits what it sends among all the others, by their appetites.

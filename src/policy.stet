@@ -1,0 +1,28 @@
+// How a network steers traffic. `N` stands for another network: its name, or its number in a night.
+
+pub type Preference = Int where 0 <= it <= 1_000
+pub type Prepend = Int where 0 <= it <= 5
+
+// - `preference` ranks the routes that are heard from the partner, and the highest is best.
+// - `prepend` makes each route that's announced to the partner count as that many hops longer.
+// - `hide` keeps the network's own route from the partner.
+pub data Settings<N> {
+  partner: N,
+  preference: Preference = 100,
+  prepend: Prepend = 0,
+  hide: Bool = false,
+}
+
+// Traffic for `to` is handed to `via`, unless that has no route of the best kind.
+pub data Pin<N> { to: N, via: N }
+
+pub data Policy<N> { links: List<Settings<N>> = [], pins: List<Pin<N>> = [] }
+
+// A link that isn't listed has the defaults.
+pub fn Policy.settings<N: Equal + Copy>(self, partner: N) -> Settings<N> {
+  @links.first_where(link => link.partner == partner) else Settings { partner }
+}
+
+pub fn Policy.pin<N: Equal + Copy>(self, to: N) -> N? {
+  @pins.first_where(pin => pin.to == to)?.via
+}

@@ -2,7 +2,8 @@
 import error
 import server/store
 import ./dealings { is_party, recipient_role, signed_role }
-import ./state { Contract, Offer, Pair, State, Statement }
+import ./policy { Policy }
+import ./state { Contract, Name, Offer, Pair, State, Statement }
 import ./terms { Terms }
 
 // The network that the caller runs.
@@ -90,6 +91,12 @@ pub fn contract(state: State, player: Player, partner: Str) -> (Pair, Contract) 
 
   state.contract_between(player.name, partner)
     else fail error.not_found("you have no contract with that network")
+}
+
+pub fn policy(state: State, player: Player) -> Policy<Name> {
+  claim result == (state.policies.row(player.name) else Policy {})
+
+  state.policies.get(player.name) else Policy {}
 }
 
 pub fn statements(state: State, player: Player) -> store.Iter<(Int, Int), Statement, store.OnDisk> {

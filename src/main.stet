@@ -45,6 +45,7 @@ import ./nights { Schedule }
 import ./offers
 import ./reports
 import ./state { database, State }
+import ./steering
 
 fn add_routes(edit router: http.Router<Text>) {
   // No route or job deletes an account without first closing its network.
@@ -54,6 +55,7 @@ fn add_routes(edit router: http.Router<Text>) {
   networks.add_routes(edit router)
   offers.add_routes(edit router)
   contracts.add_routes(edit router)
+  steering.add_routes(edit router)
   bills.add_routes(edit router)
   reports.add_routes(edit router)
   nights.add_routes(edit router)

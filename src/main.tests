@@ -8,7 +8,7 @@ import server/scenarios { TestClient, anonymous, becomes_true, day, kill, move_c
 import server/two_worlds
 import ./kinds { Kind }
 import ./model
-import ./players { accept, agree, found, is_refused, log_in, offer, player, sign_up }
+import ./players { accept, agree, found, is_refused, log_in, offer, player, sign_up, steer }
 import ./terms { Capacity, Deal }
 import ./traffic { Layout, Link, Member }
 
@@ -764,6 +764,104 @@ test "a night that an older release ran still shows what it did" with scenarios 
   })
 }
 
+// ## Policies
+
+// mid buys from top, and home buys from mid. Returns the three in that order.
+fn top_mid_and_home() -> (TestClient, TestClient, TestClient) {
+  (top, mid, home) = (player("top", "carrier"), player("mid", "carrier"), player("home"))
+  agree(mid, top, "buy_transit", 3)
+  agree(home, mid, "buy_transit", 3)
+  (top, mid, home)
+}
+
+fn settings_json(
+  partner: Str,
+  preference: Int = 100,
+  prepend: Int = 0,
+  hide: Bool = false,
+) -> Text {
+  json.object()
+    .put("partner", partner)
+    .put("preference", preference)
+    .put("prepend", prepend)
+    .put("hide", hide)
+    .finish()
+}
+
+fn policy_json(links: [Text], pins: Str = "") -> Text {
+  `{"links":[` + links.join(",") + `],"pins":[` + pins + `]}`
+}
+
+test "a policy is replaced whole, and is shown in order with every default" with scenarios {
+  with_server(() => {
+    (top, mid, _) = top_mid_and_home()
+    defaults = policy_json([settings_json("home"), settings_json("top")])
+    expect mid.get("/policy").body == defaults
+
+    (to_top, to_home) = (`{"to":"top","via":"home"}`, `{"to":"home","via":"home"}`)
+    links: List<Text> = [
+      `{"partner":"top","preference":1000,"hide":true}`,
+      settings_json("home", 0, 5),
+    ]
+    set = mid.put("/policy", policy_json(links, "{to_top},{to_home}"))
+    expect set.status() == 200 and set.body == mid.get("/policy").body
+    expect set.body == policy_json(
+      [settings_json("home", 0, 5), settings_json("top", 1_000, hide: true)],
+      "{to_home},{to_top}",
+    )
+    expect top.get("/policy").body == policy_json([settings_json("mid")])
+
+    expect mid.put("/policy", `{"links":[{"partner":"top","prepend":1}]}`).body
+      == policy_json([settings_json("home"), settings_json("top", prepend: 1)])
+    expect mid.put("/policy", `{}`).body == defaults
+  })
+}
+
+test "a policy's refusals come in order, and change nothing" with scenarios {
+  with_server(() => {
+    (_, mid, _) = top_mid_and_home()
+    (_, watcher) = (player("far"), sign_up("watcher"))
+    steer(mid, `{"links":[{"partner":"top","hide":true}]}`)
+    kept = policy_json([settings_json("home"), settings_json("top", hide: true)])
+
+    // Each body also has a reason for a later refusal.
+    hiding = settings_json("home", hide: true)
+    malformed = [
+      policy_json([hiding, settings_json("top", prepend: 6)]),
+      policy_json([hiding, settings_json("top", prepend: -1)]),
+      policy_json([hiding, settings_json("far", 1_001)]),
+      policy_json([hiding, settings_json("far", -1)]),
+      policy_json([hiding, settings_json("Top")]),
+      policy_json([hiding, `{"partner":"top","hide":null}`]),
+      policy_json([hiding, `{"partner":"top","weight":1}`]),
+      policy_json([hiding, settings_json("far"), settings_json("far")]),
+      policy_json([hiding], `{"to":"far","via":"top"},{"to":"far","via":"far"}`),
+      policy_json([hiding], `{"to":"far"}`),
+      `{"links":null}`,
+    ]
+
+    for body in malformed { expect watcher.put("/policy", body).status() == 400 }
+    expect is_refused(watcher.put("/policy", policy_json([hiding])), 409, "no_network")
+    expect is_refused(watcher.get("/policy"), 409, "no_network")
+
+    for (status, body) in malformed.map(body => (400, body)) + [
+      (400, policy_json([hiding, settings_json("far")], `{"to":"mid","via":"top"}`)),
+      (404, policy_json([hiding, settings_json("far")])),
+      (404, policy_json([hiding, settings_json("mid")])),
+      (404, policy_json([hiding], `{"to":"nobody","via":"top"}`)),
+      (404, policy_json([hiding], `{"to":"far","via":"far"}`)),
+    ] {
+      expect mid.put("/policy", body).status() == status and mid.get("/policy").body == kept
+    }
+
+    expect is_refused(mid.put("/policy", policy_json([hiding])), 409, "paying_customer")
+    expect mid.get("/policy").body == kept
+    kill()
+    start([])
+    expect mid.get("/policy").body == kept
+  })
+}
+
 // ## Steering
 
 // The data folder of the last release without policies, after one night. dear and cheap peer, home
@@ -1036,6 +1134,9 @@ fn set_up_customer(name: Str) -> Customer {
   expect player("{name}-quitter", "content").call("DELETE", "/me", password).status() == 204
   agree(partner, spare, "peer")
   agree(partner, spare, "sell_transit", 2)
+  link = settings_json("{name}-partner", 50, 1)
+  pin = json.object().put("to", "{name}-partner").put("via", "{name}-partner").finish()
+  steer(spare, policy_json([link], pin))
   pass_night()
   terms = json.object().put("deal", "buy_transit").put("cents_per_gb", 3).put("capacity_gb", 50_000)
   body =
@@ -1060,6 +1161,7 @@ test "each route keeps players apart" with scenarios {
     :shared_reply("GET /me"),
     :shared_reply("GET /bills"),
     :shared_input("POST /offers", "to"),  // Anyone may make an offer to anyone.
+    :shared_input("PUT /policy", "to"),   // Anyone may pin any other network.
   ])
 }
 

@@ -49,6 +49,10 @@ pub fn agree(
   expect accept(partner, offer(proposer, name, deal, price, capacity)).status() == 201
 }
 
+pub fn steer(client: TestClient, policy: Str) {
+  expect client.put("/policy", policy).status() == 200
+}
+
 pub fn is_refused(reply: Reply, status: Int, code: Str) -> Bool {
   reply.status() == status and reply.text_at("error") == code
 }

@@ -1,4 +1,5 @@
 // How a network steers traffic. `N` stands for another network: its name, or its number in a night.
+import json { Json }
 
 pub type Preference = Int where 0 <= it <= 1_000
 pub type Prepend = Int where 0 <= it <= 5
@@ -17,6 +18,7 @@ pub data Settings<N> {
 pub data Pin<N> { to: N, via: N }
 
 pub data Policy<N> { links: List<Settings<N>> = [], pins: List<Pin<N>> = [] }
+pub Policy<N: Json> is Json
 
 // A link that isn't listed has the defaults.
 pub fn Policy.settings<N: Equal + Copy>(self, partner: N) -> Settings<N> {

@@ -6,6 +6,7 @@ import ./billing { Bill, Charge, total_cents }
 import ./congestion { Lane }
 import ./dealings { are_single, has_no_loop, is_party, signed_role, used_gb }
 import ./kinds { Kind }
+import ./policy { Policy }
 import ./terms { Terms }
 import ./topology { Role, opposite }
 import ./traffic { Layout, lanes_of }
@@ -76,6 +77,8 @@ pub type State {
   pub used_codes: store.Table<CodeHash, Int> = store.Table(),
   pub offers: store.Table<Pair, Offer, store.InMemory, OfferIndexes> = store.Table(),
   pub contracts: Contracts = store.Table(),
+  // by the network's name
+  pub policies: store.Table<Text, Policy<Name>> = store.Table(),
   pub last_night: Int = 0,
   // when a night was last run or passed over, or else when the first network was founded
   pub day_began: Moment? = none,
@@ -140,6 +143,13 @@ pub fn State.contract_between(self, one: Str, other: Str) -> (Pair, Contract)? {
   ((other, one), try @contracts.get((other, one)))
 }
 
+// What `neighbor` is to `network`, or none if they have no contract.
+pub fn State.role(self, network: Str, neighbor: Str) -> Role? {
+  ((from, _), contract) = try @contract_between(network, neighbor)
+  role = contract.terms.deal.partner_role
+  if from == network { role } else { opposite(role) }
+}
+
 // Each network that this one has a contract with, and what it is to this one.
 pub fn State.neighbors(self, name: Str) -> List<(Text, Role)> {
   @contracts.all_with_key(it => it.party, name).to_list().map((((from, to), contract)) => {
@@ -174,6 +184,15 @@ fn State.is_within_ports(self, name: Str) -> Bool {
 
 fn State.are_networks(self, pair: Pair) -> Bool {
   pair.0 != pair.1 and @networks.has(pair.0) and @networks.has(pair.1)
+}
+
+pub fn State.allows(self, name: Str, policy: Policy<Name>) -> Bool {
+  policy.links.all(
+    link => @role(name, link.partner) is some(role) and not (link.hide and role is :customer)
+  )
+    and policy.pins.all(
+      pin => pin.to != name and @networks.has(pin.to) and @role(name, pin.via) is not none
+    )
 }
 
 // The customer and the provider in a contract, unless it's for peering.
@@ -243,6 +262,7 @@ pub fn State.remove_member(edit self, edit tx: Tx, _member_id: Str) {
     used_codes: _,
     offers: _,
     contracts: _,
+    policies: _,
     last_night: _,
     day_began: _,
     nights: _,
@@ -301,6 +321,7 @@ pub State is saved_state.Stored {
       used_codes,
       offers,
       contracts,
+      policies,
       last_night,
       day_began: _,
       nights,
@@ -426,6 +447,19 @@ pub State is saved_state.Stored {
     tx.guard_rule(
       "no network is its own provider",
       adds_no_transit or not after.has_provider_loop(),
+    )
+
+    set_by_owner =
+      policies.all_changes(before.policies, (name, _, _) => before.is_run_by(name, tx.user_id))
+    tx.guard_rule("only its owner sets a policy", set_by_owner)
+
+    are_allowed = policies.all_changes(before.policies, (name, _, now) => {
+      after.allows(name, now else return true)
+    })
+
+    tx.guard_rule(
+      "a policy only names partners and other networks, and hides from no customer",
+      are_allowed,
     )
 
     is_night = last_night == before.last_night + 1

@@ -1,6 +1,7 @@
 // These tests break each rule in `State.rules` on purpose. The routes never do, so nothing else
 // would notice if a rule were weakened or removed.
 
+import ./policy { Pin, Settings }
 import ./terms { Capacity }
 import ./traffic { Link, Member, Usage }
 
@@ -174,6 +175,35 @@ fn trading() -> State {
   var state = sample()
   add_contract(edit state, "ann", "bo")
   state
+}
+
+fn set_policy(edit state: State, name: Str, links: [Settings<Name>] = [], pins: [Pin<Name>] = []) {
+  state.policies.put(name, Policy { links, pins })
+}
+
+test "only its owner sets a policy" {
+  pins: List<Pin<Name>> = [Pin { to: "cy", via: "bo" }]
+  expect broken_rule(trading(), "ann", it => set_policy(edit it, "ann", pins: pins)) == ""
+  expect broken_rule(trading(), "bo", it => set_policy(edit it, "ann", pins: pins))
+    .contains("sets a policy")
+}
+
+test "a policy only names partners and other networks, and hides from no customer" {
+  for (name, partner, is_allowed) in [
+    ("ann", "bo", true),
+    ("bo", "ann", false),
+    ("ann", "cy", false),
+  ] {
+    broken = broken_rule(trading(), name, it => set_policy(edit it, name, [
+      Settings { partner, hide: true },
+    ]))
+    expect if is_allowed { broken == "" } else { broken.contains("only names") }
+  }
+
+  for (to, via) in [("ann", "bo"), ("nobody", "bo"), ("bo", "cy")] {
+    expect broken_rule(trading(), "ann", it => set_policy(edit it, "ann", pins: [Pin { to, via }]))
+      .contains("only names")
+  }
 }
 
 const due = Charge { customer: "ann", provider: "bo", gb: 5, cents_per_gb: 1, cents: 5 }

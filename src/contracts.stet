@@ -46,6 +46,7 @@ fn end(caller: SignedIn<Text>, request: Request, partner: Name) -> Response {
   database.write(request, caller, (state, tx) => {
     (pair, _) = access.contract(state, access.player(state, tx.user_id), partner)
     state.contracts.remove(pair)
+    state.reset_link(pair)
     http.empty(204)
   })
 }

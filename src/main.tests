@@ -862,6 +862,72 @@ test "a policy's refusals come in order, and change nothing" with scenarios {
   })
 }
 
+const mids_pin = `{"to":"home","via":"top"}`
+
+// mid hides from top and pins home via it, and top gives mid a preference of 7.
+fn steered_chain() -> (TestClient, TestClient, TestClient) {
+  (top, mid, home) = top_mid_and_home()
+  steer(mid, policy_json([settings_json("top", hide: true)], mids_pin))
+  steer(top, policy_json([settings_json("mid", 7)]))
+  (top, mid, home)
+}
+
+test "a policy outlasts a new contract with the same roles, but not new roles or a closing"
+    with scenarios {
+  with_server(() => {
+    (top, mid, home) = steered_chain()
+    steer(home, policy_json([settings_json("mid", 9)], `{"to":"top","via":"mid"}`))
+    agree(mid, top, "buy_transit", 3, 60_000)
+    agree(top, mid, "sell_transit", 4, 60_000)
+    expect mid.get("/policy").body
+      == policy_json([settings_json("home"), settings_json("top", hide: true)], mids_pin)
+    expect top.get("/policy").body == policy_json([settings_json("mid", 7)])
+
+    expect home.delete("/me").status() == 204
+    heir = sign_up("heir")
+    expect found(heir, "home", "access").status() == 201
+    expect mid.get("/policy").body == policy_json([settings_json("top", hide: true)])
+    agree(heir, mid, "buy_transit", 3)
+    expect heir.get("/policy").body == policy_json([settings_json("mid")])
+
+    agree(mid, top, "peer")
+    expect mid.get("/policy").body == policy_json([settings_json("home"), settings_json("top")])
+    expect top.get("/policy").body == policy_json([settings_json("mid")])
+  })
+}
+
+test "ending or reversing a contract resets that link for both, and no other" with scenarios {
+  with_server(() => {
+    (top, mid, _) = steered_chain()
+    (other_link, other_pin) = (settings_json("home", 5), `{"to":"top","via":"home"}`)
+    steer(
+      mid,
+      policy_json([settings_json("top", hide: true), other_link], "{mids_pin},{other_pin}"),
+    )
+    if each(true, false) { expect top.delete("/contracts/mid").status() == 204 }
+    agree(top, mid, "buy_transit", 3)
+    expect mid.get("/policy").body == policy_json([other_link, settings_json("top")], other_pin)
+    expect top.get("/policy").body == policy_json([settings_json("mid")])
+  })
+}
+
+test "a policy that races with a reversal and a closing keeps nothing that they take away"
+    with scenarios {
+  with_server(() => {
+    (top, mid, home) = top_mid_and_home()
+    reversal = offer(mid, "top", "sell_transit", 3)
+    hiding = policy_json([settings_json("top", hide: true)], mids_pin)
+    statuses = simulate(only: [], () => tasks.map_index(3, i => match i {
+      0 => mid.put("/policy", hiding).status()
+      1 => accept(top, reversal).status()
+      else => home.delete("/me").status()
+    }))
+
+    expect statuses is [200 | 404 | 409, 201, 204]
+    expect mid.get("/policy").body == policy_json([settings_json("top")])
+  })
+}
+
 // ## Steering
 
 // The data folder of the last release without policies, after one night. dear and cheap peer, home

@@ -28,3 +28,9 @@ pub fn Policy.settings<N: Equal + Copy>(self, partner: N) -> Settings<N> {
 pub fn Policy.pin<N: Equal + Copy>(self, to: N) -> N? {
   @pins.first_where(pin => pin.to == to)?.via
 }
+
+// Resets the settings for this partner, and drops the pins via it.
+pub fn Policy.forget_link<N: Equal>(edit self, partner: N) {
+  @links.retain(link => link.partner != partner)
+  @pins.retain(pin => pin.via != partner)
+}

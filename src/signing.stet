@@ -136,6 +136,7 @@ pub fn sign(edit state: State, pair: Pair, terms: Terms, now: Moment) -> Contrac
   check_possible(state, pair, terms)
   spec before = state.contracts
   contract = Contract { terms, signed_at: now }
+  if state.role(pair.0, pair.1) != some(terms.deal.partner_role) { state.reset_link(pair) }
   state.offers.remove(pair)
   state.contracts.remove((pair.1, pair.0))
   state.contracts.put(pair, contract)

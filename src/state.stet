@@ -195,6 +195,29 @@ pub fn State.allows(self, name: Str, policy: Policy<Name>) -> Bool {
     )
 }
 
+fn State.steers_link(self, name: Str, partner: Str) -> Bool {
+  @policies.get(name) is some(policy)
+    and (policy.links.any(link => link.partner == partner)
+      or policy.pins.any(pin => pin.via == partner))
+}
+
+fn State.is_pinned_to(self, name: Str) -> Bool {
+  @policies.all().values().any(policy => policy.pins.any(pin => pin.to == name))
+}
+
+// The policy has lost just what `other` took away, by changing their roles or by closing.
+fn State.has_only_lost(self, before: State, name: Str, other: Str) -> Bool {
+  earlier = before.policies.get(name) else return false
+  (is_reset, has_closed) =
+    (@role(name, other) != before.role(name, other), not @networks.has(other))
+  @policies.get(name) == some(Policy {
+    links: earlier.links.filter(link => not (is_reset and link.partner == other)),
+    pins: earlier.pins.filter(
+      pin => not (is_reset and pin.via == other) and not (has_closed and pin.to == other)
+    ),
+  })
+}
+
 // The customer and the provider in a contract, unless it's for peering.
 fn purchase(pair: Pair, terms: Terms) -> (Text, Text)? {
   match terms.deal {
@@ -252,6 +275,23 @@ fn State.has_charged_contracts(self, before: State) -> Bool {
     })
 }
 
+// Resets both parties' settings for their link, and drops their pins via each other.
+pub fn State.reset_link(edit self, pair: Pair) {
+  _ = @policies.update(pair.0, policy => policy.forget_link(pair.1))
+  _ = @policies.update(pair.1, policy => policy.forget_link(pair.0))
+}
+
+// Removes a network's policy, and all that the others say of it.
+fn State.remove_from_policies(edit self, name: Str) {
+  @policies.remove(name)
+  for other in @policies.all().keys() {
+    _ = @policies.update(other, policy => {
+      policy.forget_link(name)
+      policy.pins.retain(pin => pin.to != name)
+    })
+  }
+}
+
 // Closes a member's network, and leaves past nights as they were. The change has to be made as that
 // member.
 pub fn State.remove_member(edit self, edit tx: Tx, _member_id: Str) {
@@ -270,6 +310,7 @@ pub fn State.remove_member(edit self, edit tx: Tx, _member_id: Str) {
   } = self
 
   (name, _) = @networks.find(it => it.owner, tx.user_id) else return
+  @remove_from_policies(name)
   spec before = self
   offers = @offers.all_with_key(it => it.party, name).keys()
   for done, pair in offers {
@@ -449,18 +490,34 @@ pub State is saved_state.Stored {
       adds_no_transit or not after.has_provider_loop(),
     )
 
-    set_by_owner =
-      policies.all_changes(before.policies, (name, _, _) => before.is_run_by(name, tx.user_id))
+    set_by_owner = policies.all_changes(before.policies, (name, _, _) => {
+      (actor, _) = before.networks.find(it => it.owner, tx.user_id) else return false
+      actor == name or after.has_only_lost(before, name, actor)
+    })
+
     tx.guard_rule("only its owner sets a policy", set_by_owner)
 
     are_allowed = policies.all_changes(before.policies, (name, _, now) => {
-      after.allows(name, now else return true)
+      not before.is_run_by(name, tx.user_id) or after.allows(name, now else return true)
     })
 
     tx.guard_rule(
       "a policy only names partners and other networks, and hides from no customer",
       are_allowed,
     )
+
+    links_are_reset = contracts.all_changes(before.contracts, ((from, to), _, _) => {
+      after.role(from, to) == before.role(from, to)
+        or not (after.steers_link(from, to) or after.steers_link(to, from))
+    })
+
+    tx.guard_rule("a link is reset when it ends or its roles change", links_are_reset)
+
+    is_forgotten = networks.all_changes(before.networks, (name, _, now) => {
+      now is not none or not (policies.has(name) or after.is_pinned_to(name))
+    })
+
+    tx.guard_rule("a closed network leaves no policy, and no pin to it", is_forgotten)
 
     is_night = last_night == before.last_night + 1
     history_grows = (is_night or last_night == before.last_night)

@@ -206,6 +206,59 @@ test "a policy only names partners and other networks, and hides from no custome
   }
 }
 
+// Ann and Bo each steer their link, and pin Cy via it.
+fn steering() -> State {
+  var state = trading()
+  for (name, partner) in [("ann", "bo"), ("bo", "ann")] {
+    set_policy(
+      edit state,
+      name,
+      [Settings { partner, prepend: 1 }],
+      [Pin { to: "cy", via: partner }],
+    )
+  }
+
+  state
+}
+
+test "a link is reset when it ends or its roles change, and a partner can't reset it otherwise" {
+  pair: Pair = ("ann", "bo")
+  expect broken_rule(steering(), "ann", it => it.reset_link(pair)).contains("sets a policy")
+  for name in ["ann", "bo"] {
+    expect broken_rule(steering(), "ann", it => {
+      it.contracts.remove(pair)
+      set_policy(edit it, name)
+    }).contains("is reset")
+  }
+
+  var offered = steering()
+  peering = Terms { deal: :peer, capacity_gb: 100 }
+  offered.offers.put(pair, Offer { id: "peering", terms: peering, message: "" })
+  expect broken_rule(offered, "bo", it => add_contract(edit it, "ann", "bo", peering))
+    .contains("is reset")
+  expect broken_rule(offered, "bo", it => {
+    add_contract(edit it, "ann", "bo", peering)
+    it.reset_link(pair)
+  }) == ""
+}
+
+test "a closed network leaves no policy, and takes just the pins to it" {
+  expect broken_rule(steering(), "cy", it => it.networks.remove("cy")).contains("no pin to it")
+  var alone = sample()
+  set_policy(edit alone, "cy")
+  expect broken_rule(alone, "cy", it => it.networks.remove("cy")).contains("no policy")
+
+  expect broken_rule(steering(), "cy", it => {
+    it.remove_from_policies("cy")
+    it.networks.remove("cy")
+  }) == ""
+
+  expect broken_rule(steering(), "cy", it => {
+    it.reset_link(("ann", "bo"))
+    it.networks.remove("cy")
+  }).contains("sets a policy")
+}
+
 const due = Charge { customer: "ann", provider: "bo", gb: 5, cents_per_gb: 1, cents: 5 }
 
 // Runs a night on which that link carries 5 GB. Each charge goes on the bill of the network that it

@@ -9,6 +9,7 @@ import server/two_worlds
 import ./kinds { Kind }
 import ./model
 import ./players { accept, agree, found, is_refused, log_in, offer, player, sign_up, steer }
+import ./reasons
 import ./terms { Capacity, Deal }
 import ./traffic { Layout, Link, Member }
 
@@ -930,8 +931,160 @@ test "a policy that races with a reversal and a closing keeps nothing that they 
 
 // ## Steering
 
-// The data folder of the last release without policies, after one night. dear and cheap peer, home
-// buys from both, and flix buys from dear.
+fn route(client: TestClient, from: Str, to: Str, night: Str = "last") -> scenarios.Reply {
+  client.get("/nights/{night}/routes/{from}/{to}")
+}
+
+fn path_of(explained: scenarios.Reply) -> Text {
+  json.decode<List<Text>>(explained.json_at("route.path")).join(" ")
+}
+
+// Each neighbor of the network at this step of the path, and its verdict.
+fn verdicts(explained: scenarios.Reply, step: Int = 0) -> List<Text> {
+  json.decode<List<reasons.Option>>(explained.json_at("steps.{step}.options"))
+    .map(option => "{option.neighbor} {option.verdict}")
+}
+
+// Sets the player's policy, runs a night, and returns their profit.
+fn profit_with(client: TestClient, policy: Str) -> Int {
+  steer(client, policy)
+  pass_night()
+  client.get("/bills").int_at("bills.0.profit_cents")
+}
+
+// dear and cheap peer, home buys from both, and flix buys from dear. Returns home.
+fn dear_and_cheap() -> TestClient {
+  (dear, cheap) = (player("dear", "carrier"), player("cheap", "carrier"))
+  (home, flix) = (player("home"), player("flix", "content"))
+  agree(dear, cheap, "peer", 0, 100_000)
+  agree(home, dear, "buy_transit", 9, 20_000)
+  agree(home, cheap, "buy_transit", 1, 100_000)
+  agree(flix, dear, "buy_transit", 2, 100_000)
+  home
+}
+
+test "a preference steers traffic out, but prepending doesn't move a provider off its customer"
+    with scenarios {
+  with_server(() => {
+    home = dear_and_cheap()
+    expect profit_with(home, `{}`) == 145_447
+    expect home.get("/bills").int_at("bills.0.lost_to_crowding_gb") == 51_273
+    expect profit_with(home, policy_json([settings_json("cheap", 200)])) == 265_447
+    outward = route(home, "home", "flix")
+    expect path_of(outward) == "home cheap dear flix"
+    expect verdicts(outward) == ["cheap chosen", "dear lower_preference"]
+
+    expect profit_with(home, policy_json([
+      settings_json("cheap", 200),
+      settings_json("dear", prepend: 5),
+    ])) == 265_447
+    names = ["dear", "cheap", "home", "flix"]
+    for from in names {
+      for to in names {
+        if from != to {
+          expect path_of(route(home, from, to)) == path_of(route(home, from, to, "2"))
+        }
+      }
+    }
+  })
+}
+
+const hiding_from_dear =
+  `{"links":[{"partner":"cheap","preference":200},{"partner":"dear","hide":true}]}`
+
+test "hiding steers traffic in, and a network that hides from everyone can only send"
+    with scenarios {
+  with_server(() => {
+    home = dear_and_cheap()
+    expect profit_with(home, hiding_from_dear) == 886_896 and crowded(home, 1).is_empty()
+    inward = route(home, "flix", "home")
+    expect path_of(inward) == "flix dear cheap home"
+    expect verdicts(inward, 1) == ["cheap chosen", "home hidden", "flix leads_back"]
+
+    expect profit_with(
+      home,
+      policy_json(["cheap", "dear"].map(name => settings_json(name, hide: true))),
+    ) == 60_000
+    for from in ["dear", "cheap", "flix"] { expect path_of(route(home, from, "home")) == "" }
+    bills = home.get("/bills")
+    expect bills.int_at("bills.0.without_route_gb") == 78_544
+    expect bills.int_at("bills.0.delivered_gb") == 20_000
+  })
+}
+
+// east and west peer, and flix, north and south each buy from both. Returns west, flix and south.
+fn east_and_west() -> (TestClient, TestClient, TestClient) {
+  (east, west) = (player("east", "carrier"), player("west", "carrier"))
+  (flix, north, south) = (player("flix", "content"), player("north"), player("south"))
+  agree(east, west, "peer")
+  for customer in [flix, north, south] {
+    for provider in [east, west] { agree(customer, provider, "buy_transit", 3, 45_000) }
+  }
+
+  (west, flix, south)
+}
+
+const south_via_west = `{"to":"south","via":"west"}`
+
+test "a pin moves one destination, whatever the preferences" with scenarios {
+  with_server(() => {
+    (_, flix, _) = east_and_west()
+    expect profit_with(flix, `{}`) == 407_484
+    expect profit_with(flix, policy_json([], south_via_west)) == 583_415
+    pinned = route(flix, "flix", "south")
+    expect path_of(pinned) == "flix west south"
+    expect pinned.int_at("route.wanted_gb") == 35_555
+      and pinned.int_at("route.delivered_gb") == 35_555
+    expect path_of(route(flix, "flix", "north")) == "flix east north"
+
+    _ = profit_with(flix, policy_json([settings_json("east", 200)], south_via_west))
+    expect verdicts(route(flix, "flix", "south")) == ["west chosen", "east not_pinned"]
+  })
+}
+
+test "prepends add up along a path" with scenarios {
+  with_server(() => {
+    (west, flix, _) = east_and_west()
+    _ = profit_with(flix, policy_json([settings_json("east", prepend: 1)]))
+    for from in ["north", "south"] {
+      expect verdicts(route(flix, from, "flix")) == ["west chosen", "east longer"]
+    }
+
+    expect path_of(route(flix, "east", "flix")) == "east flix"
+
+    _ = profit_with(west, policy_json([settings_json("north", prepend: 1)]))
+    expect verdicts(route(flix, "north", "flix")) == ["east chosen", "west younger"]
+    expect path_of(route(flix, "south", "flix")) == "south west flix"
+  })
+}
+
+test "no pin or preference puts a provider before a peer" with scenarios {
+  with_server(() => {
+    (_, flix, south) = east_and_west()
+    agree(flix, south, "peer", 0, 30_000)
+    expect profit_with(flix, policy_json([settings_json("west", 1_000)], south_via_west)) == 682_490
+    direct = route(flix, "flix", "south")
+    expect path_of(direct) == "flix south"
+    expect verdicts(direct) == ["south chosen", "west less_preferred", "east less_preferred"]
+    expect direct.text_at("route.why")
+      .ends_with("flix's pin via west wasn't followed: west is a provider, and a peer comes first.")
+  })
+}
+
+test "a network that hides from its provider still sends to it, and carries its traffic"
+    with scenarios {
+  with_server(() => {
+    (top, mid, _) = top_mid_and_home()
+    _ = profit_with(mid, policy_json([settings_json("top", hide: true)]))
+    expect path_of(route(top, "top", "mid")) == ""
+      and verdicts(route(top, "top", "mid")) == ["mid hidden"]
+    expect path_of(route(top, "top", "home")) == "top mid home"
+    expect route(top, "top", "home").int_at("route.delivered_gb") == 8_888
+    expect route(top, "mid", "top").int_at("route.delivered_gb") == 1_111
+  })
+}
+
+// The data folder of the last release without policies, after `dear_and_cheap` and one night.
 const unsteered_night = embed "../test/unsteered-night/"
 
 // Each line is the path of one of that night's reports, and what that release replied.
@@ -945,12 +1098,24 @@ fn check_unsteered_reports(client: TestClient) {
   }
 }
 
-test "a night from before there were policies keeps every report" with scenarios {
+test "each night keeps its reports, from before there were policies or since" with scenarios {
   scenarios.run(main, autostart: false, () => {
     for (name, contents) in unsteered_night { scenarios.write_file("data/{name}", contents) }
     move_clock(17h)
     start([])
-    check_unsteered_reports(log_in("flix"))
+    (home, flix) = (log_in("home"), log_in("flix"))
+    check_unsteered_reports(flix)
+    steer(home, hiding_from_dear)
+    check_unsteered_reports(flix)
+    pass_night()
+    steered = route(flix, "flix", "home", "2")
+    expect path_of(steered) == "flix dear cheap home" and verdicts(steered, 1).has("home hidden")
+
+    expect profit_with(home, `{}`) == 145_447
+    expect home.call("DELETE", "/me", `{"password":"home password"}`).status() == 204
+    start([])
+    check_unsteered_reports(flix)
+    expect route(flix, "flix", "home", "2").body == steered.body
   })
 }
 

@@ -7,7 +7,8 @@ import server/saved_state { Tx }
 import server/verbs { Verbs }
 import ./billing
 import ./kinds { Kind }
-import ./state { database, max_networks, Night, Pair, State, Statement }
+import ./policy { Pin, Policy, Settings }
+import ./state { database, max_networks, Name, Night, Pair, Roster, State, Statement }
 import ./terms { Price, Terms }
 import ./traffic { Layout, Link, Member, Traffic }
 
@@ -105,7 +106,8 @@ fn survey(state: State, night: Int) -> (Layout, List<Price>) {
   roster = state.roster()
   members = roster.names.map(name => {
     kind = state.networks.get(name)?.kind else panic("a roster only has networks")
-    Member { name, sends_gb: kind.sends_gb * rush_factor(night), appetite: kind.appetite }
+    policy = numbered(state.policies.get(name) else Policy {}, roster)
+    Member { name, sends_gb: kind.sends_gb * rush_factor(night), appetite: kind.appetite, policy }
   })
 
   contracts = state.contracts.all().to_list()
@@ -119,13 +121,50 @@ fn survey(state: State, night: Int) -> (Layout, List<Price>) {
   (Layout { members, links }, contracts.map(((_, contract)) => contract.terms.cents_per_gb))
 }
 
+fn numbered(policy: Policy<Name>, roster: Roster) -> Policy<Size> {
+  claim is_same_policy(policy, result, roster.names)
+
+  Policy {
+    links: policy.links.map(link => Settings {
+      partner: roster.number(link.partner),
+      preference: link.preference,
+      prepend: link.prepend,
+      hide: link.hide,
+    }),
+    pins: policy.pins.map(pin => Pin { to: roster.number(pin.to), via: roster.number(pin.via) }),
+  }
+}
+
+// `kept` says just what `set` does, with each name replaced by its position.
+spec fn is_same_policy(set: Policy<Name>, kept: Policy<Size>, names: [Text]) -> Bool {
+  kept.links.size == set.links.size
+    and kept.pins.size == set.pins.size
+    and (every at, link in kept.links {
+      names.get(link.partner) == some(set.links[at].partner)
+        and link.preference == set.links[at].preference
+        and link.prepend == set.links[at].prepend
+        and link.hide == set.links[at].hide
+    })
+    and every at, pin in kept.pins {
+      names.get(pin.to) == some(set.pins[at].to) and names.get(pin.via) == some(set.pins[at].via)
+    }
+}
+
 spec fn agreed_prices(state: State) -> [Price] {
   state.contracts.entries().map(((_, contract)) => contract.terms.cents_per_gb)
 }
 
-// The layout has a member for each network and a link for each contract, and no others.
+// The layout has a member for each network, with its policy, and a link for each contract, and no
+// others.
 spec fn is_survey_of(state: State, night: Int, layout: Layout) -> Bool {
   are_members_of(state, night, layout.members)
+    and (every member in layout.members {
+      is_same_policy(
+        state.policies.row(member.name) else Policy {},
+        member.policy,
+        layout.members.map(it => it.name),
+      )
+    })
     and layout.links.size == state.contracts.entries().size
     and every at, (pair, contract) in state.contracts.entries() {
       is_link_for(pair, contract.terms, layout.members, layout.links[at])

@@ -134,7 +134,7 @@ pub fn State.roster(self) -> Roster {
 pub fn Roster.number(self, name: Str) -> Size {
   claim result < @names.size and @names[result] == name
 
-  @numbers.get(name) else panic("a party to an offer or a contract is a network")
+  @numbers.get(name) else panic("offers, contracts and policies only name networks")
 }
 
 // Two networks have at most one contract, which either of them may have proposed.

@@ -1,16 +1,22 @@
 // All that decides a night's routes, arranged for spreading them.
-import ./policy { Policy, Settings }
+import ./policy { Policy, Preference, Prepend }
 import ./topology { Topology }
 
+// A network announces one destination to all of its neighbors in turn, so each table has their
+// entries side by side.
 pub type Routers {
   pub readonly topology: Topology,
   pub readonly bottom_up: List<Size>,
-  links: List<List<Settings<Size>>>,  // by network and partner
-  pins: List<List<Size?>>,            // by network and destination
+  links: List<List<Link>>,  // by speaker and listener
+  pins: List<List<Size?>>,  // by destination and network
 }
   claim is_bottom_up(@topology, @bottom_up)
   claim @links.size == @topology.size() and every row in @links { row.size == @links.size }
   claim @pins.size == @topology.size() and every row in @pins { row.size == @pins.size }
+
+// The settings for announcements in one direction. The preference is the listener's, and the rest
+// are the speaker's.
+pub data Link { preference: Preference, prepend: Prepend, hide: Bool }
 
 // `policies` has one for each network.
 pub fn Routers.new(take topology: Topology, policies: [Policy<Size>]) -> Routers {
@@ -21,29 +27,36 @@ pub fn Routers.new(take topology: Topology, policies: [Policy<Size>]) -> Routers
   Routers {
     bottom_up: customers_first(topology),
     topology,
-    links: policies.map(policy => List.filled_by(size, partner => policy.settings(partner))),
-    pins: policies.map(policy => List.filled_by(size, destination => policy.pin(destination))),
+    links: List.filled_by(size, speaker => List.filled_by(size, listener => {
+      outward = policies[speaker].settings(listener)
+      preference = policies[listener].settings(speaker).preference
+      Link { preference, prepend: outward.prepend, hide: outward.hide }
+    })),
+    pins: List.filled_by(size, destination => policies.map(policy => policy.pin(destination))),
   }
 }
 
 pub fn Routers.size(self) -> Size { @topology.size() }
 
-pub fn Routers.settings(self, network: Size, partner: Size) -> Settings<Size> {
-  require network < @size() and partner < @size()
+pub fn Routers.link(self, speaker: Size, listener: Size) -> Link {
+  require speaker < @size() and listener < @size()
 
-  @links[network][partner]
+  @links[speaker][listener]
 }
 
 pub fn Routers.pin(self, network: Size, destination: Size) -> Size? {
   require network < @size() and destination < @size()
 
-  @pins[network][destination]
+  @pins[destination][network]
 }
 
 pub spec fn Routers.follow(self, policies: [Policy<Size>]) -> Bool {
   policies.size == @size() and every a in 0..@size() {
     every b in 0..@size() {
-      @settings(a, b) == policies[a].settings(b) and @pin(a, b) == policies[a].pin(b)
+      @link(b, a).preference == policies[a].settings(b).preference
+        and @link(a, b).prepend == policies[a].settings(b).prepend
+        and @link(a, b).hide == policies[a].settings(b).hide
+        and @pin(a, b) == policies[a].pin(b)
     }
   }
 }

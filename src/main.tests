@@ -9,8 +9,10 @@ import server/two_worlds
 import ./kinds { Kind }
 import ./model
 import ./players { accept, agree, found, is_refused, log_in, offer, player, sign_up, steer }
+import ./policy { Pin, Policy, Preference, Prepend, Settings }
 import ./reasons
 import ./terms { Capacity, Deal }
+import ./topology { Role, opposite }
 import ./traffic { Layout, Link, Member }
 
 fn with_server(scenario: fn()) { scenarios.run(main, scenario) }
@@ -1098,6 +1100,18 @@ fn check_unsteered_reports(client: TestClient) {
   }
 }
 
+// What every GET route says of night 1 and its networks.
+fn read_everything(client: TestClient) -> List<Text> {
+  var replies = List<Text>()
+  for (method, pattern) in scenarios.served_routes() {
+    if method != "GET" { continue }
+    paths = scenarios.fill_in_path(pattern, ["dear", "cheap", "home", "flix", "1", "last"])
+    replies += paths.map(path => client.get(path).body)
+  }
+
+  replies
+}
+
 test "each night keeps its reports, from before there were policies or since" with scenarios {
   scenarios.run(main, autostart: false, () => {
     for (name, contents) in unsteered_night { scenarios.write_file("data/{name}", contents) }
@@ -1105,8 +1119,10 @@ test "each night keeps its reports, from before there were policies or since" wi
     start([])
     (home, flix) = (log_in("home"), log_in("flix"))
     check_unsteered_reports(flix)
+    others = [log_in("dear"), log_in("cheap"), flix]
+    seen = others.map(client => read_everything(client))
     steer(home, hiding_from_dear)
-    check_unsteered_reports(flix)
+    expect others.map(client => read_everything(client)) == seen
     pass_night()
     steered = route(flix, "flix", "home", "2")
     expect path_of(steered) == "flix dear cheap home" and verdicts(steered, 1).has("home hidden")
@@ -1130,7 +1146,16 @@ table Width | gb: Capacity {
   widest    | 60_000
 }
 
-type Move = sign(Seat, Seat, Deal, Width) | end(Seat, Seat) | night | crash
+// New settings for one of a player's links, and perhaps a pin via it.
+data Tweak {
+  partner: Seat,
+  preference: Preference = 100,
+  prepend: Prepend = 0,
+  hide: Bool = false,
+  pin: Seat? = none,
+}
+
+type Move = sign(Seat, Seat, Deal, Width) | end(Seat, Seat) | tweak(Seat, Tweak) | night | crash
 type Moves = List<Move> where it.size <= 16
 
 // In the model, a contract is its link and its price.
@@ -1163,6 +1188,54 @@ fn purchase(link: Link) -> (Int, Int)? {
   }
 }
 
+// What `partner` is to `seat`.
+fn role_in(signed: Signed, seat: Size, partner: Size) -> Role? {
+  for (link, _) in signed {
+    if link.first == seat and link.second == partner { return link.role }
+    if link.first == partner and link.second == seat { return opposite(link.role) }
+  }
+
+  none
+}
+
+// The policy as it's shown, with these contracts.
+fn shown_policy(signed: Signed, seat: Seat, own: Policy<Size>) -> Text {
+  partners = [0, 1, 2, 3].filter(partner => role_in(signed, seat, partner) is not none)
+  seat_policy_json(Policy {
+    links: partners.map(partner => model.settings(own, partner)),
+    pins: own.pins.sorted_by(pin => pin.to),
+  })
+}
+
+fn seat_policy_json(own: Policy<Size>) -> Text {
+  links = own.links.map(
+    link => settings_json("n{link.partner}", link.preference, link.prepend, link.hide)
+  )
+  pins = own.pins.map(pin => json.object().put("to", "n{pin.to}").put("via", "n{pin.via}").finish())
+  policy_json(links, pins.join(","))
+}
+
+// Sends the policy with this tweak, and keeps it unless it should be refused.
+fn try_tweak(client: TestClient, signed: Signed, seat: Seat, edit own: Policy<Size>, tweak: Tweak) {
+  Tweak { partner, preference, prepend, hide, pin } = tweak
+  var wanted = Policy<Size> {
+    links: own.links.filter(link => link.partner != partner),
+    pins: own.pins.filter(earlier => pin != earlier.to),
+  }
+
+  wanted.links.push(Settings { partner, preference, prepend, hide })
+  if pin is some(to) { wanted.pins.push(Pin { to, via: partner }) }
+  status = match role_in(signed, seat, partner) {
+    _ if pin == seat => 400
+    none => 404
+    some(:customer) if hide => 409
+    some(_) => 200
+  }
+
+  expect client.put("/policy", seat_policy_json(wanted)).status() == status
+  if status == 200 { own = wanted }
+}
+
 data Line is Json { partner: Text, gb: Int, cents_per_gb: Int, cents: Int }
 
 fn lines_at(bill: json.Node, field: Str) -> List<Line> {
@@ -1170,11 +1243,17 @@ fn lines_at(bill: json.Node, field: Str) -> List<Line> {
 }
 
 // Compares everyone's last bill and paths with the model's, and returns their profits.
-fn check_night(clients: [TestClient], signed: Signed, night: Int) -> List<Int> {
+fn check_night(
+  clients: [TestClient],
+  signed: Signed,
+  policies: [Policy<Size>],
+  night: Int,
+) -> List<Int> {
   members = List.filled_by(4, seat => Member {
     name: "n{seat}",
     sends_gb: seat_kinds[seat].sends_gb * if night % 7 == 0 { 2 } else { 1 },
     appetite: seat_kinds[seat].appetite,
+    policy: policies[seat],
   })
 
   expected = model.night(Layout { members, links: signed.map(((link, _)) => link) })
@@ -1210,7 +1289,9 @@ fn check_night(clients: [TestClient], signed: Signed, night: Int) -> List<Int> {
 fn play(moves: [Move]) {
   clients = List.filled_by(4, seat => player("n{seat}", seat_kinds[seat].name))
   var signed = Signed(), balances = List.filled(4, 0), night = 0
+  var policies = List.filled(4, Policy<Size> {})
   for turn, move in moves + [:night] {
+    earlier = signed
     match move {
       :sign(a, b, deal, width) => {
         if a == b { continue }
@@ -1231,10 +1312,13 @@ fn play(moves: [Move]) {
           == if left == signed { 404 } else { 204 }
         signed = left
       }
+      :tweak(seat, tweak) => try_tweak(clients[seat], signed, seat, edit policies[seat], tweak)
       :night => {
         pass_night()
         night += 1
-        for seat, profit in check_night(clients, signed, night) { balances[seat] += profit }
+        for seat, profit in check_night(clients, signed, policies, night) {
+          balances[seat] += profit
+        }
       }
       :crash => {
         kill()
@@ -1243,10 +1327,17 @@ fn play(moves: [Move]) {
     }
 
     expect clients.map(client => client.get("/me").int_at("balance_cents")) == balances
+    for seat, edit own in policies {
+      own.links.retain(
+        link => role_in(signed, seat, link.partner) == role_in(earlier, seat, link.partner)
+      )
+      own.pins.retain(pin => role_in(signed, seat, pin.via) == role_in(earlier, seat, pin.via))
+      expect clients[seat].get("/policy").body == shown_policy(signed, seat, own)
+    }
   }
 }
 
-test "contracts, paths, bills and balances are those of a plain model" (moves: Moves)
+test "contracts, policies, paths, bills and balances are those of a plain model" (moves: Moves)
     with scenarios {
   set_time_limit(120s)
   with_server(() => play(moves))
@@ -1270,7 +1361,36 @@ test "so are those of a game with refusals, a reversal and a rush" with scenario
   with_server(() => play(opening + List.filled(6, Move.night)))
 }
 
+test "so are those of a game in which everyone is linked and steers" (
+  tweaks: [(Seat, Tweak); 12],
+  later: [Move; 4],
+) with scenarios {
+  set_time_limit(120s)
+  opening: List<Move> = [
+    :sign(0, 1, :buy_transit, :wide),
+    :sign(0, 2, :buy_transit, :narrow),
+    :sign(0, 3, :buy_transit, :wide),
+    :sign(1, 2, :buy_transit, :wide),
+    :sign(3, 1, :sell_transit, :narrow),
+    :sign(2, 3, :peer, :wide),
+  ]
+
+  steering = tweaks.map(((seat, tweak)) => Move.tweak(seat, tweak))
+  with_server(() => play(opening + steering + [:night] + later[..]))
+}
+
 // ## Privacy
+
+test "before a night, no reply to anyone else depends on a policy, even to a partner"
+    with scenarios {
+  set_time_limit(5m)
+  two_worlds.run(with_server, worlds => {
+    (ann, bo) = (player("ann"), player("bo"))
+    agree(ann, bo, "peer")
+    secret = policy_json([settings_json("bo", 7, 2, true)], `{"to":"bo","via":"bo"}`)
+    _ = worlds.secretly(owner: ann, outsiders: [bo], () => ann.put("/policy", secret))
+  })
+}
 
 test "before a night, no reply to anyone else depends on a signed price" with scenarios {
   set_time_limit(5m)

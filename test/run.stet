@@ -1,6 +1,6 @@
 // Runs the built server with a full exchange: first as one chain of providers, which has the
 // longest paths, and then with a contract between every two networks, which has the most crowded
-// links. It prints how long each part takes.
+// links, and then with everyone steering all that they can. It prints how long each part takes.
 import exec
 import json { Json }
 import settings
@@ -25,6 +25,9 @@ data Route is Json { path: List<Text> }
 data Explanation is Json { route: Route }
 data Load is Json { capacity_gb: Int, carried_gb: Int }
 data Summary is Json { crowded: List<Load> }
+data Settings is Json { partner: Text, preference: Int, prepend: Int, hide: Bool }
+data Pin is Json { to: Text, via: Text }
+data Policy is Json { links: List<Settings>, pins: List<Pin> }
 data NextNight is Json { night: Int }
 data Exchange is Json { next_night: NextNight }
 
@@ -80,6 +83,39 @@ fn agree(
   _ = players[partner].post("/offers/{id}/accept", :json("\{}"))
 }
 
+// Sets every link, hides from every peer, and pins every other network.
+fn steer(api: web.Client, number: Int) {
+  var policy = Policy { links: [], pins: [] }
+  for other in 0..size {
+    if other == number { continue }
+    policy.links.push(Settings {
+      partner: "n{other}",
+      preference: (number * other) % 1_001,
+      prepend: (number + other) % 6,
+      hide: (number - other).abs() > 1,
+    })
+
+    policy.pins.push(Pin {
+      to: "n{other}",
+      via: "n{(number + 1 + (7 * other) % (size - 1)) % size}",
+    })
+  }
+
+  _ = api.request("/policy", web.Request { method: "PUT", body: :json(json.encode(policy)) })
+}
+
+// A report has to take less than a second. It gets three tries, since other tests share the
+// machine.
+fn time_report<E>(what: Str, fetch: fn() fails E) {
+  for _ in 0..3 {
+    started = Clock.monotonic()
+    timed(what, fetch)
+    if Clock.monotonic() - started < 1s { return }
+  }
+
+  panic("a report takes over a second")
+}
+
 fn timed<E>(what: Str, work: fn() fails E) {
   started = Clock.monotonic()
   work()
@@ -112,7 +148,7 @@ fn check_night(players: [web.Client], longest_path: Int) {
   if net_cents != 0 { panic("transit charges don't match incomes") }
   api = players[0]
   timed("standings", () => { _ = api.get("/networks") })
-  timed("crowded links", () => {
+  time_report("crowded links", () => {
     crowded = api.get_json<Summary>("/nights/last").crowded
     if crowded.is_empty() { panic("no link is crowded") }
     if crowded.any(load => load.carried_gb > load.capacity_gb) {
@@ -120,9 +156,9 @@ fn check_night(players: [web.Client], longest_path: Int) {
     }
   })
 
-  timed("one network's links", () => { _ = api.get("/nights/last/links/n0") })
-  timed("one network's routes", () => { _ = api.get("/nights/last/routes/n0") })
-  timed("one explanation", () => {
+  time_report("one network's links", () => { _ = api.get("/nights/last/links/n0") })
+  time_report("one network's routes", () => { _ = api.get("/nights/last/routes/n0") })
+  time_report("one explanation", () => {
     route = api.get_json<Explanation>("/nights/last/routes/n0/n{size - 1}").route
     if route.path.size != longest_path { panic("the path is wrong") }
   })
@@ -152,5 +188,22 @@ fn main() {
   timed("a transit contract", () => agree(players, 0, 1, "buy_transit", 1))
   pass_night(edit server, players[0])
   check_night(players[..size], 2)
+
+  // Only its customer hears of the top network, so the way there is the whole chain again.
+  timed("everyone's policy", () => {
+    for number in 0..size { steer(players[number], number) }
+  })
+
+  pass_night(edit server, players[0])
+  check_night(players[..size], size)
+  timed("closing a network", () => {
+    password = json.object().put("password", "a long password").finish()
+    _ = players[1].request("/me", web.Request { method: "DELETE", body: :json(password) })
+  })
+
+  if players[0].get_json<Policy>("/policy").pins.any(pin => pin.to == "n1" or pin.via == "n1") {
+    panic("a pin outlasted its network")
+  }
+
   _ = exec.stop(server, :kill, 0s)
 }

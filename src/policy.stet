@@ -22,10 +22,23 @@ pub Policy<N: Json> is Json
 
 // A link that isn't listed has the defaults.
 pub fn Policy.settings<N: Equal + Copy>(self, partner: N) -> Settings<N> {
+  claim result.partner == partner
+  claim if @links.any(link => link.partner == partner) {
+    @links.has(result)
+  } else {
+    result.preference == 100 and result.prepend == 0 and not result.hide
+  }
+
   @links.first_where(link => link.partner == partner) else Settings { partner }
 }
 
 pub fn Policy.pin<N: Equal + Copy>(self, to: N) -> N? {
+  claim if result is some(via) {
+    @pins.any(pin => pin.to == to and pin.via == via)
+  } else {
+    @pins.all(pin => pin.to != to)
+  }
+
   @pins.first_where(pin => pin.to == to)?.via
 }
 

@@ -75,8 +75,12 @@ fn customers_first(topology: Topology) -> List<Size> {
 
   var order = List<Size>(), is_placed = List.filled(topology.size(), false)
   while is_placed.has(false) {
+    invariant is_begun(topology, order, is_placed)
+
     size_before = order.size
     for network in 0..topology.size() {
+      invariant is_begun(topology, order, is_placed)
+
       if is_placed[network] or has_customer_left(topology, is_placed, network) { continue }
       order.push(network)
       is_placed[network] = true
@@ -86,6 +90,21 @@ fn customers_first(topology: Topology) -> List<Size> {
   }
 
   order
+}
+
+// `order` has just the networks that are placed, each after all of its customers.
+spec fn is_begun(topology: Topology, order: [Size], is_placed: [Bool]) -> Bool {
+  is_placed.size == topology.size()
+    and (every network in order { network < topology.size() })
+    and (every network in 0..topology.size() { order.has(network) == is_placed[network] })
+    and (every network in order {
+      every other in 0..topology.size() {
+        is_placed[other] or topology.role(network, other) != some(:customer)
+      }
+    })
+    and every late in 0..order.size {
+      every early in 0..late { topology.role(order[early], order[late]) != some(:customer) }
+    }
 }
 
 fn has_customer_left(topology: Topology, is_placed: [Bool], network: Size) -> Bool {

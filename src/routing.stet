@@ -186,19 +186,58 @@ pub fn spread(routers: Routers, destination: Size) -> Routes {
 
   var chosen: List<Route?> = List.filled_by(routers.size(), _ => none)
   chosen[destination] = Route { source: :own, via: destination }
-  for speaker in routers.bottom_up {
-    if chosen[speaker]?.source is some(:own | :customer) {
+  spec var has_spoken = List.filled(routers.size(), false)
+  order = routers.bottom_up
+  for at, speaker in order {
+    invariant is_settled_for(routers, destination, chosen, has_spoken)
+    invariant every network in 0..chosen.size {
+      has_spoken[network] == (climbs(chosen[network]) and order[..at].has(network))
+    }
+
+    if climbs(chosen[speaker]) {
       announce(routers, destination, edit chosen, speaker)
+      spec has_spoken = has_spoken.with_item_at(speaker, true)
     }
   }
 
-  for _, speaker in reverse routers.bottom_up {
-    if chosen[speaker]?.source is some(:peer | :provider) {
+  for at, speaker in reverse order {
+    invariant is_settled_for(routers, destination, chosen, has_spoken)
+    invariant every network in 0..chosen.size {
+      has_spoken[network]
+        == (climbs(chosen[network]) or (chosen[network] is not none and order[at..].has(network)))
+    }
+
+    if chosen[speaker] is not none and not climbs(chosen[speaker]) {
       announce(routers, destination, edit chosen, speaker)
+      spec has_spoken = has_spoken.with_item_at(speaker, true)
     }
   }
 
   Routes { routers, destination, chosen }
+}
+
+// Only such a route is announced to providers and peers.
+fn climbs(route: Route?) -> Bool { route?.source is some(:own | :customer) }
+
+// Every route comes from a network that has spoken, and nobody has passed over what those said.
+spec fn is_settled_for(
+  routers: Routers,
+  destination: Size,
+  chosen: [Route?],
+  has_spoken: [Bool],
+) -> Bool {
+  has_spoken.size == chosen.size
+    and are_all_heard(routers, destination, chosen)
+    and (every network in 0..chosen.size {
+      if network != destination and chosen[network] is some(route) { has_spoken[route.via] }
+    })
+    and every speaker in 0..chosen.size {
+      every listener in 0..chosen.size {
+        if has_spoken[speaker] {
+          has_nothing_better(routers, destination, chosen, speaker, listener)
+        }
+      }
+    }
 }
 
 // Each neighbor that hears `speaker` takes its route, unless it has one that's as good.
@@ -249,6 +288,41 @@ spec fn has_listened(
     }
 }
 
+// Pins, preferences and prepends never decide who has a route to a network, or from what kind of
+// neighbor. Only the links do, and where that network hides.
+pub proof fn steering_keeps_reach(one: Routes, other: Routes, network: Size) {
+  require are_alike(one, other) and network < one.chosen.size
+  claim one.chosen[network]?.source == other.chosen[network]?.source
+
+  is_as_good(one, other, network)
+  is_as_good(other, one, network)
+}
+
+// They have the same links and destination, and that hides from the same neighbors.
+spec fn are_alike(one: Routes, other: Routes) -> Bool {
+  one.destination == other.destination
+    and one.chosen.size == other.chosen.size
+    and every a in 0..one.chosen.size {
+      one.routers.link(one.destination, a).hide == other.routers.link(one.destination, a).hide
+        and every b in 0..one.chosen.size {
+          one.routers.topology.role(a, b) == other.routers.topology.role(a, b)
+        }
+    }
+}
+
+proof fn is_as_good(one: Routes, other: Routes, network: Size) {
+  require are_alike(one, other) and network < one.chosen.size
+  decreases one.chosen[network]?.hops else 0
+  claim if one.chosen[network] is some(route) {
+    other.chosen[network] is some(rival) and rival.source.rank <= route.source.rank
+  }
+
+  if network != one.destination and one.chosen[network] is some(route) {
+    is_as_good(one, other, route.via)
+    prove has_nothing_better(other.routers, other.destination, other.chosen, route.via, network)
+  }
+}
+
 // The networks that traffic from `origin` passes through, including both ends.
 pub fn Routes.path_from(self, origin: Size) -> List<Size>? {
   require origin < @chosen.size
@@ -261,6 +335,13 @@ pub fn Routes.path_from(self, origin: Size) -> List<Size>? {
       and every i in 1..path.size { @chosen[path[i - 1]]?.via == some(path[i]) }
   }
 
+  // It names each network once.
+  claim if result is some(path) {
+    every i in 0..path.size {
+      every j in 0..i { path[j] != path[i] }
+    }
+  }
+
   if @chosen[origin] is none { return none }
   var path: List<Size> = [origin], at = origin
   while at != @destination {
@@ -269,6 +350,12 @@ pub fn Routes.path_from(self, origin: Size) -> List<Size>? {
     invariant path.size > 0 and path[0] == origin and path[path.size - 1] == at
     invariant every i in 1..path.size {
       path[i - 1] != @destination and @chosen[path[i - 1]]?.via == some(path[i])
+    }
+
+    invariant every i in 0..path.size {
+      @chosen[path[i]] is some(route)
+        and @chosen[origin] is some(first)
+        and route.hops + i == first.hops
     }
 
     at = @chosen[at]?.via else panic("a route leads to a network that has one")

@@ -145,6 +145,8 @@ pub fn State.contract_between(self, one: Str, other: Str) -> (Pair, Contract)? {
 
 // What `neighbor` is to `network`, or none if they have no contract.
 pub fn State.role(self, network: Str, neighbor: Str) -> Role? {
+  claim result == signed_role(@contracts, network, neighbor)
+
   ((from, _), contract) = try @contract_between(network, neighbor)
   role = contract.terms.deal.partner_role
   if from == network { role } else { opposite(role) }

@@ -49,6 +49,8 @@ fn replace_policy(caller: SignedIn<Text>, request: Request, new: Policy<Name>) -
 
 // Every 400 comes before any 404, and every 404 before a 409.
 fn check_allowed(state: State, name: Str, policy: Policy<Name>) {
+  claim succeeds == state.allows(name, policy)
+
   if policy.pins.any(pin => pin.to == name) {
     fail error.bad_request("a network needs no route to itself")
   }

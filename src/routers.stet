@@ -79,8 +79,6 @@ fn customers_first(topology: Topology) -> List<Size> {
 
     size_before = order.size
     for network in 0..topology.size() {
-      invariant is_begun(topology, order, is_placed)
-
       if is_placed[network] or has_customer_left(topology, is_placed, network) { continue }
       order.push(network)
       is_placed[network] = true

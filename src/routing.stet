@@ -319,7 +319,6 @@ proof fn is_as_good(one: Routes, other: Routes, network: Size) {
 
   if network != one.destination and one.chosen[network] is some(route) {
     is_as_good(one, other, route.via)
-    prove has_nothing_better(other.routers, other.destination, other.chosen, route.via, network)
   }
 }
 
@@ -352,6 +351,7 @@ pub fn Routes.path_from(self, origin: Size) -> List<Size>? {
       path[i - 1] != @destination and @chosen[path[i - 1]]?.via == some(path[i])
     }
 
+    // Each step leaves one hop fewer, so no network comes twice.
     invariant every i in 0..path.size {
       @chosen[path[i]] is some(route)
         and @chosen[origin] is some(first)

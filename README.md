@@ -75,6 +75,49 @@ as $ann /nights/last/routes/flix/homenet
 Both links are too small, and both customers pay for traffic that they could swap for free. They
 should peer.
 
+## Steering
+
+A second link only helps if traffic takes it. To go on from the first game, Ann adds a cheaper provider,
+which peers with the backbone:
+
+```sh
+di=$(join di)
+as $di /networks '{"name":"cheap","kind":"carrier"}'
+sign() { as $2 /offers/$(as $1 /offers "$3" | field id)/accept '{}'; }
+sign $di $cy '{"to":"backbone","terms":{"deal":"peer","capacity_gb":100000}}'
+sign $ann $di '{"to":"cheap","terms":{"deal":"buy_transit","cents_per_gb":1,"capacity_gb":60000}}'
+
+# Sets Ann's whole policy, waits for a night, and shows her path to flix and its path to her.
+steer() {
+  curl -s -w '\n' -X PUT -H "Authorization: Bearer $ann" $api/policy --json "$1"
+  sleep 11
+  for ends in homenet/flix flix/homenet; do
+    as $ann /nights/last/routes/$ends | grep -o '"path":[^]]*]'
+  done
+}
+```
+
+**Traffic going out is your choice.** Price never picks a route, so Ann still sends over the shorter,
+dearer link. A `preference` above the default of 100 moves all that it can, and a pin moves one destination:
+
+```sh
+steer '{"links":[{"partner":"cheap","preference":200}]}'  # homenet, cheap, backbone, flix
+steer '{"pins":[{"to":"flix","via":"cheap"}]}'            # the same, but only for flix
+```
+
+**Traffic coming in is the others' choice,** and you can only change what they hear. A `prepend` makes
+your route look longer, which moves a network that's choosing by length, such as a customer of both your
+providers. It can't move the backbone. Ann pays the backbone, and a network takes a customer's route
+before it looks at any length. So Ann has to `hide`, which leaves the backbone only its peer's route:
+
+```sh
+steer '{"links":[{"partner":"backbone","prepend":5}]}'  # still flix, backbone, homenet
+steer '{"links":[{"partner":"backbone","hide":true}]}'  # flix, backbone, cheap, homenet
+steer '{}'                                              # clears everything
+```
+
+Hide with care. Whoever hears of no other way has no route to you, and that traffic earns you nothing.
+
 ## The rules
 
 **Networks.** Each night a network splits what it sends among all the others, in proportion to their
@@ -93,7 +136,26 @@ refused.
 
 **Routes.** A network tells all its neighbors about itself and the routes that it has from customers.
 It tells only its customers about the rest. It prefers a route from a customer, then from a peer, and
-then from a provider. Among those it takes the fewest hops, and then the oldest neighbor.
+then from a provider. Among those it takes the pinned partner's, then the highest preference, then the
+shortest, counting hops and all prepends, and then the oldest neighbor's.
+
+**Policies.** A night uses the policies that stand when it's run. Yours needs nobody's consent.
+
+| Setting | Default | What it does |
+|-|-|-|
+| `preference`, 0 to 1,000 | 100 | Ranks the routes that you hear from that `partner` |
+| `prepend`, 0 to 5 | 0 | Makes every route that you announce to that partner count as that many hops longer, there and wherever it's passed on |
+| `hide` | false | Keeps your own network from that partner. You still announce other routes, and still send over the link. You can't hide from a customer |
+| A pin | none | Favors the partner `via` for the destination `to`, for your own traffic and for what you carry |
+
+A new contract with the same roles keeps both parties' settings and pins. Changing the roles, or ending
+the contract, resets both parties' settings for that link, and drops their pins via each other. A network
+that closes takes its policy, and all pins to it, with it.
+
+**Explanations.** Each neighbor gets a `verdict`. The `chosen` one is first. The other routes on offer
+follow, best first, each with the step where it lost: `younger`, `longer`, `lower_preference`,
+`not_pinned` or `less_preferred`, which is the first step, of customers, peers and providers. Then come
+`hidden`, `not_announced`, `leads_back` and `no_route`. If a pin wasn't followed, `why` says why not.
 
 **Crowding.** Traffic doesn't go around a crowded link, and what isn't delivered takes no room on any
 link. Each direction is shared as a link of its own, and every flow that has a route starts unsettled.
@@ -131,6 +193,8 @@ other route but `/exchange` and `/healthz`. A refusal has an `error` code and a 
 | `POST /offers/:id/accept` | Signs the contract, in place of any that you had with that network |
 | `DELETE /offers/:id` | Declines or withdraws an offer |
 | `GET /contracts`, `DELETE /contracts/:partner` | Lists your contracts, or ends one |
+| `GET /policy` | Your `links`, with every partner's settings, and your `pins` |
+| `PUT /policy` | Replaces your whole policy, and what's left out takes its default. It refuses, in this order, a bad value, a repeat or a pin to yourself (400), a player with `no_network` (409), a `partner` or `via` that you have no contract with or a `to` that doesn't exist (404), and hiding from a `paying_customer` (409) |
 | `GET /bills` | Your bills, newest first. It takes a `limit`, and `from`, which is the last page's `next` |
 | `GET /nights/:night` | A night's crowded links, those offered the most for their capacity first. `:night` is a number or `last` |
 | `GET /nights/:night/links/:network` | The load on each of a network's links |
@@ -153,8 +217,9 @@ transit in all.
   prices, and nights with different loads can settle the rest.
 
 The balances, and the order of the standings, are the only replies to others that depend on a price.
-An offer that was never signed moves no balance, so it stays private. How long a reply takes isn't
-tested, and whoever runs the server can read everything.
+An offer that was never signed moves no balance, so it stays private. A policy is private until a night
+has used it, and then anyone can read its effects, pins, preferences and prepends in the explanations.
+How long a reply takes isn't tested for leaks, and whoever runs the server can read everything.
 
 ## What's proved, and what isn't
 
@@ -183,10 +248,17 @@ its network. That the two are saved together is only tested.
 that would really close a loop among the signed contracts, or one that doesn't fit the ports. That the
 routes refuse nothing else that's valid is only tested.
 
+**Proved of setting a policy:** the check passes a policy just when its partners and `via`s have contracts
+with the player, its pins are to other networks that exist, and it hides from no customer. Refusing a
+repeat, and which refusal comes first, are only tested.
+
 **Proved of each night that this release runs:**
-- Its map has every network, and one link for each signed contract, with that deal and capacity.
-- Each network chooses the best route that's announced to it, in the order above, and has a route
-  whenever one is announced.
+- Its map has every network with its stored policy, and one link for each signed contract, with that
+  deal and capacity.
+- Each network chooses the best route that's announced to it, in the order above and under those
+  policies, and has a route whenever one is announced. A path names each network once.
+- Whether a network has a route to another, and whether that's from a customer, a peer or a provider,
+  depends only on the links and on where the other hides.
 - Traffic is sent along each of those routes and no others, and loads just the links on its path, in
   its own direction. Every network in the middle of a path has a customer on at least one side.
 - A flow wants its destination's share, by appetite, of what its origin sends, rounded down.
@@ -204,17 +276,21 @@ routes refuse nothing else that's valid is only tested.
 A bill's count of the GB that had no route, which moves no money, is only tested against a plain model. So
 is that the rounds of sharing, taken together, pick just the links and fractions that the rules do.
 
-**Proved of privacy:** the functions that fetch a player's offers, contracts and bills return only that
+**Proved of privacy:** the functions that fetch a player's offers, contracts, policy and bills return only that
 player's, as they're stored, and the lists of offers and contracts leave none out. The one that words
 terms from a player's side says `buy_transit` only to the party that would pay. It isn't proved that
 every route goes through them.
 
 **Checked at each change, which is refused otherwise:** a balance moves only by one bill a night, any
 night's charges are those of the stored contracts and add up to its transit income, past nights never
-change, and an open offer's terms never change under the same id.
+change, and an open offer's terms never change under the same id. Only its owner sets a policy.
+Otherwise it loses a link's settings and the pins via it just when that contract ends or its roles change,
+and a pin to a network just when that closes. A closed network leaves no policy.
 
 **Only tested:** signing in, the schedule, the explanations, that replies show what's stored, that an
 older release's nights show what they did, and that no reply to anyone else depends on an offer, a
 price or a bill, except for the balances. For offers, and prices before a night, the test finds every
 route by itself. For bills and prices after a night, it finds every GET route, but the only writes
-that it tries are offers.
+that it tries are offers. That an unused policy is private is tested on every route before the first night,
+and on every GET route after it. A script checks that each report takes less than a second when a full
+exchange steers.

@@ -7,6 +7,12 @@
 // - A network carries others' traffic unpaid. `Exchange.flow_along` only takes a path that's proved
 //   to be paid for.
 // - A network passes over a better route. The claims on `routing.Routes` rule that out.
+// - Steering makes a loop, or changes who has a route other than by hiding. See the claims on
+//   `Routes.path_from` and `routing.steering_keeps_reach`.
+// - A policy is set by another player, hides from a customer, or outlasts a link or a network that
+//   it names. `State.rules` refuses that.
+// - A policy shows before a night has used it. A player's own comes from access.stet, and reports
+//   read only the copies that a night kept.
 // - A network is its own provider, or uses more ports than it has. signing.stet refuses both, and
 //   `State.rules` proves that every change keeps `State.is_valid`.
 // - A charge isn't what its contract says, or isn't someone's income, or a night is billed twice.
@@ -20,8 +26,8 @@
 // - A network outlives its owner's account. See the claim on `add_routes`.
 // - A link carries more than its capacity, drops traffic without being crowded, or is crowded
 //   without being full. The claims on `congestion.load` and `traffic.send` rule that out.
-// - A past night changes what it shows. `State.rules` refuses to rewrite one, and its lanes keep
-//   the shares that they gave. A test opens the data of an older release.
+// - A past night changes what it shows. `State.rules` refuses to rewrite one, and it keeps its
+//   policies and the shares that its lanes gave. Tests open the data of older releases.
 // - A player is shown another's prices, offers or bills. Handlers get those from access.stet, and a
 //   stored night has no prices. Balances can still give a price away (see README.md).
 

@@ -865,6 +865,53 @@ test "a policy's refusals come in order, and change nothing" with scenarios {
   })
 }
 
+fn expect_refusal(reply: scenarios.Reply, status: Int, code: Str, message: Str) {
+  expect reply.status() == status
+  expect reply.body == json.object().put("error", code).put("message", message).finish()
+}
+
+test "a policy that names a stranger is refused as not_found, and is told which" with scenarios {
+  with_server(() => {
+    (top, mid, _) = top_mid_and_home()
+    _ = player("far", "content")
+    old_policy = `{"links":[{"partner":"top","hide":true}]}`
+    steer(mid, old_policy)
+    kept = policy_json([settings_json("home"), settings_json("top", hide: true)])
+
+    for (body, message) in [
+      (`{"links":[{"partner":"far"}]}`, "you have no contract with far"),
+      (`{"links":[{"partner":"tpo"}]}`, "you have no contract with tpo"),
+      (`{"links":[{"partner":"mid"}]}`, "you have no contract with mid"),
+      (`{"pins":[{"to":"home","via":"far"}]}`, "you have no contract with far"),
+      (`{"pins":[{"to":"nobody","via":"top"}]}`, "no network is named nobody"),
+      (
+        `{"links":[{"partner":"home","hide":true},{"partner":"far"}]}`,
+        "you have no contract with far",
+      ),
+    ] {
+      expect_refusal(mid.put("/policy", body), 404, "not_found", message)
+      expect mid.get("/policy").body == kept
+    }
+
+    expect_refusal(
+      mid.put("/policy", `{"links":[{"partner":"home","hide":true}]}`),
+      409,
+      "paying_customer",
+      "you can't hide from home, who pays you to reach everyone",
+    )
+    expect mid.get("/policy").body == kept
+
+    expect top.delete("/contracts/mid").status() == 204
+    expect_refusal(
+      mid.put("/policy", old_policy),
+      404,
+      "not_found",
+      "you have no contract with top",
+    )
+    expect mid.get("/policy").body == policy_json([settings_json("home")])
+  })
+}
+
 const mids_pin = `{"to":"home","via":"top"}`
 
 // mid hides from top and pins home via it, and top gives mid a preference of 7.

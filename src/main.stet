@@ -77,7 +77,7 @@ fn render_error(request: http.Request, failure: error.Error) -> http.Response {
   (sentence, values) = failure.sentence() else return http.coded_errors(request, failure)
   var message = sentence
   for (name, value) in values { message = message.replace("\{{name}}", value) }
-  body = json.object().put("error", failure.client_code()).put("message", message)
+  body = json.object().put("error", http.error_code(request, failure)).put("message", message)
   http.json(failure.status, body.finish())
 }
 

@@ -30,6 +30,8 @@ None.
 13. Until a night has used my policy, nothing that anyone else is sent depends on it.
 14. Only I set my policy. A link's settings, and the pins via it, go when its contract ends or its roles
     change, and the pins to a network go when it closes. My name's next owner inherits none of them.
+15. Every refusal, on every route, has an `error` code that isn't empty, and a `message`.
+16. A refused policy changes nothing.
 
 ## Other rules that a player would notice
 - An account runs one network. Its name is 1 to 32 lower-case letters, digits or hyphens, and neither

@@ -194,7 +194,7 @@ other route but `/exchange` and `/healthz`. A refusal has an `error` code and a 
 | `DELETE /offers/:id` | Declines or withdraws an offer |
 | `GET /contracts`, `DELETE /contracts/:partner` | Lists your contracts, or ends one |
 | `GET /policy` | Your `links`, with every partner's settings, and your `pins` |
-| `PUT /policy` | Replaces your whole policy, and what's left out takes its default. It refuses, in this order, a bad value, a repeat or a pin to yourself (400), a player with `no_network` (409), a `partner` or `via` that you have no contract with or a `to` that doesn't exist (404), and hiding from a `paying_customer` (409) |
+| `PUT /policy` | Replaces your whole policy, and what's left out takes its default. It refuses, in this order, a bad value, a repeat or a pin to yourself (400), a player with `no_network` (409), a `partner` or `via` that you have no contract with or a `to` that doesn't exist (404 `not_found`), and hiding from a `paying_customer` (409) |
 | `GET /bills` | Your bills, newest first. It takes a `limit`, and `from`, which is the last page's `next` |
 | `GET /nights/:night` | A night's crowded links, those offered the most for their capacity first. `:night` is a number or `last` |
 | `GET /nights/:night/links/:network` | The load on each of a network's links |
@@ -293,4 +293,4 @@ price or a bill, except for the balances. For offers, and prices before a night,
 route by itself. For bills and prices after a night, it finds every GET route, but the only writes
 that it tries are offers. That an unused policy is private is tested on every route before the first night,
 and on every GET route after it. A script checks that each report takes less than a second when a full
-exchange steers.
+exchange steers. That a refusal has a code and a message is tested with a few bad requests to every route.

@@ -30,6 +30,8 @@
 //   policies and the shares that its lanes gave. Tests open the data of older releases.
 // - A player is shown another's prices, offers or bills. Handlers get those from access.stet, and a
 //   stored night has no prices. Balances can still give a price away (see README.md).
+// - A refusal has no code or no message, and passes for success. Handlers refuse by failing, and
+//   `render_error` words every failure. A test sends bad requests to every route.
 
 import cores
 import error

@@ -1563,6 +1563,33 @@ test "each route keeps players apart" with scenarios {
   ])
 }
 
+test "every route's refusals have a code and a message" with scenarios {
+  with_server(() => {
+    (_, mid, _) = top_mid_and_home()
+    clients = [anonymous(), sign_up("watcher"), mid]
+    pass_night()
+    bodies = [
+      "",
+      "x".repeat(65_537)[..],
+      `{"name":"top","kind":"access"}`,
+      `{"to":"home","terms":{"deal":"peer","capacity_gb":500000}}`,
+      `{"pins":[{"to":"nobody","via":"top"}]}`,
+    ]
+
+    // Each route gets a new server, since some sign their caller out.
+    (method, pattern) = each(scenarios.served_routes())
+    for path in scenarios.fill_in_path(pattern, ["last", "mid", "No"]) {
+      for client in clients {
+        for body in bodies {
+          reply = client.call(method, path, body)
+          if reply.status() < 400 { continue }
+          expect reply.text_at("error") != "" and reply.text_at("message") != ""
+        }
+      }
+    }
+  })
+}
+
 // This sends thousands of generated requests, and fails if one breaks a rule in state.stet, causes
 // a panic or gets a 500.
 test "no sequence of requests breaks a rule" (seed: request_search.Seed) with scenarios {

@@ -1,7 +1,8 @@
 # Notes
 
 ## Open questions
-None.
+- A forecast takes in "how the others steer", but their policies as they stand would break rule 13. So it
+  uses those of the last night, less what has been reset since. Should it ever show an unused one?
 
 ## Rules that must always hold
 1. My network never carries traffic between two others unless one of the two neighbors that it
@@ -32,6 +33,9 @@ None.
     change, and the pins to a network go when it closes. My name's next owner inherits none of them.
 15. Every refusal, on every route, has an `error` code that isn't empty, and a `message`.
 16. A refused policy changes nothing.
+17. Asking for a forecast changes nothing, and it's only ever of my own bill.
+18. If all that changes from one night to the next is my own contracts and my own policy, a forecast made
+    after the last change is exactly my bill.
 
 ## Other rules that a player would notice
 - An account runs one network. Its name is 1 to 32 lower-case letters, digits or hyphens, and neither
@@ -49,6 +53,9 @@ None.
 - In a policy, a `partner`, `to` or `via` that couldn't be a network's name is a bad value, and so is a
   null or an unknown field. Naming myself as a `partner` or a `via` gets 404, since I have no such contract.
 - A pin may be to the partner that it's via. One that can't be followed stays, and is tried each night.
+- An older release didn't record whether a contract was renewed, or ended and signed again with the same
+  roles. If it signed one since the last night, forecasts take that for a renewal, which resets nobody
+  else's steering. Only an unused policy could tell the two apart, so until the next night rule 13 outranks 18.
 - Nobody goes bankrupt. A balance is a score, and may be negative, so every transit charge is paid in full.
 - No night is run while the exchange is empty. If the server was stopped over several nights, it runs just
   one when it's back. A night that can't be saved is tried again at least once a minute.

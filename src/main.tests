@@ -1182,6 +1182,33 @@ test "each night keeps its reports, from before there were policies or since" wi
   })
 }
 
+// The data folder of the last release without forecasts, after `dear_and_cheap` and one night on
+// which home was `hiding_from_dear`, and cheap and flix hid from dear too. Since that night:
+// - home has renewed its contract with dear, at 8 cents, and cleared its policy.
+// - cheap has become dear's customer.
+// - flix has closed, and the account "heir" has founded a new flix with the same contract.
+const steered_night = embed "../test/steered-night/"
+
+fn with_steered_night(scenario: fn()) {
+  scenarios.run(main, autostart: false, () => {
+    for (name, contents) in steered_night { scenarios.write_file("data/{name}", contents) }
+    move_clock(25h)
+    start([])
+    scenario()
+  })
+}
+
+test "the data of the last release without forecasts opens as it was left" with scenarios {
+  with_steered_night(() => {
+    home = log_in("home")
+    expect home.get("/bills").int_at("bills.size") == 1
+    expect verdicts(route(home, "dear", "flix")).has("flix hidden")
+    expect home.get("/contracts").int_at("contracts.1.your_terms.cents_per_gb") == 8
+    expect home.get("/policy").body == policy_json([settings_json("cheap"), settings_json("dear")])
+    expect home.get("/networks/dear").json_at("customers") == `["cheap","flix","home"]`
+  })
+}
+
 // ## A whole game
 
 type Seat = Int where 0 <= it < 4

@@ -1,0 +1,1 @@
+M<=!BHÌ^£e s²ç@q_2ygR§2tÈkéI%Ø1×

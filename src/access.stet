@@ -99,6 +99,13 @@ pub fn policy(state: State, player: Player) -> Policy<Name> {
   state.policies.get(player.name) else Policy {}
 }
 
+// The policies that the player may know of, by their networks' names.
+pub fn known_policies(state: State, player: Player) -> Map<Text, Policy<Name>> {
+  var known = Map<Text, Policy<Name>>()
+  known[player.name] = policy(state, player)
+  known
+}
+
 pub fn statements(state: State, player: Player) -> store.Iter<(Int, Int), Statement, store.OnDisk> {
   claim every key: (Int, Int) {
     result.plan.rows.get(key)

@@ -1,12 +1,16 @@
-// A player's bills.
+// A player's bills, and the forecast of their next one.
 import json { Json }
 import server/http { Request, SignedIn }
 import server/verbs { Verbs }
 import ./access
 import ./billing { Charge }
+import ./nights
 import ./state { database, Statement }
 
-pub fn add_routes(edit router: http.Router<Text>) { router.read("GET /bills", list) }
+pub fn add_routes(edit router: http.Router<Text>) {
+  router.read("GET /bills", list)
+  router.read("GET /forecast", forecast)
+}
 
 data ChargeView is Json { partner: Text, gb: Int, cents_per_gb: Int, cents: Int }
 
@@ -52,5 +56,12 @@ fn list(caller: SignedIn<Text>, request: Request, wanted: Wanted) -> BillPage {
     rows = access.statements(state, access.player(state, caller.id)).reversed()
     page = rows.page(wanted.from, wanted.limit, ((_, night), statement) => view(night, statement))
     BillPage { bills: page.items, next: page.next }
+  })
+}
+
+fn forecast(caller: SignedIn<Text>, request: Request) -> BillView {
+  database.read(request, state => {
+    (night, statement) = nights.forecast(state, access.player(state, caller.id))
+    view(night, statement)
   })
 }

@@ -1001,16 +1001,20 @@ fn profit_with(client: TestClient, policy: Str) -> Int {
   client.get("/bills").int_at("bills.0.profit_cents")
 }
 
-// dear and cheap peer, home buys from both, and flix buys from dear. Returns home.
-fn dear_and_cheap() -> TestClient {
+// dear and cheap peer, home buys from both, and flix buys from dear. Returns the four in that
+// order.
+fn dear_cheap_home_and_flix() -> (TestClient, TestClient, TestClient, TestClient) {
   (dear, cheap) = (player("dear", "carrier"), player("cheap", "carrier"))
   (home, flix) = (player("home"), player("flix", "content"))
   agree(dear, cheap, "peer", 0, 100_000)
   agree(home, dear, "buy_transit", 9, 20_000)
   agree(home, cheap, "buy_transit", 1, 100_000)
   agree(flix, dear, "buy_transit", 2, 100_000)
-  home
+  (dear, cheap, home, flix)
 }
+
+// The same, but returns only home.
+fn dear_and_cheap() -> TestClient { dear_cheap_home_and_flix().2 }
 
 test "a preference steers traffic out, but prepending doesn't move a provider off its customer"
     with scenarios {
@@ -1179,6 +1183,63 @@ test "each night keeps its reports, from before there were policies or since" wi
     start([])
     check_unsteered_reports(flix)
     expect route(flix, "flix", "home", "2").body == steered.body
+  })
+}
+
+// ## Forecasts
+
+fn forecast_at(client: TestClient, field: Str) -> Int { client.get("/forecast").int_at(field) }
+
+// Runs a night, after which each of these players' bills has to be just what they were forecast.
+fn check_forecasts(clients: [TestClient]) {
+  forecasts = clients.map(client => client.get("/forecast").body)
+  pass_night()
+  for at, client in clients {
+    expect client.get("/bills?limit=1").body.starts_with(`{"bills":[` + forecasts[at] + "]")
+  }
+}
+
+test "a forecast takes a network, but no contract and no night" with scenarios {
+  with_server(() => {
+    (_, _) = (player("dear", "carrier"), player("cheap", "carrier"))
+    (home, _) = (player("home"), player("flix", "content"))
+    reply = home.get("/forecast")
+    expect reply.status() == 200
+    expect reply.body
+      == `{"night":1,"delivered_gb":0,"lost_to_crowding_gb":0,"without_route_gb":98544,`
+        + `"subscriber_cents":0,"transit_sold":[],"transit_bought":[],"profit_cents":0,`
+        + `"balance_cents":0}`
+    expect is_refused(sign_up("watcher").get("/forecast"), 409, "no_network")
+    expect anonymous().get("/forecast").status() == 401
+  })
+}
+
+test "a forecast counts signed contracts and no offers, and changes nothing" with scenarios {
+  with_server(() => {
+    (dear, _, home, flix) = dear_cheap_home_and_flix()
+    (seen, homes, dears) = (read_everything(home), home.get("/forecast"), dear.get("/forecast"))
+    expect homes.int_at("delivered_gb") == 47_271 and homes.int_at("lost_to_crowding_gb") == 51_273
+    expect homes.json_at("transit_bought")
+      == `[{"partner":"cheap","gb":12272,"cents_per_gb":1,"cents":12272},`
+        + `{"partner":"dear","gb":34999,"cents_per_gb":9,"cents":314991}]`
+    expect homes.int_at("profit_cents") == 145_447 and dears.int_at("profit_cents") == 596_941
+    expect read_everything(home) == seen
+
+    expect offer(flix, "cheap", "peer", capacity: 20_000).status() == 201
+    expect home.get("/forecast").body == homes.body and dear.get("/forecast").body == dears.body
+    expect home.get("/bills").int_at("bills.size") == 0
+    expect home.get("/me").int_at("balance_cents") == 0
+  })
+}
+
+test "a forecast follows the player's own policy at once, and nobody else's does" with scenarios {
+  with_server(() => {
+    (dear, _, home, _) = dear_cheap_home_and_flix()
+    steer(home, hiding_from_dear)
+    expect forecast_at(home, "delivered_gb") == 98_544
+    expect forecast_at(home, "profit_cents") == 886_896
+    expect forecast_at(dear, "profit_cents") == 596_941
+    check_forecasts([home])
   })
 }
 
@@ -1470,12 +1531,16 @@ test "before a night, no reply to anyone else depends on a signed price" with sc
   set_time_limit(5m)
   two_worlds.run(with_server, worlds => {
     (ann, bo, cy) = (player("ann"), player("bo"), player("cy"))
-    agree(cy, bo, "buy_transit", 5)
+
+    // Each number in Ann's replies is tried in all three inputs of an explanation, and too many
+    // overflow the test. So these terms repeat numbers that her forecast and the rules already
+    // have.
+    agree(cy, bo, "buy_transit", 8, 40_000)
     _ = worlds.secretly_either(
       owner: ann,
       outsiders: [cy, anonymous()],
-      () => accept(bo, offer(ann, "bo", "buy_transit", 7)),
-      () => accept(bo, offer(ann, "bo", "buy_transit", 9_000)),
+      () => accept(bo, offer(ann, "bo", "buy_transit", 10, 40_000)),
+      () => accept(bo, offer(ann, "bo", "buy_transit", 9_000, 40_000)),
     )
   })
 }
@@ -1582,9 +1647,10 @@ test "each route keeps players apart" with scenarios {
     :shared("GET /exchange"),
     :shared_input("POST /networks", "name"),  // Anyone may take a name that's free.
     // A network sends traffic to all the others, so its takings depend on them. The tests under
-    // Privacy cover these two, and the nights.
+    // Privacy cover these three, and the nights.
     :shared_reply("GET /me"),
     :shared_reply("GET /bills"),
+    :shared_reply("GET /forecast"),
     :shared_input("POST /offers", "to"),  // Anyone may make an offer to anyone.
     :shared_input("PUT /policy", "to"),   // Anyone may pin any other network.
   ])

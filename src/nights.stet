@@ -5,6 +5,7 @@ import server/http { Anyone, Request }
 import server/jobs
 import server/saved_state { Tx }
 import server/verbs { Verbs }
+import ./access { Player }
 import ./billing
 import ./kinds { Kind }
 import ./policy { Pin, Policy, Settings }
@@ -43,7 +44,12 @@ fn run(edit state: State, edit tx: Tx) {
   claim if (old state).networks.size() > 0 {
     state.last_night == old state.last_night + 1
       and state.nights.row(state.last_night) is some(saved)
-      and is_survey_of(old state, state.last_night, saved.layout)
+      and is_survey_of(
+        old state,
+        state.last_night,
+        name => set_policy(old state, name),
+        saved.layout,
+      )
       and {
         sent = traffic.send(saved.layout)
         sent.runs_on(saved.layout)
@@ -58,7 +64,7 @@ fn run(edit state: State, edit tx: Tx) {
   if state.networks.size() == 0 { return }
   spec before = state
   night = state.last_night + 1
-  (layout, prices) = survey(state, night)
+  (layout, prices) = survey(state, night, name => state.policies.get(name) else Policy {})
   sent = traffic.send(layout)
 
   state.last_night = night
@@ -98,15 +104,32 @@ spec fn is_billed(before: State, after: State, layout: Layout, sent: Traffic, at
     and later.balance_cents == earlier.balance_cents + billing.exact_profit_cents(statement.bill)
 }
 
-// Returns the exchange as it stands, and the price of each of its links.
-fn survey(state: State, night: Int) -> (Layout, List<Price>) {
-  claim is_survey_of(state, night, result.0) and result.1 == agreed_prices(state)
+spec fn set_policy(state: State, name: Str) -> Policy<Name> {
+  state.policies.row(name) else Policy {}
+}
+
+// The next night's number, and the player's bill if it were run now, with the policies that they
+// may know of.
+pub fn forecast(state: State, player: Player) -> (Int, Statement) {
+  night = state.last_night + 1
+  policies = access.known_policies(state, player)
+  (layout, prices) = survey(state, night, name => policies.get(name) else Policy {})
+  at = layout.members.find_where(member => member.name == player.name)
+    else panic("each network is a member")
+  bill = billing.bills(layout, prices, traffic.send(layout))[at]
+  network = state.networks.get(player.name) else panic("a player has a network")
+  (night, Statement { bill, balance_cents: network.balance_cents + bill.profit_cents() })
+}
+
+// Returns the exchange as it stands, with these policies, and the price of each of its links.
+fn survey(state: State, night: Int, policy_of: fn(Str) -> Policy<Name>) -> (Layout, List<Price>) {
+  claim is_survey_of(state, night, policy_of, result.0) and result.1 == agreed_prices(state)
   claim if state.is_valid() { result.0.has_no_twins() }
 
   roster = state.roster()
   members = roster.names.map(name => {
     kind = state.networks.get(name)?.kind else panic("a roster only has networks")
-    policy = numbered(state.policies.get(name) else Policy {}, roster)
+    policy = numbered(policy_of(name), roster)
     Member { name, sends_gb: kind.sends_gb * rush_factor(night), appetite: kind.appetite, policy }
   })
 
@@ -156,14 +179,15 @@ spec fn agreed_prices(state: State) -> [Price] {
 
 // The layout has a member for each network, with its policy, and a link for each contract, and no
 // others.
-spec fn is_survey_of(state: State, night: Int, layout: Layout) -> Bool {
+spec fn is_survey_of(
+  state: State,
+  night: Int,
+  policy_of: fn(Str) -> Policy<Name>,
+  layout: Layout,
+) -> Bool {
   are_members_of(state, night, layout.members)
     and (every member in layout.members {
-      is_same_policy(
-        state.policies.row(member.name) else Policy {},
-        member.policy,
-        layout.members.map(it => it.name),
-      )
+      is_same_policy(policy_of(member.name), member.policy, layout.members.map(it => it.name))
     })
     and layout.links.size == state.contracts.entries().size
     and every at, (pair, contract) in state.contracts.entries() {

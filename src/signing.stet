@@ -135,8 +135,14 @@ pub fn sign(edit state: State, pair: Pair, terms: Terms, now: Moment) -> Contrac
 
   check_possible(state, pair, terms)
   spec before = state.contracts
-  contract = Contract { terms, signed_at: now }
-  if state.role(pair.0, pair.1) != some(terms.deal.partner_role) { state.reset_link(pair) }
+  var contract = Contract { terms, signed_at: now, first_night: state.last_night + 1 }
+  if state.contract_between(pair.0, pair.1) is some((_, renewed))
+      and state.role(pair.0, pair.1) == some(terms.deal.partner_role) {
+    contract.first_night = renewed.first_night
+  } else {
+    state.reset_link(pair)
+  }
+
   state.offers.remove(pair)
   state.contracts.remove((pair.1, pair.0))
   state.contracts.put(pair, contract)

@@ -48,7 +48,9 @@ pub OfferIndexes is store.Indexes<Pair, Offer> {
   }
 }
 
-pub data Contract { terms: Terms, signed_at: Moment }
+// `first_night` is the first night for the link in these roles, so a renewal keeps it. It's 0 for a
+// link that an older release made.
+pub data Contract { terms: Terms, signed_at: Moment, first_night: Int = 0 }
 pub data ContractIndexes { party: store.Index<Text> }
 
 pub ContractIndexes is store.Indexes<Pair, Contract> {
@@ -514,6 +516,18 @@ pub State is saved_state.Stored {
     })
 
     tx.guard_rule("a link is reset when it ends or its roles change", links_are_reset)
+
+    // Forecasts go by this to tell which links have been reset since the last night.
+    links_are_dated = contracts.all_changes(before.contracts, ((from, to), _, now) => {
+      contract = now else return true
+      if after.role(from, to) == before.role(from, to) {
+        before.contract_between(from, to)?.1.first_night == some(contract.first_night)
+      } else {
+        contract.first_night > last_night
+      }
+    })
+
+    tx.guard_rule("only a renewal keeps a link's first night, and it always does", links_are_dated)
 
     is_forgotten = networks.all_changes(before.networks, (name, _, now) => {
       now is not none or not (policies.has(name) or after.is_pinned_to(name))

@@ -90,9 +90,15 @@ test "only its sender makes an offer, and only a party drops it" {
   expect broken_rule(state, "cy", it => it.offers.remove(("ann", "bo"))).contains("a party")
 }
 
-fn add_contract(edit state: State, from: Str, to: Str, terms: Terms = cheap_transit) {
+fn add_contract(
+  edit state: State,
+  from: Str,
+  to: Str,
+  terms: Terms = cheap_transit,
+  first_night: Int = 1,
+) {
   state.offers.remove((from, to))
-  state.contracts.put((from, to), Contract { terms, signed_at: Moment.epoch() })
+  state.contracts.put((from, to), Contract { terms, signed_at: Moment.epoch(), first_night })
 }
 
 test "a contract is an accepted offer, and only a party ends it" {
@@ -240,6 +246,18 @@ test "a link is reset when it ends or its roles change, and a partner can't rese
     add_contract(edit it, "ann", "bo", peering)
     it.reset_link(pair)
   }) == ""
+}
+
+test "only a renewal keeps a link's first night, and it always does" {
+  peering = Terms { deal: :peer, capacity_gb: 100 }
+  (partner, terms, right) = each(("bo", cheap_transit, 1), ("bo", peering, 4), ("cy", peering, 4))
+  var state = trading()
+  state.last_night = 3
+  state.offers.put(("ann", partner), Offer { id: "new", terms, message: "" })
+  for night in [1, 3, 4] {
+    broken = broken_rule(state, partner, it => add_contract(edit it, "ann", partner, terms, night))
+    expect if night == right { broken == "" } else { broken.contains("first night") }
+  }
 }
 
 test "a closed network leaves no policy, and takes just the pins to it" {

@@ -5,6 +5,7 @@ import ./dealings { is_party, recipient_role, signed_role }
 import ./policy { Policy }
 import ./state { Contract, Name, Offer, Pair, State, Statement }
 import ./terms { Terms }
+import ./used_policies
 
 // The network that the caller runs.
 pub check Player { pub readonly name: Text, seniority: Int }
@@ -99,9 +100,9 @@ pub fn policy(state: State, player: Player) -> Policy<Name> {
   state.policies.get(player.name) else Policy {}
 }
 
-// The policies that the player may know of, by their networks' names.
+// The player's own policy as it stands, and the others' as the last night used them, by name.
 pub fn known_policies(state: State, player: Player) -> Map<Text, Policy<Name>> {
-  var known = Map<Text, Policy<Name>>()
+  var known = used_policies.still_in_force(state)
   known[player.name] = policy(state, player)
   known
 }

@@ -11,8 +11,11 @@
 //   `Routes.path_from` and `routing.steering_keeps_reach`.
 // - A policy is set by another player, hides from a customer, or outlasts a link or a network that
 //   it names. `State.rules` refuses that.
-// - A policy shows before a night has used it. A player's own comes from access.stet, and reports
-//   read only the copies that a night kept.
+// - A policy shows before a night has used it. A player's own comes from access.stet. Reports, and
+//   the others' forecasts, read only the copies that a night kept.
+// - A forecast changes something. Its route is a `read`, which can't save.
+// - A forecast isn't the bill, though nobody else has moved. It's worked out by a night's own code,
+//   and used_policies.stet drops what has been reset since the last night.
 // - A network is its own provider, or uses more ports than it has. signing.stet refuses both, and
 //   `State.rules` proves that every change keeps `State.is_valid`.
 // - A charge isn't what its contract says, or isn't someone's income, or a night is billed twice.

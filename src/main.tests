@@ -1190,6 +1190,24 @@ test "each night keeps its reports, from before there were policies or since" wi
 
 fn forecast_at(client: TestClient, field: Str) -> Int { client.get("/forecast").int_at(field) }
 
+// The GB that the player is forecast to sell to this customer.
+fn sold_to(client: TestClient, customer: Str) -> Int? {
+  lines_at(json.parse(client.get("/forecast").body).root(), "transit_sold")
+    .first_where(line => line.partner == customer)?.gb
+}
+
+fn close(client: TestClient, account: Str) {
+  password = json.object().put("password", "{account} password").finish()
+  expect client.call("DELETE", "/me", password).status() == 204
+}
+
+// Signs up a player, who founds a network with a name that has been given up.
+fn heir_to(name: Str, kind: Str) -> TestClient {
+  heir = sign_up("heir")
+  expect found(heir, name, kind).status() == 201
+  heir
+}
+
 // Runs a night, after which each of these players' bills has to be just what they were forecast.
 fn check_forecasts(clients: [TestClient]) {
   forecasts = clients.map(client => client.get("/forecast").body)
@@ -1243,6 +1261,118 @@ test "a forecast follows the player's own policy at once, and nobody else's does
   })
 }
 
+test "forecasts follow the last night's steering, through a reset, a rush and a closing"
+    with scenarios {
+  with_server(() => {
+    (dear, _, home, flix) = dear_cheap_home_and_flix()
+    steer(home, hiding_from_dear)
+    check_forecasts([home])
+    expect forecast_at(home, "night") == 2 and forecast_at(home, "profit_cents") == 886_896
+    expect forecast_at(home, "balance_cents") == 1_773_792
+    expect forecast_at(flix, "profit_cents") == 749_088
+    expect sold_to(dear, "home") == 0 and forecast_at(dear, "profit_cents") == 426_352
+    before = [home, flix, dear].map(client => client.get("/forecast").body)
+    kill()
+    start([])
+    expect [home, flix, dear].map(client => client.get("/forecast").body) == before
+
+    expect dear.delete("/contracts/home").status() == 204
+    agree(home, dear, "buy_transit", 9, 20_000)
+    expect sold_to(dear, "home") == 19_999 and forecast_at(dear, "profit_cents") == 461_941
+    expect forecast_at(home, "profit_cents") == 265_447
+    for _ in 2..=6 { check_forecasts([dear, home]) }
+
+    rush = home.get("/forecast")
+    expect rush.int_at("night") == 7 and rush.int_at("delivered_gb") == 74_544
+    expect rush.int_at("lost_to_crowding_gb") == 122_546
+    expect rush.int_at("profit_cents") == 510_904 and rush.int_at("balance_cents") == 2_725_035
+    check_forecasts([home])
+
+    close(flix, "flix")
+    expect forecast_at(home, "night") == 8 and forecast_at(home, "delivered_gb") == 37_776
+    expect forecast_at(home, "profit_cents") == 268_880
+    fresh = heir_to("flix", "content").get("/forecast")
+    expect fresh.int_at("without_route_gb") == 93_636
+    expect fresh.int_at("profit_cents") == 0 and fresh.int_at("balance_cents") == 0
+  })
+}
+
+type Upset = renewal | signed_again | roles_and_back | pinned_refounded | steerer_refounded
+
+test "forecasts keep the others' settings and pins just when the next night does" with scenarios {
+  upset = each(Upset.all)
+  with_server(() => {
+    var (west, flix, south) = east_and_west()
+    (east, north) = (log_in("east"), log_in("north"))
+    steer(flix, policy_json([settings_json("west", hide: true)], south_via_west))
+    steer(north, policy_json([settings_json("west", 200)]))
+    pass_night()
+    match upset {
+      :renewal => agree(west, flix, "sell_transit", 4, 45_000)
+      :signed_again => {
+        expect west.delete("/contracts/flix").status() == 204
+        for _ in 0..2 { agree(flix, west, "buy_transit", 3, 45_000) }
+      }
+      :roles_and_back => for deal in ["buy_transit", "sell_transit"] {
+        agree(west, flix, deal, 3, 45_000)
+      }
+      :pinned_refounded => {
+        close(south, "south")
+        south = heir_to("south", "access")
+        for provider in [east, west] { agree(south, provider, "buy_transit", 3, 45_000) }
+      }
+      :steerer_refounded => {
+        close(flix, "flix")
+        flix = heir_to("flix", "content")
+        for provider in [east, west] { agree(flix, provider, "buy_transit", 3, 45_000) }
+      }
+    }
+
+    check_forecasts([east, west, flix, north, south])
+    expect (path_of(route(east, "flix", "south")) == "flix west south") == (upset is :renewal)
+    expect verdicts(route(east, "west", "flix")).has("flix hidden")
+      == (upset is :renewal | :pinned_refounded)
+    expect path_of(route(east, "north", "south")) == "north west south"
+  })
+}
+
+test "after a night, nobody else can tell that a used policy was changed or cleared"
+    with scenarios {
+  policy =
+    each(`{}`, `{"links":[{"partner":"cheap","hide":true}],"pins":[{"to":"flix","via":"dear"}]}`)
+  with_server(() => {
+    (dear, cheap, home, flix) = dear_cheap_home_and_flix()
+    steer(home, hiding_from_dear)
+    pass_night()
+    agree(dear, home, "sell_transit", 8, 20_000)
+    (own, others) = (home.get("/forecast").body, [dear, cheap, flix])
+    seen = others.map(client => read_everything(client))
+    steer(home, policy)
+    expect others.map(client => read_everything(client)) == seen
+    expect home.get("/forecast").body != own
+  })
+}
+
+test "a forecast that races with a closing is of one moment" with scenarios {
+  with_server(() => {
+    (dear, _, home, _) = dear_cheap_home_and_flix()
+    steer(home, hiding_from_dear)
+    pass_night()
+    before = dear.get("/forecast").body
+    replies = simulate(only: [], () => tasks.map_index(3, i => {
+      if i == 0 {
+        home.call("DELETE", "/me", `{"password":"home password"}`)
+      } else {
+        dear.get("/forecast")
+      }
+    }))
+
+    after = dear.get("/forecast").body
+    expect replies[0].status() == 204 and after != before
+    for reply in replies[1..] { expect reply.body == before or reply.body == after }
+  })
+}
+
 // The data folder of the last release without forecasts, after `dear_and_cheap` and one night on
 // which home was `hiding_from_dear`, and cheap and flix hid from dear too. Since that night:
 // - home has renewed its contract with dear, at 8 cents, and cleared its policy.
@@ -1267,6 +1397,18 @@ test "the data of the last release without forecasts opens as it was left" with 
     expect home.get("/contracts").int_at("contracts.1.your_terms.cents_per_gb") == 8
     expect home.get("/policy").body == policy_json([settings_json("cheap"), settings_json("dear")])
     expect home.get("/networks/dear").json_at("customers") == `["cheap","flix","home"]`
+  })
+}
+
+test "a forecast goes by the night that an older release ran, less what was reset since"
+    with scenarios {
+  with_steered_night(() => {
+    (home, others) = (log_in("home"), ["dear", "cheap", "heir"].map(name => log_in(name)))
+    expect sold_to(others[0], "home") == 0
+    seen = others.map(client => client.get("/forecast").body)
+    steer(home, hiding_from_dear)
+    expect others.map(client => client.get("/forecast").body) == seen
+    check_forecasts(others + [home])
   })
 }
 

@@ -1519,13 +1519,7 @@ fn lines_at(bill: json.Node, field: Str) -> List<Line> {
   bill.at(field).decode<List<Line>>().sorted_by(line => line.partner[..])
 }
 
-// Compares everyone's last bill and paths with the model's, and returns their profits.
-fn check_night(
-  clients: [TestClient],
-  signed: Signed,
-  policies: [Policy<Size>],
-  night: Int,
-) -> List<Int> {
+fn model_night(signed: Signed, policies: [Policy<Size>], night: Int) -> model.Outcome {
   members = List.filled_by(4, seat => Member {
     name: "n{seat}",
     sends_gb: seat_kinds[seat].sends_gb * if night % 7 == 0 { 2 } else { 1 },
@@ -1533,40 +1527,70 @@ fn check_night(
     policy: policies[seat],
   })
 
-  expected = model.night(Layout { members, links: signed.map(((link, _)) => link) })
+  model.night(Layout { members, links: signed.map(((link, _)) => link) })
+}
+
+// Compares a bill or a forecast with the model's, and returns the profit.
+fn check_bill(
+  bill: json.Node,
+  signed: Signed,
+  expected: model.Outcome,
+  seat: Size,
+  night: Int,
+) -> Int {
+  var bought = List<Line>(), sold = List<Line>()
+  for (link, cents_per_gb) in signed {
+    (customer, provider) = purchase(link) else continue
+    gb = expected.lanes[(link.first, link.second)].carried_gb
+      + expected.lanes[(link.second, link.first)].carried_gb
+    line = Line { partner: "n{provider}", gb, cents_per_gb, cents: gb * cents_per_gb }
+    if seat == customer { bought.push(line) }
+    if seat == provider { sold.push(Line { ..line, partner: "n{customer}" }) }
+  }
+
+  usage = expected.usage[seat]
+  expect bill.at("night").int() == night and bill.at("delivered_gb").int() == usage.delivered_gb
+  expect bill.at("lost_to_crowding_gb").int() == usage.lost_to_crowding_gb
+  expect bill.at("without_route_gb").int() == usage.without_route_gb
+  expect lines_at(bill, "transit_bought") == bought.sorted_by(line => line.partner[..])
+  expect lines_at(bill, "transit_sold") == sold.sorted_by(line => line.partner[..])
+  10 * usage.delivered_gb + sold.sum(line => line.cents) - bought.sum(line => line.cents)
+}
+
+// Compares everyone's last bill and paths with the model's, and returns their profits.
+fn check_night(
+  clients: [TestClient],
+  signed: Signed,
+  policies: [Policy<Size>],
+  night: Int,
+) -> List<Int> {
+  expected = model_night(signed, policies, night)
   List.filled_by(4, seat => {
-    var bought = List<Line>(), sold = List<Line>()
-    for (link, cents_per_gb) in signed {
-      (customer, provider) = purchase(link) else continue
-      gb = expected.lanes[(link.first, link.second)].carried_gb
-        + expected.lanes[(link.second, link.first)].carried_gb
-      line = Line { partner: "n{provider}", gb, cents_per_gb, cents: gb * cents_per_gb }
-      if seat == customer { bought.push(line) }
-      if seat == provider { sold.push(Line { ..line, partner: "n{customer}" }) }
-    }
-
-    page = json.parse(clients[seat].get("/bills?limit=1").body)
-    (bill, usage) = (page.at("bills").item(0), expected.usage[seat])
-    expect bill.at("night").int() == night and bill.at("delivered_gb").int() == usage.delivered_gb
-    expect bill.at("lost_to_crowding_gb").int() == usage.lost_to_crowding_gb
-    expect bill.at("without_route_gb").int() == usage.without_route_gb
-    expect lines_at(bill, "transit_bought") == bought.sorted_by(line => line.partner[..])
-    expect lines_at(bill, "transit_sold") == sold.sorted_by(line => line.partner[..])
-
     for to in 0..4 {
       if to == seat { continue }
       shown = clients[seat].get("/nights/last/routes/n{seat}/n{to}").json_at("route.path")
       expect shown == json.encode(expected.paths[to][seat].map(at => "n{at}"))
     }
 
-    10 * usage.delivered_gb + sold.sum(line => line.cents) - bought.sum(line => line.cents)
+    page = json.parse(clients[seat].get("/bills?limit=1").body)
+    check_bill(page.at("bills").item(0), signed, expected, seat, night)
   })
+}
+
+// Drops what the policies say of each link whose roles aren't what they were `earlier`.
+fn reset_changed(edit policies: List<Policy<Size>>, earlier: Signed, signed: Signed) {
+  for seat, edit own in policies {
+    own.links.retain(
+      link => role_in(signed, seat, link.partner) == role_in(earlier, seat, link.partner)
+    )
+    own.pins.retain(pin => role_in(signed, seat, pin.via) == role_in(earlier, seat, pin.via))
+  }
 }
 
 fn play(moves: [Move]) {
   clients = List.filled_by(4, seat => player("n{seat}", seat_kinds[seat].name))
   var signed = Signed(), balances = List.filled(4, 0), night = 0
-  var policies = List.filled(4, Policy<Size> {})
+  var policies = List.filled(4, Policy<Size> {}), used = copy policies
   for turn, move in moves + [:night] {
     earlier = signed
     match move {
@@ -1593,6 +1617,7 @@ fn play(moves: [Move]) {
       :night => {
         pass_night()
         night += 1
+        used = copy policies
         for seat, profit in check_night(clients, signed, policies, night) {
           balances[seat] += profit
         }
@@ -1604,18 +1629,24 @@ fn play(moves: [Move]) {
     }
 
     expect clients.map(client => client.get("/me").int_at("balance_cents")) == balances
-    for seat, edit own in policies {
-      own.links.retain(
-        link => role_in(signed, seat, link.partner) == role_in(earlier, seat, link.partner)
-      )
-      own.pins.retain(pin => role_in(signed, seat, pin.via) == role_in(earlier, seat, pin.via))
+    reset_changed(edit policies, earlier, signed)
+    reset_changed(edit used, earlier, signed)
+    for seat, own in policies {
       expect clients[seat].get("/policy").body == shown_policy(signed, seat, own)
+
+      known = List.filled_by(4, other => if other == seat { own } else { used[other] })
+      forecast = json.parse(clients[seat].get("/forecast").body)
+      profit =
+        check_bill(forecast.root(), signed, model_night(signed, known, night + 1), seat, night + 1)
+      expect forecast.at("profit_cents").int() == profit
+      expect forecast.at("balance_cents").int() == balances[seat] + profit
     }
   }
 }
 
-test "contracts, policies, paths, bills and balances are those of a plain model" (moves: Moves)
-    with scenarios {
+test "contracts, policies, paths, forecasts, bills and balances are those of a plain model" (
+  moves: Moves,
+) with scenarios {
   set_time_limit(120s)
   with_server(() => play(moves))
 }

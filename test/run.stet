@@ -15,9 +15,11 @@ data Offered is Json { id: Text }
 data Charge is Json { cents: Int }
 
 data Bill is Json {
+  night: Int,
   transit_bought: List<Charge>,
   transit_sold: List<Charge>,
   without_route_gb: Int,
+  profit_cents: Int,
 }
 
 data Bills is Json { bills: List<Bill> }
@@ -104,17 +106,18 @@ fn steer(api: web.Client, number: Int) {
   _ = api.request("/policy", web.Request { method: "PUT", body: :json(json.encode(policy)) })
 }
 
-// A report has to take less than a second. It gets three tries, since other tests share the
-// machine.
-fn time_report<E>(what: Str, fetch: fn() fails E) {
+// A reply gets three tries to come within its limit, since other tests share the machine.
+fn time_within<E>(limit: Duration, what: Str, fetch: fn() fails E) {
   for _ in 0..3 {
     started = Clock.monotonic()
     timed(what, fetch)
-    if Clock.monotonic() - started < 1s { return }
+    if Clock.monotonic() - started < limit { return }
   }
 
-  panic("a report takes over a second")
+  panic("a reply takes too long")
 }
+
+fn time_report<E>(what: Str, fetch: fn() fails E) { time_within(1s, what, fetch) }
 
 fn timed<E>(what: Str, work: fn() fails E) {
   started = Clock.monotonic()
@@ -147,6 +150,7 @@ fn check_night(players: [web.Client], longest_path: Int) {
 
   if net_cents != 0 { panic("transit charges don't match incomes") }
   api = players[0]
+  time_within(2s, "a forecast", () => { _ = api.get("/forecast") })
   timed("standings", () => { _ = api.get("/networks") })
   time_report("crowded links", () => {
     crowded = api.get_json<Summary>("/nights/last").crowded
@@ -162,6 +166,13 @@ fn check_night(players: [web.Client], longest_path: Int) {
     route = api.get_json<Explanation>("/nights/last/routes/n0/n{size - 1}").route
     if route.path.size != longest_path { panic("the path is wrong") }
   })
+}
+
+// Runs a night on which nobody has moved, so a forecast has to be the bill.
+fn check_forecast(edit server: exec.Child, api: web.Client) {
+  forecast = api.get_json<Bill>("/forecast")
+  pass_night(edit server, api)
+  if not api.get_json<Bills>("/bills").bills.has(forecast) { panic("a forecast isn't the bill") }
 }
 
 fn main() {
@@ -196,6 +207,7 @@ fn main() {
 
   pass_night(edit server, players[0])
   check_night(players[..size], size)
+  check_forecast(edit server, players[size / 2])
   timed("closing a network", () => {
     password = json.object().put("password", "a long password").finish()
     _ = players[1].request("/me", web.Request { method: "DELETE", body: :json(password) })

@@ -102,6 +102,11 @@ pub fn policy(state: State, player: Player) -> Policy<Name> {
 
 // The player's own policy as it stands, and the others' as the last night used them, by name.
 pub fn known_policies(state: State, player: Player) -> Map<Text, Policy<Name>> {
+  claim result.get(player.name) == some(state.policies.row(player.name) else Policy {})
+  claim every name, shown in result {
+    name == player.name or used_policies.is_left_over(state, name, shown)
+  }
+
   var known = used_policies.still_in_force(state)
   known[player.name] = policy(state, player)
   known

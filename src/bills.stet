@@ -61,7 +61,8 @@ fn list(caller: SignedIn<Text>, request: Request, wanted: Wanted) -> BillPage {
 
 fn forecast(caller: SignedIn<Text>, request: Request) -> BillView {
   database.read(request, state => {
-    (night, statement) = nights.forecast(state, access.player(state, caller.id))
+    player = access.player(state, caller.id)
+    (night, statement) = nights.forecast(state, player, access.known_policies(state, player))
     view(night, statement)
   })
 }

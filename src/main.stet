@@ -15,7 +15,8 @@
 //   the others' forecasts, read only the copies that a night kept.
 // - A forecast changes something. Its route is a `read`, which can't save.
 // - A forecast isn't the bill, though nobody else has moved. It's worked out by a night's own code,
-//   and used_policies.stet drops what has been reset since the last night.
+//   and used_policies.stet drops what has been reset since the last night. See the claims on
+//   `nights.forecast` and `access.known_policies`.
 // - A network is its own provider, or uses more ports than it has. signing.stet refuses both, and
 //   `State.rules` proves that every change keeps `State.is_valid`.
 // - A charge isn't what its contract says, or isn't someone's income, or a night is billed twice.

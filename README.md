@@ -118,6 +118,39 @@ steer '{}'                                              # clears everything
 
 Hide with care. Whoever hears of no other way has no route to you, and that traffic earns you nothing.
 
+## Looking first
+
+`GET /forecast` estimates your next bill, so you can try a policy without waiting for a night. Set it,
+look, and set another if you don't like what you see:
+
+```sh
+# Sets Ann's whole policy, and shows the profit that she can expect with it.
+try() {
+  curl -s -o /dev/null -X PUT -H "Authorization: Bearer $ann" $api/policy --json "$1"
+  as $ann /forecast | grep -o '"profit_cents":[-0-9]*'
+}
+
+try '{}'
+try '{"links":[{"partner":"backbone","hide":true},{"partner":"cheap","hide":true}]}'  # far worse
+try '{"links":[{"partner":"backbone","hide":true},{"partner":"cheap","preference":200}]}'  # better
+```
+
+Asking changes nothing, but **a policy that you try is really set,** and a night uses whichever stands.
+So end with the one that you want. `GET /exchange` says when the next night is.
+
+A forecast is of the next night, even if that's a rush. It has every network and signed contract as they
+stand, no open offers, and your policy as it stands. The others steer as they did on the last night, less
+the settings and pins that have since gone with a contract or a network. One that hasn't had a night yet
+doesn't steer.
+
+If only your own contracts and policy change between two nights, a forecast made after the last change is
+exactly your bill. **It can differ from the bill if:**
+- Another player has changed their policy since the last night, even before you asked. A policy is
+  private until a night has used it, so your forecast can't show that.
+- After you ask, a network is founded or closes, a contract is signed or ended, or anyone steers.
+- The server was upgraded from a release without forecasts since the last night, and a contract was ended
+  and signed again between that night and the upgrade. Your forecast takes that for a renewal.
+
 ## The rules
 
 **Networks.** Each night a network splits what it sends among all the others, in proportion to their
@@ -196,6 +229,7 @@ other route but `/exchange` and `/healthz`. A refusal has an `error` code and a 
 | `GET /policy` | Your `links`, with every partner's settings, and your `pins` |
 | `PUT /policy` | Replaces your whole policy, and what's left out takes its default. It refuses, in this order, a bad value, a repeat or a pin to yourself (400), a player with `no_network` (409), a `partner` or `via` that you have no contract with or a `to` that doesn't exist (404 `not_found`), and hiding from a `paying_customer` (409) |
 | `GET /bills` | Your bills, newest first. It takes a `limit`, and `from`, which is the last page's `next` |
+| `GET /forecast` | An estimate of your next bill, with the same fields as a bill. Its `balance_cents` is your balance now, plus its profit. It's a whole night's work, so a full exchange that's asked for dozens at once may answer 429 or 503 |
 | `GET /nights/:night` | A night's crowded links, those offered the most for their capacity first. `:night` is a number or `last` |
 | `GET /nights/:night/links/:network` | The load on each of a network's links |
 | `GET /nights/:night/routes/:from` | A network's path to each of the others, and why it chose it |
@@ -203,10 +237,10 @@ other route but `/exchange` and `/healthz`. A refusal has an `error` code and a 
 
 ## Where privacy stops
 
-An offer and a contract's price are shown only to their two parties, and a bill only to its network.
-But anyone who signs up sees every balance, link, capacity, load and path. Those give all of a bill but
-its prices: the traffic, what subscribers paid, the profit, and so what the network paid or earned for
-transit in all.
+An offer and a contract's price are shown only to their two parties, and a bill or a forecast only to its
+network. But anyone who signs up sees every balance, link, capacity, load and path. Those give all of a
+bill but its prices: the traffic, what subscribers paid, the profit, and so what the network paid or earned
+for transit in all.
 
 **So don't count on a price staying secret once its link has carried traffic.**
 - If a network has one transit contract, that total divided by the link's load is the exact price.
@@ -276,6 +310,14 @@ repeat, and which refusal comes first, are only tested.
 A bill's count of the GB that had no route, which moves no money, is only tested against a plain model. So
 is that the rounds of sharing, taken together, pick just the links and fractions that the rules do.
 
+**Proved of a forecast:** it's the player's own bill for the next night, by those same rules, for the networks
+and contracts as they stand and the policies that it's given. Its balance is theirs plus its profit. The
+function that picks those policies gives the player's own as it's stored. Of anyone else's, it gives only
+settings and pins that the last night used for that same network, on a link whose recorded first night has
+been run, and no pin to a network that has closed. That it gives all of those, even if their owner has
+since changed them, is only tested. So is that a forecast is exactly the bill when nobody else moves. The
+compiler checks that asking for one saves nothing.
+
 **Proved of privacy:** the functions that fetch a player's offers, contracts, policy and bills return only that
 player's, as they're stored, and the lists of offers and contracts leave none out. The one that words
 terms from a player's side says `buy_transit` only to the party that would pay. It isn't proved that
@@ -285,7 +327,8 @@ every route goes through them.
 night's charges are those of the stored contracts and add up to its transit income, past nights never
 change, and an open offer's terms never change under the same id. Only its owner sets a policy.
 Otherwise it loses a link's settings and the pins via it just when that contract ends or its roles change,
-and a pin to a network just when that closes. A closed network leaves no policy.
+and a pin to a network just when that closes. A closed network leaves no policy. A new contract in
+the same roles keeps its link's first night, and any other has one that's still to come.
 
 **Only tested:** signing in, the schedule, the explanations, that replies show what's stored, that an
 older release's nights show what they did, and that no reply to anyone else depends on an offer, a
@@ -293,4 +336,5 @@ price or a bill, except for the balances. For offers, and prices before a night,
 route by itself. For bills and prices after a night, it finds every GET route, but the only writes
 that it tries are offers. That an unused policy is private is tested on every route before the first night,
 and on every GET route after it. A script checks that each report takes less than a second when a full
-exchange steers. That a refusal has a code and a message is tested with a few bad requests to every route.
+exchange steers, and a forecast less than two. That a refusal has a code and a message is tested with a few
+bad requests to every route.

@@ -258,6 +258,8 @@ How long a reply takes isn't tested for leaks, and whoever runs the server can r
 ## What's proved, and what isn't
 
 The proofs take the store's word for what it reads and saves, and say nothing of a call that panics.
+They don't cover requests or replies either. So it's only tested that each route knows who's calling,
+uses the checks and lookups below, saves just what was sent, and shows what's stored.
 
 **Proved of every route and job, and also checked at each change:**
 - A contract is always an offer that its recipient accepted, on exactly those terms. Only a network's
@@ -271,23 +273,22 @@ The proofs take the store's word for what it reads and saves, and say nothing of
 - The exchange never grows past 200 networks.
 - An invitation that's marked as used stays so.
 
-**Proved of invitations:** when there's a list, the check passes just a code that's on it and unused,
-going by its SHA-256, and marks it as used. With no list, it passes anything and marks nothing. That
-founding goes through the check, how the list is read, and that no code is shown are only tested.
+**Proved of invitations:** when there's a list, the check passes a code just when it's listed and unused,
+going by its SHA-256, and marks it as used. With no list, it passes anything and marks nothing. How the
+list is read, and that no code is shown, are only tested.
 
-**Proved of leaving:** no route or job deletes an account without first running the step that closes
-its network. That the two are saved together is only tested.
+**Proved of leaving:** no route or job deletes an account without first running the step for closing
+its network. That the step does close it, and that the two are saved together, are only tested.
 
 **Proved of signing:** the check on an offer or an acceptance refuses only a contract with oneself, one
-that would really close a loop among the signed contracts, or one that doesn't fit the ports. That the
-routes refuse nothing else that's valid is only tested.
+that would really close a loop among the signed contracts, or one that doesn't fit the ports.
 
 **Proved of setting a policy:** the check passes a policy just when its partners and `via`s have contracts
 with the player, its pins are to other networks that exist, and it hides from no customer. Refusing a
 repeat, and which refusal comes first, are only tested.
 
 **Proved of each night that this release runs:**
-- Its map has every network with its stored policy, and one link for each signed contract, with that
+- It takes in every network with its stored policy, and one link for each signed contract, with that
   deal and capacity.
 - Each network chooses the best route that's announced to it, in the order above and under those
   policies, and has a route whenever one is announced. A path names each network once.
@@ -307,34 +308,43 @@ repeat, and which refusal comes first, are only tested.
   carried both ways. There are no other charges, so between them the bills gain just what subscribers
   pay.
 
-A bill's count of the GB that had no route, which moves no money, is only tested against a plain model. So
-is that the rounds of sharing, taken together, pick just the links and fractions that the rules do.
+Two things are only tested, against a plain model: that the crowded links and their fractions are just
+those that the rules pick, and a bill's count of the GB that had no route, which moves no money.
 
-**Proved of a forecast:** it's the player's own bill for the next night, by those same rules, for the networks
-and contracts as they stand and the policies that it's given. Its balance is theirs plus its profit. The
-function that picks those policies gives the player's own as it's stored. Of anyone else's, it gives only
-settings and pins that the last night used for that same network, on a link whose recorded first night has
-been run, and no pin to a network that has closed. That it gives all of those, even if their owner has
-since changed them, is only tested. So is that a forecast is exactly the bill when nobody else moves. The
-compiler checks that asking for one saves nothing.
+**Proved of a forecast:**
+- It's your own bill for the next night, by those same rules, for the networks and contracts as they
+  stand. Its balance is yours plus its profit.
+- It uses your policy as it stands. Of the others' settings and pins, it uses only those of the last night.
+- Of those, it leaves out any for a link that has since ended or been recorded as new, and any that
+  belong to a network that has closed, or pin one.
 
-**Proved of privacy:** the functions that fetch a player's offers, contracts, policy and bills return only that
-player's, as they're stored, and the lists of offers and contracts leave none out. The one that words
-terms from a player's side says `buy_transit` only to the party that would pay. It isn't proved that
-every route goes through them.
+It's only tested that a forecast uses all the rest of the last night's steering, even if its owner has
+since changed it, and that it's exactly your bill when nobody else moves. The compiler checks that asking
+for one saves nothing.
 
-**Checked at each change, which is refused otherwise:** a balance moves only by one bill a night, any
-night's charges are those of the stored contracts and add up to its transit income, past nights never
-change, and an open offer's terms never change under the same id. Only its owner sets a policy.
-Otherwise it loses a link's settings and the pins via it just when that contract ends or its roles change,
-and a pin to a network just when that closes. A closed network leaves no policy. A new contract in
-the same roles keeps its link's first night, and any other has one that's still to come.
+**Proved of privacy:** the lookups of your offers, contracts, policy and bills return only yours, as
+they're stored, and the lists of offers and contracts leave none out. Terms are worded as `buy_transit`
+only for the party that would pay.
 
-**Only tested:** signing in, the schedule, the explanations, that replies show what's stored, that an
-older release's nights show what they did, and that no reply to anyone else depends on an offer, a
-price or a bill, except for the balances. For offers, and prices before a night, the test finds every
-route by itself. For bills and prices after a night, it finds every GET route, but the only writes
-that it tries are offers. That an unused policy is private is tested on every route before the first night,
-and on every GET route after it. A script checks that each report takes less than a second when a full
-exchange steers, and a forecast less than two. That a refusal has a code and a message is tested with a few
-bad requests to every route.
+**Not proved, but checked at each change, which is refused otherwise:**
+- A balance moves only by one bill a night. A night's charges are those of the stored contracts, and add
+  up to its transit income.
+- What's stored of a past night, and its bills, never change.
+- An open offer's terms never change under the same id.
+- A link's settings, and the pins via it, go when its contract ends or its roles change. A network that
+  closes takes its policy, and all pins to it, with it.
+- Nobody else's move changes your policy in any other way. That your own moves, such as accepting a
+  renewal, leave the rest of it alone is only tested.
+- A renewal in the same roles is recorded as the same link, and any other contract as a new one.
+  Forecasts go by that. Older releases didn't record it, as "Looking first" explains.
+
+**Only tested:**
+- Signing in, and the schedule.
+- The reports' paths and explanations. They're worked out again when you ask, so it isn't proved that
+  they show what a night did, whichever release ran it.
+- That no reply to anyone else depends on an offer, a price, a bill or an unused policy, except for the
+  balances. Before the first night, that's tested on every route. After it, prices, bills and policies
+  are tested on every GET route, and the only write that's tried is making an offer, for prices and bills.
+- That a refusal has a code and a message, with a few bad requests to every route.
+- That a report takes less than a second, and a forecast less than two, on one full exchange where
+  everyone steers, with one caller at a time.

@@ -66,6 +66,31 @@ test "an old session needs the password to delete the account" with scenarios {
   })
 }
 
+test "a wrong password closes nothing, even in a new session" with scenarios {
+  with_server(() => {
+    (home, hub) = (player("home"), player("hub", "carrier"))
+    agree(home, hub, "buy_transit", 2)
+    for body in [`{"password":"not my password"}`, `{"password":""}`, `{"password":5}`] {
+      expect is_refused(home.call("DELETE", "/me", body), 403, "bad_password")
+      expect home.get("/me").json_at("providers") == `["hub"]`
+    }
+
+    close(home, "home")
+    expect hub.get("/contracts").int_at("contracts.size") == 0
+  })
+}
+
+test "the password may be left out only in a session's first ten minutes" with scenarios {
+  with_server(() => {
+    (ann, bo) = (player("ann"), player("bo"))
+    wait(1m)
+    expect ann.delete("/me").status() == 204
+    wait(10m)
+    expect bo.delete("/me").status() == 403
+    close(bo, "bo")
+  })
+}
+
 // ## Invitations
 
 const first_code = "first-code-0001"

@@ -27,7 +27,9 @@
 //   `Invitations.use_up`. `State.rules` proves that a used one stays used.
 // - An invitation's code is shown. package.stet lets only invitations.stet read the host's list,
 //   and nothing keeps more than a code's hash.
-// - A network outlives its owner's account. See the claim on `add_routes`.
+// - A network outlives its owner's account. See the claims on `add_routes`.
+// - A wrong password closes a network. See the claims on `add_routes`. A test sends wrong ones of
+//   every type, in every kind of body.
 // - A link carries more than its capacity, drops traffic without being crowded, or is crowded
 //   without being full. The claims on `congestion.load` and `traffic.send` rule that out.
 // - A past night changes what it shows. `State.rules` refuses to rewrite one, and it keeps its
@@ -42,6 +44,7 @@ import error
 import json
 import settings
 import system
+import server/account
 import server/auth
 import server/config
 import server/http
@@ -62,6 +65,11 @@ import ./steering
 fn add_routes(edit router: http.Router<Text>) {
   // No route or job deletes an account without first closing its network.
   claim before members.remove_account(_, id, _, _) { State.remove_member(_, _, id) returned _ }
+
+  // Nor without looking for a password, and having any that it finds confirmed.
+  claim before members.remove_account(_, _, _, _) {
+    account.password_if_sent returned none or members.confirm_password returned _
+  }
 
   accounts.add_routes(edit router)
   networks.add_routes(edit router)

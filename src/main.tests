@@ -80,6 +80,41 @@ test "a wrong password closes nothing, even in a new session" with scenarios {
   })
 }
 
+// Each way to send a `password` that isn't Ann's, as a content type and a body.
+fn wrong_passwords() -> List<(Text, Text)> {
+  var sent = List<(Text, Text)>()
+  form = "application/x-www-form-urlencoded"
+  for value in [`"bo password"`, `""`, "5", "null", "false", `["ann password"]`, `{}`] {
+    for content_type in ["application/json", form, "text/plain"] {
+      sent.push((content_type, "\{\"password\":{value}}"))
+    }
+  }
+
+  sent.push(("application/json", `{"reason":"bored", "pass\u0077ord" : 5}`))
+  sent.push((form, "\u{FEFF}" + `{"password":"bo password"}`))
+  for body in ["password=bo+password", "password=", "a=b&password"] { sent.push((form, body)) }
+  for file in ["", `; filename="password.txt"`] {
+    part = "content-disposition: form-data; name=\"password\"{file}\r\n\r\nbo password"
+    sent.push(("multipart/form-data; boundary=B", "--B\r\n{part}\r\n--B--\r\n"))
+  }
+
+  sent
+}
+
+test "any password but the right one changes nothing, however it's sent and whenever"
+    with scenarios {
+  set_time_limit(120s)
+  with_server(() => {
+    (ann, _) = (player("ann"), player("bo"))
+    move_clock(each(0s, 11m))
+    (content_type, body) = each(wrong_passwords())
+    seen = ann.get("/me").body
+    refused = ann.with_header("content-type", content_type).call("DELETE", "/me", body)
+    expect is_refused(refused, 403, "bad_password")
+    expect ann.get("/me").body == seen
+  })
+}
+
 test "the password may be left out only in a session's first ten minutes" with scenarios {
   with_server(() => {
     (ann, bo) = (player("ann"), player("bo"))

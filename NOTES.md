@@ -36,6 +36,7 @@
 17. Asking for a forecast changes nothing, and it's only ever of my own bill.
 18. If all that changes from one night to the next is my own contracts and my own policy, a forecast made
     after the last change is exactly my bill.
+19. A request with a wrong password never closes my network.
 
 ## Other rules that a player would notice
 - An account runs one network. Its name is 1 to 32 lower-case letters, digits or hyphens, and neither
@@ -62,5 +63,7 @@
 - Nights and bills are kept for good. Paths and what each delivered aren't stored, but worked out again
   from the night's links, policies and fractions, so a release that changes how has to keep the old rules
   for old nights.
+- A `DELETE /me` whose body can't be read, or gives `password` twice, gets 400 or 415 and changes nothing.
+  After five wrong passwords, further tries are slowed to one every 30 seconds, and may get 429.
 - Deleting an account at once closes its network, ends its offers and contracts, and frees its name. Its
   balance goes with it, even a debt. Past nights and other players' bills still name it.

@@ -217,7 +217,8 @@ other route but `/exchange` and `/healthz`. A refusal has an `error` code and a 
 | Route | What it does |
 |-|-|
 | `POST /join`, `POST /login` | Takes a `name` and a `password`, and returns a `token` |
-| `POST /logout`, `DELETE /me` | Ends the session, or deletes the account and closes its network. That may ask for the `password` |
+| `POST /logout` | Ends the session |
+| `DELETE /me` | Deletes the account and closes its network, for good. If the body has a `password`, it's always checked, however new the session is. Anything but the right one, even an empty one, a number or a null, gets 403 `bad_password` and changes nothing. It may be left out only in a session's first ten minutes, and after that, leaving it out gets 403 |
 | `GET /exchange` | The kinds of network, and when the next night is. A time in the past means that it's late, and may be run at any moment |
 | `POST /networks` | Founds your network, with a `name`, a `kind` and, if the host asks for one, an `invitation` |
 | `GET /networks`, `GET /networks/:name`, `GET /me` | The standings, or one network, with its balance, neighbors and free ports |
@@ -278,7 +279,9 @@ going by its SHA-256, and marks it as used. With no list, it passes anything and
 list is read, and that no code is shown, are only tested.
 
 **Proved of leaving:** no route or job deletes an account without first running the step for closing
-its network. That the step does close it, and that the two are saved together, are only tested.
+its network, nor without having the library confirm any password that it found in the request. That the
+step does close it, that the two are saved together, that it's the caller's password that's confirmed,
+and that one that isn't text is refused, are only tested.
 
 **Proved of signing:** the check on an offer or an acceptance refuses only a contract with oneself, one
 that would really close a loop among the signed contracts, or one that doesn't fit the ports.

@@ -1,4 +1,6 @@
 // Signing up, logging in and leaving.
+import error
+import json
 import server/account
 import server/http { Anyone, NoLimit, Request, Response, SignedIn }
 import server/members
@@ -34,10 +36,15 @@ fn log_out(caller: SignedIn<Text>, request: Request) -> Response {
   members.log_out(request, caller, database)
 }
 
-// Ten minutes after logging in, a member has to send their password to do this.
-fn leave(caller: SignedIn<Text>, request: Request) -> Response {
-  password = account.password_if_sent(request)
-  members.confirm_caller(request, caller, password, database, grace: 600s)
+// A password that's sent has to be right. It may be left out for ten minutes after logging in.
+fn leave(caller: SignedIn<Text>, request: Request, body: http.Body) -> Response {
+  if account.password_if_sent(request) is some(password) {
+    members.confirm_password(request, caller, password, database)
+  } else if names_password(body.bytes) {
+    fail error.forbidden("the password has to be text", code: "bad_password")
+  } else {
+    members.confirm_caller(request, caller, none, database, grace: 600s)
+  }
 
   // This is one change, so that nobody can deal with a network whose owner has gone.
   database.write(request, caller, (state, tx) => {
@@ -46,4 +53,11 @@ fn leave(caller: SignedIn<Text>, request: Request) -> Response {
     members.remove_account(edit tx, id, members.as_self(), database)
     http.empty(204)
   })
+}
+
+// The library takes a password that isn't text, such as a number, for none. It also finds none in
+// JSON that it mistakes for a form.
+fn names_password(body: [u8]) -> Bool {
+  doc = json.parse(body) catch _ { return body.contains(`"password"`) }
+  doc.root().get("password") is not none
 }

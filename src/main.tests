@@ -93,12 +93,14 @@ fn wrong_passwords() -> List<(Text, Text)> {
   sent.push(("application/json", `{"reason":"bored", "pass\u0077ord" : 5}`))
   sent.push((form, "\u{FEFF}" + `{"password":"bo password"}`))
   for body in ["password=bo+password", "password=", "a=b&password"] { sent.push((form, body)) }
-  for file in ["", `; filename="password.txt"`] {
-    part = "content-disposition: form-data; name=\"password\"{file}\r\n\r\nbo password"
-    sent.push(("multipart/form-data; boundary=B", "--B\r\n{part}\r\n--B--\r\n"))
-  }
-
+  sent.push((multipart_type, multipart_body(`name="password"`)))
   sent
+}
+
+const multipart_type = "multipart/form-data; boundary=B"
+
+fn multipart_body(field: Str) -> Text {
+  "--B\r\ncontent-disposition: form-data; {field}\r\n\r\nbo password\r\n--B--\r\n"
 }
 
 test "any password but the right one changes nothing, however it's sent and whenever"
@@ -115,6 +117,20 @@ test "any password but the right one changes nothing, however it's sent and when
   })
 }
 
+test "a body that the route can't read closes nothing" with scenarios {
+  with_server(() => {
+    ann = player("ann")
+    for body in [`{"password":"bo password"`, `{"password":"ann password","password":""}`] {
+      expect ann.call("DELETE", "/me", body).status() == 400
+    }
+
+    upload = multipart_body(`name="password"; filename="password.txt"`)
+    expect ann.with_header("content-type", multipart_type).call("DELETE", "/me", upload).status()
+      == 415
+    expect ann.get("/me").status() == 200
+  })
+}
+
 test "the password may be left out only in a session's first ten minutes" with scenarios {
   with_server(() => {
     (ann, bo) = (player("ann"), player("bo"))
@@ -123,6 +139,7 @@ test "the password may be left out only in a session's first ten minutes" with s
     wait(10m)
     expect bo.delete("/me").status() == 403
     close(bo, "bo")
+    expect player("cy").call("DELETE", "/me", `{"reason":"password"}`).status() == 204
   })
 }
 

@@ -504,6 +504,34 @@ test "each night brings one bill, and a charge is the provider's income" with sc
   })
 }
 
+data Billed is Json { night: Int, balance_cents: Int }
+data BillsShown is Json { bills: List<Billed>, next: Text? }
+
+fn bills_shown(client: TestClient, query: Str) -> BillsShown {
+  json.decode<BillsShown>(client.get("/bills?{query}").body)
+}
+
+test "a mistyped cursor is refused, and doesn't start the bills again" with scenarios {
+  with_server(() => {
+    ann = player("ann")
+    for _ in 0..3 { pass_night() }
+    var from = ""
+    for night in [3, 2, 1] {
+      page = bills_shown(ann, "limit=1&from={from}")
+      expect page.bills.map(bill => bill.night) == [night]
+      expect (page.next is none) == (night == 1)
+      from = page.next else ""
+    }
+
+    for typed in ["zz", "!!"] {
+      refused = ann.get("/bills?from={typed}")
+      expect is_refused(refused, 400, "bad_request") and refused.text_at("message") != ""
+    }
+
+    expect bills_shown(ann, "from=").bills.map(bill => bill.night) == [3, 2, 1]
+  })
+}
+
 test "an empty exchange has no nights, and a stopped one runs just one when it's back"
     with scenarios {
   with_server(() => {

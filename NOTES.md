@@ -37,6 +37,7 @@
 18. If all that changes from one night to the next is my own contracts and my own policy, a forecast made
     after the last change is exactly my bill.
 19. A request with a wrong password never closes my network.
+20. Following `next` shows each of my bills once, and nobody else's.
 
 ## Other rules that a player would notice
 - An account runs one network. Its name is 1 to 32 lower-case letters, digits or hyphens, and neither
@@ -63,6 +64,7 @@
 - Nights and bills are kept for good. Paths and what each delivered aren't stored, but worked out again
   from the night's links, policies and fractions, so a release that changes how has to keep the old rules
   for old nights.
+- A player with no network gets `no_network` from `GET /bills`, whatever `from` is.
 - A `DELETE /me` whose body can't be read, or gives `password` twice, gets 400 or 415 and changes nothing.
   After five wrong passwords, further tries are slowed to one every 30 seconds, and may get 429.
 - Deleting an account at once closes its network, ends its offers and contracts, and frees its name. Its

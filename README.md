@@ -229,7 +229,7 @@ other route but `/exchange` and `/healthz`. A refusal has an `error` code and a 
 | `GET /contracts`, `DELETE /contracts/:partner` | Lists your contracts, or ends one |
 | `GET /policy` | Your `links`, with every partner's settings, and your `pins` |
 | `PUT /policy` | Replaces your whole policy, and what's left out takes its default. It refuses, in this order, a bad value, a repeat or a pin to yourself (400), a player with `no_network` (409), a `partner` or `via` that you have no contract with or a `to` that doesn't exist (404 `not_found`), and hiding from a `paying_customer` (409) |
-| `GET /bills` | Your bills, newest first. It takes a `limit`, and `from`, which is the last page's `next` |
+| `GET /bills` | Your bills, newest first. It takes a `limit`, and `from`, which is the last page's `next`. That's text, or null on the last page. An empty `from`, or none, gives the first page, and one that couldn't be the `next` of any page of yours gets 400 |
 | `GET /forecast` | An estimate of your next bill, with the same fields as a bill. Its `balance_cents` is your balance now, plus its profit. It's a whole night's work, so a full exchange that's asked for dozens at once may answer 429 or 503 |
 | `GET /nights/:night` | A night's crowded links, those offered the most for their capacity first. `:night` is a number or `last` |
 | `GET /nights/:night/links/:network` | The load on each of a network's links |
@@ -343,6 +343,7 @@ only for the party that would pay.
 
 **Only tested:**
 - Signing in, and the schedule.
+- That following `next` shows each of your bills once, and that any other cursor is refused.
 - The reports' paths and explanations. They're worked out again when you ask, so it isn't proved that
   they show what a night did, whichever release ran it.
 - That no reply to anyone else depends on an offer, a price, a bill or an unused policy, except for the

@@ -112,11 +112,20 @@ pub fn known_policies(state: State, player: Player) -> Map<Text, Policy<Name>> {
   known
 }
 
-pub fn statements(state: State, player: Player) -> store.Iter<(Int, Int), Statement, store.OnDisk> {
+// The player's bills, up to and including this night's.
+pub fn statements(
+  state: State,
+  player: Player,
+  night: Int,
+) -> store.Iter<(Int, Int), Statement, store.OnDisk> {
   claim every key: (Int, Int) {
     result.plan.rows.get(key)
-      == if key.0 == player.seniority { state.statements.row(key) } else { none }
+      == if key.0 == player.seniority and key.1 <= night { state.statements.row(key) } else { none }
   }
 
-  state.statements.all().under(player.seniority)
+  state.statements.all().under(player.seniority).through((player.seniority, night))
+}
+
+pub fn was_billed(state: State, player: Player, night: Int) -> Bool {
+  state.statements.has((player.seniority, night))
 }

@@ -1,11 +1,12 @@
 // A player's bills, and the forecast of their next one.
+import error
 import json { Json }
 import server/http { Request, SignedIn }
 import server/verbs { Verbs }
-import ./access
+import ./access { Player }
 import ./billing { Charge }
 import ./nights
-import ./state { database, Statement }
+import ./state { database, State, Statement }
 
 pub fn add_routes(edit router: http.Router<Text>) {
   router.read("GET /bills", list)
@@ -53,10 +54,28 @@ BillPage is Json { writes_null = true }
 
 fn list(caller: SignedIn<Text>, request: Request, wanted: Wanted) -> BillPage {
   database.read(request, state => {
-    rows = access.statements(state, access.player(state, caller.id)).reversed()
-    page = rows.page(wanted.from, wanted.limit, ((_, night), statement) => view(night, statement))
-    BillPage { bills: page.items, next: page.next }
+    player = access.player(state, caller.id)
+    rows = access.statements(state, player, page_start(state, player, wanted.from)).reversed()
+    page = rows.page("", wanted.limit, ((_, night), statement) => view(night, statement))
+
+    // A network is billed on every night since its founding.
+    next = if page.next is none { none } else { page.items.last().map(bill => "{bill.night - 1}") }
+    BillPage { bills: page.items, next }
   })
+}
+
+// A cursor is the night that its page starts with, which is never the last. The store's own cursors
+// won't do, since it takes one that's mistyped for the first page's.
+fn page_start(state: State, player: Player, from: Str) -> Int {
+  if from == "" { return state.last_night }
+  if from.to_int() is some(night)
+      and from == "{night}"
+      and night < state.last_night
+      and access.was_billed(state, player, night) {
+    return night
+  }
+
+  fail error.bad_request("from has to be the next that a page of your bills gave")
 }
 
 fn forecast(caller: SignedIn<Text>, request: Request) -> BillView {

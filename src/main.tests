@@ -1969,7 +1969,8 @@ fn set_up_customer(name: Str) -> Customer {
   link = settings_json("{name}-partner", 50, 1)
   pin = json.object().put("to", "{name}-partner").put("via", "{name}-partner").finish()
   steer(spare, policy_json([link], pin))
-  pass_night()
+  for _ in 0..2 { pass_night() }
+  expect bills_shown(owner, "from={owner.get("/bills?limit=1").text_at("next")}").bills.size == 1
   terms = json.object().put("deal", "buy_transit").put("cents_per_gb", 3).put("capacity_gb", 50_000)
   body =
     json.object().put("to", "{name}-partner").object("terms", terms).put("message", "from {name}")

@@ -756,6 +756,67 @@ test "a night keeps the time that it was announced for, and is never run before 
   })
 }
 
+fn announced() -> Announced {
+  json.parse(anonymous().get("/exchange").body).at("next_night").decode<Announced>()
+}
+
+fn wait_until(at: Moment) { wait(max(at - Clock.now(), 0s), jumps: 10) }
+
+// Waits for the night that's announced, which has to keep its time, and to bill Ann once just then.
+fn check_night_comes() {
+  told = announced()
+  wait_until(told.at - 1s)
+  expect announced() == told
+  wait_until(told.at + 2s)
+  ann = log_in("ann")
+  ran_at = json.decode<Moment>(ann.get("/nights/{told.night}").json_at("ran_at"))
+  expect told.at <= ran_at < told.at + 2s
+  expect ann.get("/bills?limit=100").int_at("bills.size") == told.night
+}
+
+fn in_march(date: Int, time_of_day: Duration = 0s) -> Moment {
+  json.decode<Moment>(`"2027-03-01T00:00:00Z"`) + day * (date - 1) + time_of_day
+}
+
+test "after a clock that was ahead is put right, each night comes when it's announced"
+    with scenarios {
+  set_time_limit(120s)
+  with_server(() => {
+    _ = player("ann")
+    ahead = day * each(3, 2, 365)
+    move_clock(ahead)
+    wait(10s)
+    expect announced().night == 2
+    move_clock(-ahead)
+    if each(false, true) {
+      kill()
+      start([])
+    }
+
+    for date in 1..=7 {
+      wait_until(in_march(date, 9h + 1m))
+      expect anonymous().get("/healthz").status() == 200
+      expect 0s < announced().at - Clock.now() <= 48h
+      if announced().at < in_march(date + 1, 9h) { check_night_comes() }
+    }
+  })
+}
+
+test "setting the clock back just after a night doesn't announce it again" with scenarios {
+  with_server(() => {
+    ann = player("ann")
+    wait_until(in_march(2, 10s))
+    move_clock(-1m)
+    for at in [in_march(2, -45s), in_march(2, 5s), in_march(2, 12h)] {
+      wait_until(at)
+      expect announced() == Announced { night: 2, at: in_march(3) }
+    }
+
+    expect ann.get("/bills").int_at("bills.size") == 1
+    check_night_comes()
+  })
+}
+
 // ## Reports
 
 test "a night's report shows its crowded links, even after they've gone" with scenarios {

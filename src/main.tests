@@ -817,6 +817,77 @@ test "setting the clock back just after a night doesn't announce it again" with 
   })
 }
 
+test "a clock that's far behind for a while, and is put right, brings no night" with scenarios {
+  with_server(() => {
+    _ = player("ann")
+    check_night_comes()
+    wait(9h, jumps: 10)
+    behind = day * each(2, 3, 365)
+    move_clock(-behind)
+    wait(10s)
+    move_clock(behind)
+    wait(10s)
+    expect announced() == Announced { night: 2, at: in_march(3) }
+    check_night_comes()
+  })
+}
+
+// Nights are hourly here. A nudge sets the clock back by less than that.
+type Nudge = Int where 1 <= it < 60
+type Leap = Int where -300 <= it <= 300
+type Mishap = nudge(Nudge) | leap(Leap) | leap_while_stopped(Leap) | restart | idle(Nudge) | night
+
+// Checks what's announced after each mishap, and that a night then comes at that time.
+fn suffer(mishaps: [Mishap]) {
+  scenarios.run(main, settings: ["NIGHT_EVERY=1h"], () => {
+    _ = player("ann")
+    wait(30s)  // Now no step ends just as a night is due.
+    for mishap in mishaps {
+      told = announced()
+      match mishap {
+        :nudge(minutes) => move_clock(-1m * minutes)
+        :leap(minutes) => move_clock(1m * minutes)
+        :leap_while_stopped(minutes) => {
+          kill()
+          move_clock(1m * minutes)
+          start([])
+        }
+        :restart => {
+          kill()
+          start([])
+        }
+        :idle(minutes) => wait_until(min(Clock.now() + 1m * minutes, told.at - 30s))
+        :night => {
+          check_night_comes()
+          wait(28s)
+        }
+      }
+
+      expect announced().at - Clock.now() <= 2h
+      wait(2s)
+      next = announced()
+      expect 0s < next.at - Clock.now() <= 2h
+      if mishap is :nudge(_) and told.at - Clock.now() > 2h - 3s {
+        expect next.night == told.night and next.at - Clock.now() > 1h
+      } else if mishap is :nudge(_) | :restart | :idle(_) {
+        expect next == told
+      }
+    }
+
+    check_night_comes()
+  })
+}
+
+test "whatever the clock has done, a night comes when it's announced" (mishaps: [Mishap; 7])
+    with scenarios {
+  set_time_limit(120s)
+  suffer(mishaps)
+}
+
+test "setting the clock back a little, again and again, brings no early night" with scenarios {
+  suffer([:night, :nudge(59), :nudge(2), :nudge(59), :restart, :idle(59), :restart])
+}
+
 // ## Reports
 
 test "a night's report shows its crowded links, even after they've gone" with scenarios {

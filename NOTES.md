@@ -38,6 +38,9 @@
     after the last change is exactly my bill.
 19. A request with a wrong password never closes my network.
 20. Following `next` shows each of my bills once, and nobody else's.
+21. On a running server that can save, a night comes when I was told that it would, unless the clock
+    moves again or the exchange is empty. That time is never more than twice `NIGHT_EVERY` away.
+22. Setting the clock back by less than `NIGHT_EVERY` never brings an extra night.
 
 ## Other rules that a player would notice
 - An account runs one network. Its name is 1 to 32 lower-case letters, digits or hyphens, and neither
@@ -61,6 +64,10 @@
 - Nobody goes bankrupt. A balance is a score, and may be negative, so every transit charge is paid in full.
 - No night is run while the exchange is empty. If the server was stopped over several nights, it runs just
   one when it's back. A night that can't be saved is tried again at least once a minute.
+- If setting the clock back leaves the next night too far away, it's brought forward to the next multiple of
+  `NIGHT_EVERY`. If the step was less than `NIGHT_EVERY`, as when several add up, it only comes one period
+  sooner, so it's still over a period away. If the clock leaps forward again to where it was, while the
+  server is running and before that night, the night goes back to its old time.
 - Nights and bills are kept for good. Paths and what each delivered aren't stored, but worked out again
   from the night's links, policies and fractions, so a release that changes how has to keep the old rules
   for old nights.

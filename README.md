@@ -13,6 +13,11 @@ them. You come back to a bill, the links that were crowded, and the reason for e
 `HOST` and `PORT` (127.0.0.1 and 8080), and keeps its data in the folder `DATA` (data). To serve it
 under a domain name, list that in `HOSTS`.
 
+A night is run at the time that `GET /exchange` announces, which is never more than twice `NIGHT_EVERY`
+away, unless the machine's clock moves, the exchange is empty, or the server is stopped or can't save it.
+Setting the clock forward past that time runs the night at once. Setting it back leaves the time alone,
+unless it's then too far away, and is brought forward.
+
 **Cap its memory** with `STET_MEMORY`, as in `STET_MEMORY=1G tmp/main`. Otherwise it may use all that
 the machine or its container has, and anyone can make it store more by signing up. At three quarters
 of the cap, it refuses writes that add data, with 507. In a container, set it to two thirds of the
@@ -290,6 +295,11 @@ that would really close a loop among the signed contracts, or one that doesn't f
 with the player, its pins are to other networks that exist, and it hides from no customer. Refusing a
 repeat, and which refusal comes first, are only tested.
 
+**Proved of the schedule:** the time that it gives for the next night is never more than twice
+`NIGHT_EVERY` away, and the step that runs a night runs only the one that was planned, and not before
+its time. That `GET /exchange` shows that plan, that it keeps its time, that the night does come then,
+and that setting the clock back a little brings no extra one, are only tested.
+
 **Proved of each night that this release runs:**
 - It takes in every network with its stored policy, and one link for each signed contract, with that
   deal and capacity.
@@ -342,7 +352,7 @@ only for the party that would pay.
   Forecasts go by that. Older releases didn't record it, as "Looking first" explains.
 
 **Only tested:**
-- Signing in, and the schedule.
+- Signing in.
 - That following `next` shows each of your bills once, and that any other cursor is refused.
 - The reports' paths and explanations. They're worked out again when you ask, so it isn't proved that
   they show what a night did, whichever release ran it.

@@ -21,6 +21,9 @@
 //   `State.rules` proves that every change keeps `State.is_valid`.
 // - A charge isn't what its contract says, or isn't someone's income, or a night is billed twice.
 //   See the claims on `nights.run` and `billing.bills`, and `State.rules`.
+// - A night doesn't come when it's announced, or a small step back of the clock brings an extra
+//   one. Announcing and running both go by `schedule.next_night`. See the claims there, and on
+//   `nights.follow`.
 // - A player is bound by terms that they didn't agree to, or inherits a closed network's contracts
 //   or bills. `State.rules` refuses that.
 // - A network is founded uninvited, or two with one invitation. See the claim on
@@ -57,9 +60,10 @@ import ./bills
 import ./contracts
 import ./invitations { Invitations }
 import ./networks
-import ./nights { Schedule }
+import ./nights
 import ./offers
 import ./reports
+import ./schedule { Schedule, Timetable }
 import ./state { database, State }
 import ./steering
 
@@ -101,7 +105,7 @@ fn main() {
   system.private_file_modes()  // so that this machine's other users can't read what it saves
   host = settings.host("HOST") else "127.0.0.1"
   port = settings.port("PORT") else 8080
-  schedule = Schedule.from_settings()
+  timetable = Timetable.from_settings()
   invited = Invitations.from_settings()
 
   http_config = http.Config {
@@ -112,7 +116,7 @@ fn main() {
   // Check the settings first, since opening the data may upgrade it, and that can't be undone.
   http_config.validate(host)
   with saved_state.Store = saved_state_disk.open(database),
-      settings.Given = settings.give(schedule),
+      Schedule = timetable,
       settings.Given = settings.give(invited) {
     cores.each(config.core_count(port), _ => {
       http.serve(

@@ -705,8 +705,11 @@ data Announced is Json { night: Int, at: Moment }
 fn check_announced(client: TestClient, edit told: List<Announced>) {
   exchange = json.parse(client.get("/exchange").body)
   next = exchange.at("next_night").decode<Announced>()
+  is_empty = exchange.at("networks").int() == 0
   for earlier in told {
-    if earlier.night == next.night {
+    if earlier.night == next.night and is_empty and earlier.at < Clock.now() {
+      expect 0s < next.at - Clock.now() <= 1h
+    } else if earlier.night == next.night {
       expect earlier.at == next.at
     } else {
       report = json.parse(client.get("/nights/{earlier.night}").body)
@@ -715,7 +718,7 @@ fn check_announced(client: TestClient, edit told: List<Announced>) {
   }
 
   // An empty exchange's night is put off.
-  if exchange.at("networks").int() == 0 { told.clear() } else { told.push(next) }
+  if is_empty { told.clear() } else { told.push(next) }
 }
 
 test "a night keeps the time that it was announced for, and is never run before that" (
@@ -829,6 +832,65 @@ test "a clock that's far behind for a while, and is put right, brings no night" 
     wait(10s)
     expect announced() == Announced { night: 2, at: in_march(3) }
     check_night_comes()
+  })
+}
+
+test "a night that was brought forward is still owed after a stop, or a full disk" with scenarios {
+  with_server(() => {
+    _ = player("ann")
+    move_clock(day * 3)
+    wait(10s)
+    if each(false, true) {
+      scenarios.set_disk_fault(:full)
+      move_clock(day * -3)
+      wait(day * 3 + 1h)
+      expect announced() == Announced { night: 2, at: in_march(2) }
+      scenarios.set_disk_fault(:ok)
+    } else {
+      move_clock(day * -3)
+      wait(10s)
+      kill()
+      wait(day * 3 + 1h)
+      start([])
+    }
+
+    wait(2m)
+    expect announced() == Announced { night: 3, at: in_march(5) }
+  })
+}
+
+test "a night that players are told of as the clock is put right comes, however soon it is"
+    with scenarios {
+  with_server(() => {
+    _ = player("ann")
+    move_clock(day * 3)
+    wait(10s)
+    told = simulate(only: [], () => {
+      move_clock(in_march(2) - 200ms - Clock.now())
+      tasks.map_index(3, _ => announced())
+    })
+
+    wait(2s)
+    for one in told {
+      expect (announced().night > one.night) == (one.at < Clock.now())
+    }
+  })
+}
+
+test "a network that's founded on an empty exchange waits for the night that was announced"
+    with scenarios {
+  with_server(() => {
+    _ = player("bo")
+    step = each(0s, -1m, day * -3)
+    wait_until(in_march(2, 10s))
+    close(log_in("bo"), "bo")
+    move_clock(step)
+    wait(each(5s, day * 2))
+    told = announced()
+    _ = player("ann")
+    wait(2s)
+    expect announced() == told and told.at > Clock.now()
+    if step > -day { expect told.at >= in_march(3) }
   })
 }
 

@@ -85,7 +85,8 @@ fn found(caller: SignedIn<Text>, request: Request, new: NewNetwork) -> Response 
       )
     }
 
-    if state.day_began is none { state.day_began = tx.now }
+    // No night is owed for the time that the exchange was empty.
+    if state.networks.size() == 0 { state.day_began = max(state.day_began else tx.now, tx.now) }
     state.networks_founded += 1
     settings.Given<Invitations>.get().use_up(edit state, code)
     network = Network { owner: tx.user_id, kind: new.kind, seniority: state.networks_founded }

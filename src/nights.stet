@@ -1,33 +1,18 @@
 // Running each night on a schedule, and telling players what the next one holds.
 import json { Json }
-import settings
-import server/http { Anyone, Request }
-import server/jobs
+import tasks
+import server/http { Anyone }
+import server/rules
 import server/saved_state { Tx }
 import server/verbs { Verbs }
 import ./access { Player }
 import ./billing
 import ./kinds { Kind }
 import ./policy { Pin, Policy, Settings }
+import ./schedule { Plan }
 import ./state { database, max_networks, Name, Night, Pair, Roster, State, Statement }
 import ./terms { Price, Terms }
 import ./traffic { Layout, Link, Member, Traffic }
-
-// A night is run at each multiple of `period` since 1970, so 24h is midnight UTC.
-pub data Schedule { period: Duration }
-
-pub fn Schedule.from_settings() -> Schedule {
-  period = settings.duration("NIGHT_EVERY") else 24h
-  if not 1s <= period <= 24h {
-    fail settings.invalid("NIGHT_EVERY", "it has to be from 1s to 24h")
-  }
-
-  Schedule { period }
-}
-
-fn Schedule.next_after(self, now: Moment) -> Moment {
-  Moment.from_ms((now.ms().floor_div(@period.ms()) + 1) * @period.ms())
-}
 
 // Everyone sends twice as much on every seventh night, so spare capacity is worth something.
 fn rush_factor(night: Int) -> Size {
@@ -36,7 +21,37 @@ fn rush_factor(night: Int) -> Size {
 
 pub fn add_routes(edit router: http.Router<Text>) {
   router.read("GET /exchange", describe)
-  router.background(() => jobs.every(database, "night", settings.Given<Schedule>.get().period, run))
+  router.background(keep_time)
+}
+
+// If a change fails, the router logs that and starts this again, within a minute.
+fn keep_time() {
+  // The first releases didn't record when the day began.
+  if database.state().day_began is none and database.state().networks.size() > 0 {
+    database.change(rules.no_caller(), (state, tx) => {
+      state.day_began = state.nights.get(state.last_night)?.ran_at else tx.now
+    })
+  }
+
+  loop {
+    plan = schedule.next_night(database.state())
+    time_left = plan.at - Clock.now()
+    if time_left <= 0s or plan.moved_to != database.state().night_moved_to {
+      database.change(rules.no_caller(), (state, tx) => follow(edit state, edit tx, plan))
+    } else if tasks.sleep(min(time_left, schedule.check_every)) is not :woke {
+      return
+    }
+  }
+}
+
+// The plan may be out of date by the time that this change has its turn.
+fn follow(edit state: State, edit tx: Tx, plan: Plan) {
+  claim if state.last_night != old state.last_night {
+    state.last_night == plan.night and plan.at <= old tx.now
+  }
+
+  if plan.night != state.last_night + 1 { return }
+  if plan.at <= tx.now { run(edit state, edit tx) } else { state.night_moved_to = plan.moved_to }
 }
 
 // The whole night is one change, so a crash can't leave some networks billed and others not.
@@ -60,8 +75,9 @@ fn run(edit state: State, edit tx: Tx) {
       }
   }
 
-  state.day_began = tx.now
   if state.networks.size() == 0 { return }
+  state.day_began = tx.now
+  state.night_moved_to = none
   spec before = state
   night = state.last_night + 1
   (layout, prices) = survey(state, night, name => state.policies.get(name) else Policy {})
@@ -251,24 +267,19 @@ data ExchangeView is Json {
   kinds: List<KindView>,
 }
 
-fn describe(_: Anyone, request: Request) -> ExchangeView {
-  (schedule, now) = (settings.Given<Schedule>.get(), Clock.now())
-  database.read(request, state => {
-    // A night that's late keeps its time. The day only begins after `now` if the clock was set
-    // back.
-    at = schedule.next_after(min(state.day_began else now, now))
-    night = state.last_night + 1
-    ExchangeView {
-      networks: state.networks.size(),
-      max_networks,
-      next_night: NextNight { night, at, is_rush: rush_factor(night) > 1 },
-      subscriber_cents_per_gb: billing.subscriber_cents_per_gb,
-      kinds: Kind.all.map(kind => KindView {
-        kind,
-        sends_gb: kind.sends_gb,
-        appetite: kind.appetite,
-        ports_gb: kind.ports_gb,
-      }),
-    }
-  })
+fn describe(_: Anyone) -> ExchangeView {
+  state = database.state()
+  Plan { night, at, .. } = schedule.next_night(state)
+  ExchangeView {
+    networks: state.networks.size(),
+    max_networks,
+    next_night: NextNight { night, at, is_rush: rush_factor(night) > 1 },
+    subscriber_cents_per_gb: billing.subscriber_cents_per_gb,
+    kinds: Kind.all.map(kind => KindView {
+      kind,
+      sends_gb: kind.sends_gb,
+      appetite: kind.appetite,
+      ports_gb: kind.ports_gb,
+    }),
+  }
 }

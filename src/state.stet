@@ -82,8 +82,10 @@ pub type State {
   // by the network's name
   pub policies: store.Table<Text, Policy<Name>> = store.Table(),
   pub last_night: Int = 0,
-  // when a night was last run or passed over, or else when the first network was founded
+  // when a night was last run, or when an empty exchange got a network if that's later
   pub day_began: Moment? = none,
+  // the next night's time, if setting the clock back has brought it forward
+  pub night_moved_to: Moment? = none,
   pub nights: store.Table<Int, Night, store.OnDisk> = store.Table(),
   // by the network's seniority, and the night
   pub statements: store.Table<(Int, Int), Statement, store.OnDisk> = store.Table(),
@@ -309,6 +311,7 @@ pub fn State.remove_member(edit self, edit tx: Tx, _member_id: Str) {
     policies: _,
     last_night: _,
     day_began: _,
+    night_moved_to: _,
     nights: _,
     statements: _,
   } = self
@@ -354,7 +357,7 @@ pub fn State.remove_member(edit self, edit tx: Tx, _member_id: Str) {
 
 pub State is saved_state.Stored {
   keeps_members = true
-  keeps_jobs = true
+  keeps_jobs = true  // Older releases' data has a job, and won't open without this.
 
   // This runs after every change, whichever route or job made it. If a rule is broken, nothing is
   // saved.
@@ -369,6 +372,7 @@ pub State is saved_state.Stored {
       policies,
       last_night,
       day_began: _,
+      night_moved_to: _,
       nights,
       statements,
     } = after

@@ -950,6 +950,49 @@ test "setting the clock back a little, again and again, brings no early night" w
   suffer([:night, :nudge(59), :nudge(2), :nudge(59), :restart, :idle(59), :restart])
 }
 
+// ## Health
+
+fn is_healthy() -> Bool {
+  reply = anonymous().get("/healthz")
+  if reply.status() == 200 {
+    expect reply.body.trim() == "ok"
+    return true
+  }
+
+  expect reply.status() == 503 and reply.text_at("error") != "" and reply.text_at("message") != ""
+  false
+}
+
+test "the health check fails while a night is over five minutes late" with scenarios {
+  with_server(() => {
+    ann = player("ann")
+    wait_until(in_march(1, 23h))
+    scenarios.set_disk_fault(:full)
+    wait_until(in_march(2, 4m))
+    expect is_healthy()
+    wait(2m)
+    expect not is_healthy()
+    expect ann.get("/me").status() == 200
+    expect announced() == Announced { night: 1, at: in_march(2) }
+
+    wait_until(in_march(2, 10m))
+    scenarios.set_disk_fault(:ok)
+    wait(2m)
+    expect ann.get("/bills").int_at("bills.size") == 1 and is_healthy()
+  })
+}
+
+test "an empty exchange is healthy on a full disk, since no night is owed" with scenarios {
+  with_server(() => {
+    ann = player("ann")
+    wait(1h)
+    close(ann, "ann")
+    scenarios.set_disk_fault(:full, optional: true)
+    wait(day * 2)
+    expect is_healthy()
+  })
+}
+
 // ## Reports
 
 test "a night's report shows its crowded links, even after they've gone" with scenarios {

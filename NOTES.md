@@ -41,6 +41,8 @@
 21. On a running server that can save, a night comes when I was told that it would, unless the clock
     moves again or the exchange is empty. That time is never more than twice `NIGHT_EVERY` away.
 22. Setting the clock back by less than `NIGHT_EVERY` never brings an extra night.
+23. While the exchange has a network, and the announced night is more than five minutes late, `/healthz`
+    answers 503.
 
 ## Other rules that a player would notice
 - An account runs one network. Its name is 1 to 32 lower-case letters, digits or hyphens, and neither

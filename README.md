@@ -23,6 +23,16 @@ the machine or its container has, and anyone can make it store more by signing u
 of the cap, it refuses writes that add data, with 507. In a container, set it to two thirds of the
 container's limit.
 
+**Watch `GET /healthz`.** It answers 200 `ok`, or 503 while the exchange has a network and the announced
+night is more than five minutes late. Other routes go on meanwhile. After that 503, check:
+1. The log, which says why each try at the night failed.
+2. The free space on `DATA`'s disk, and that the disk can be written.
+3. `STET_MEMORY`. If it's too low for the exchange, raise it and restart.
+4. The machine's clock.
+
+The night is tried again at least once a minute, and `/healthz` answers 200 once it has been run. It also
+answers 503 while the server is shutting down, stuck, or out of memory.
+
 **Back up before you upgrade.** Stop the server, and copy the whole `DATA` folder. A new release may
 convert the data as it starts, and the one before then refuses it, so that copy is the only way back.
 Restoring it loses all that came after, including which invitations were used, so take those off the list.
@@ -225,6 +235,7 @@ other route but `/exchange` and `/healthz`. A refusal has an `error` code and a 
 | `POST /logout` | Ends the session |
 | `DELETE /me` | Deletes the account and closes its network, for good. If the body has a `password`, it's always checked, however new the session is. Anything but the right one, even an empty one, a number or a null, gets 403 `bad_password` and changes nothing. It may be left out only in a session's first ten minutes, and after that, leaving it out gets 403 |
 | `GET /exchange` | The kinds of network, and when the next night is. A time in the past means that it's late, and may be run at any moment |
+| `GET /healthz` | `ok`, or 503 if a night is more than five minutes late |
 | `POST /networks` | Founds your network, with a `name`, a `kind` and, if the host asks for one, an `invitation` |
 | `GET /networks`, `GET /networks/:name`, `GET /me` | The standings, or one network, with its balance, neighbors and free ports |
 | `POST /offers` | Offers `terms`, worded from your side, `to` a network, with an optional `message`. It replaces any open offer between you, so it's also how to counter |
@@ -352,7 +363,7 @@ only for the party that would pay.
   Forecasts go by that. Older releases didn't record it, as "Looking first" explains.
 
 **Only tested:**
-- Signing in.
+- Signing in, and the health check.
 - That following `next` shows each of your bills once, and that any other cursor is refused.
 - The reports' paths and explanations. They're worked out again when you ask, so it isn't proved that
   they show what a night did, whichever release ran it.

@@ -24,6 +24,8 @@
 // - A night doesn't come when it's announced, or a small step back of the clock brings an extra
 //   one. Announcing and running both go by `schedule.next_night`. See the claims there, and on
 //   `nights.follow`.
+// - The nights stop, and the host isn't told. /healthz goes by the announced time, and not by the
+//   task that runs them, so it fails whatever stopped them.
 // - A player is bound by terms that they didn't agree to, or inherits a closed network's contracts
 //   or bills. `State.rules` refuses that.
 // - A network is founded uninvited, or two with one invitation. See the claim on
@@ -84,7 +86,7 @@ fn add_routes(edit router: http.Router<Text>) {
   bills.add_routes(edit router)
   reports.add_routes(edit router)
   nights.add_routes(edit router)
-  router.health("/healthz", () => true)
+  router.health("/healthz", () => not nights.is_overdue())
 }
 
 fn sign_in(request: http.SignInRequest) -> auth.SignIn<Text> {

@@ -24,6 +24,9 @@ pub fn add_routes(edit router: http.Router<Text>) {
   router.background(keep_time)
 }
 
+// An empty exchange's night is put off, so it's never overdue.
+pub fn is_overdue() -> Bool { schedule.next_night(database.state()).at + 5m < Clock.now() }
+
 // If a change fails, the router logs that and starts this again, within a minute.
 fn keep_time() {
   // The first releases didn't record when the day began.

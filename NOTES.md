@@ -1,8 +1,7 @@
 # Notes
 
 ## Open questions
-- A forecast takes in "how the others steer", but their policies as they stand would break rule 13. So it
-  uses those of the last night, less what has been reset since. Should it ever show an unused one?
+None.
 
 ## Rules that must always hold
 1. My network never carries traffic between two others unless one of the two neighbors that it
@@ -22,7 +21,9 @@
    that anyone else is sent depends on my prices, except the balances. Those can give a price away
    exactly, as README.md explains.
 8. My contracts never need more ports than my network has.
-9. A night that has been run never changes what it shows, whatever policies change later.
+9. A night that has been run never changes what it shows, whatever policies change later. The one
+   exception is that nights that the first release ran may now name the right runner-up, and list the
+   options in the right order.
 10. One invitation founds at most one network, ever. While `INVITATIONS` is set, no network is founded
     without one.
 11. No reply, log or startup message shows an invitation's code.

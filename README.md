@@ -61,6 +61,10 @@ INVITATIONS=$(cut -d' ' -f2 ~/codes.txt | paste -sd, -) tmp/main
   has which, since the server never shows a code.
 - Networks that exist play on, whatever the list says. Signing up and watching need no code.
 
+**Keep your password safe, since it can't be changed or reset,** even by the host. A session lasts 30 days,
+and then you need the password to log in again. If you're locked out, your network plays on without you.
+It keeps its contracts, its policy and its place, and is billed each night.
+
 ## A first game
 
 ```sh

@@ -23,9 +23,19 @@ the machine or its container has, and anyone can make it store more by signing u
 of the cap, it refuses writes that add data, with 507. In a container, set it to two thirds of the
 container's limit.
 
+**A full exchange needs `STET_MEMORY=256M`, and about 1.2 MB of disk for each night.** That was measured
+over 400 nights, with 200 networks, 19,900 transit contracts, 32-letter names and everyone steering.
+
+| | Measured |
+|-|-|
+| Memory in use, with one caller at a time | Up to 130 MB, or 175 MB with the longest paths. Allow more for many callers |
+| Caps that were too low | The nights stopped at 64M, and at 128M with the longest paths |
+| Disk for each night, which is kept for good | 1.1 to 1.2 MB, or about 440 MB a year at one a day |
+| Disk besides, for the store's working files | Up to about 220 MB |
+
 **Watch `GET /healthz`.** It answers 200 `ok`, or 503 while the exchange has a network and the announced
 night is more than five minutes late. Other routes go on meanwhile. After that 503, check:
-1. The log, which says why each try at the night failed.
+1. The log, whose lines about a `background task` say why the night failed.
 2. The free space on `DATA`'s disk, and that the disk can be written.
 3. `STET_MEMORY`. If it's too low for the exchange, raise it and restart.
 4. The machine's clock.

@@ -64,7 +64,7 @@ fn list(caller: SignedIn<Text>, request: Request, wanted: Wanted) -> BillPage {
   })
 }
 
-// A cursor is the night that its page starts with, which is never the last. The store's own cursors
+// A cursor is the night that its page starts with, and never the newest. The store's own cursors
 // won't do, since it takes one that's mistyped for the first page's.
 fn page_start(state: State, player: Player, from: Str) -> Int {
   if from == "" { return state.last_night }

@@ -30,7 +30,7 @@ over 400 nights, with 200 networks, 19,900 transit contracts, 32-letter names an
 |-|-|
 | Memory in use, with one caller at a time | Up to 130 MB, or 175 MB with the longest paths. Allow more for many callers |
 | Caps that were too low | The nights stopped at 64M, and at 128M with the longest paths |
-| Disk for each night, which is kept for good | 1.1 to 1.2 MB, or about 440 MB a year at one a day |
+| Disk for each night, which is kept for good | 0.9 to 1.2 MB, or up to 440 MB a year at one a day |
 | Disk besides, for the store's working files | Up to about 220 MB |
 
 **Watch `GET /healthz`.** It answers 200 `ok`, or 503 while the exchange has a network and the announced

@@ -1,21 +1,34 @@
 // These tests run the real server on a simulated network, disk and clock.
 import graph
-import json { Json }
+import json
 import tasks
 import server/access_test { Customer }
 import server/request_search
-import server/scenarios { TestClient, anonymous, becomes_true, day, kill, move_clock, start, wait }
+import server/scenarios {
+  Reply, TestClient, anonymous, becomes_true, day, kill, move_clock, start, wait,
+}
 import server/two_worlds
 import ./kinds { Kind }
 import ./model
-import ./players { accept, agree, found, is_refused, log_in, offer, player, sign_up, steer }
 import ./policy { Pin, Policy, Preference, Prepend, Settings }
-import ./reasons
 import ./terms { Capacity, Deal }
 import ./topology { Role, opposite }
 import ./traffic { Layout, Link, Member }
-
-fn with_server(scenario: fn()) { scenarios.run(main, scenario) }
+import ./scenes/exchanges {
+  dear_and_cheap, dear_cheap_home_and_flix, east_and_west, hiding_from_dear, hub_home_and_tiny,
+  small_exchange, south_via_west, top_mid_and_home,
+}
+import ./scenes/players {
+  accept, agree, close, found, found_with, heir_to, log_in, offer, player, policy_json, profit_with,
+  settings_json, sign_up, steer,
+}
+import ./scenes/replies {
+  Announced, Billed, Line, Load, announced, bills_shown, check_forecasts, crowded, deliveries,
+  is_refused, lines_at, path_of, profits, read_everything, route, sold_to, verdicts,
+}
+import ./scenes/server {
+  in_march, pass_night, wait_until, with_server, with_settings, with_stopped_server,
+}
 
 // ## Networks
 
@@ -150,15 +163,10 @@ const second_code = "second-code-0002"
 const third_code = "third-code-0003"
 
 fn with_two_codes(scenario: fn()) {
-  scenarios.run(main, settings: ["INVITATIONS={first_code},{second_code}"], scenario)
+  with_settings(["INVITATIONS={first_code},{second_code}"], scenario)
 }
 
-fn found_with(client: TestClient, name: Str, code: Str) -> scenarios.Reply {
-  body = json.object().put("name", name).put("kind", "access").put("invitation", code)
-  client.post("/networks", body.finish())
-}
-
-fn is_uninvited(reply: scenarios.Reply) -> Bool { is_refused(reply, 403, "not_invited") }
+fn is_uninvited(reply: Reply) -> Bool { is_refused(reply, 403, "not_invited") }
 
 test "founding takes a listed code that's unused, and a refusal uses none up" with scenarios {
   with_two_codes(() => {
@@ -251,7 +259,7 @@ test "an open exchange ignores an invitation, and leaves it unused" with scenari
 // test/empty-invitations.sh tries the empty list.
 test "a list of codes that's malformed stops the server" with scenarios {
   list = each(",", "short", "first-code-0001,short", "first-code-0001,")
-  scenarios.run(main, autostart: false, settings: ["INVITATIONS={list}"], () => {
+  with_stopped_server(["INVITATIONS={list}"], () => {
     ran = scenarios.run_command("")
     expect ran.exit_code == 2 and ran.stderr.contains("INVITATIONS")
     expect not (ran.stdout + ran.stderr).contains(first_code)
@@ -263,7 +271,7 @@ test "no reply, log or file has a code" with scenarios {
     since = scenarios.checkpoint()
     start([])
     (ann, bo) = (sign_up("ann"), sign_up("bo"))
-    var replies: List<scenarios.Reply> = [
+    var replies: List<Reply> = [
       found_with(ann.with_header("idempotency-key", "once"), "homenet", first_code),
       found_with(bo, "flix", first_code),
       found_with(bo, "flix", third_code),
@@ -462,19 +470,6 @@ test "an offer can't be accepted once its sender has left" with scenarios {
 
 // ## Nights
 
-// Ann and Bo each buy transit from the hub. Bo's link is too small for what Bo sends.
-fn small_exchange() -> (TestClient, TestClient, TestClient) {
-  (ann, bo, hub) = (player("ann"), player("bo", "content"), player("hub", "carrier"))
-  agree(ann, hub, "buy_transit", 2, 100_000)
-  agree(hub, bo, "sell_transit", 3, 40_000)
-  (ann, bo, hub)
-}
-
-fn pass_night() {
-  move_clock(day)
-  wait(5s)
-}
-
 test "each night brings one bill, and a charge is the provider's income" with scenarios {
   with_server(() => {
     (ann, bo, hub) = small_exchange()
@@ -502,13 +497,6 @@ test "each night brings one bill, and a charge is the provider's income" with sc
     expect bo.get("/bills?from={latest.text_at("next")}").int_at("bills.0.night") == 1
     expect bo.get("/networks").text_at("networks.0.name") == "hub"
   })
-}
-
-data Billed is Json { night: Int, balance_cents: Int }
-data BillsShown is Json { bills: List<Billed>, next: Text? }
-
-fn bills_shown(client: TestClient, query: Str) -> BillsShown {
-  json.decode<BillsShown>(client.get("/bills?{query}").body)
 }
 
 test "a mistyped cursor is refused, and doesn't start the bills again" with scenarios {
@@ -673,7 +661,7 @@ test "the seventh night is a rush, and players are told so beforehand" with scen
 }
 
 test "an operator can make nights come faster" with scenarios {
-  scenarios.run(main, settings: ["NIGHT_EVERY=1m"], () => {
+  with_settings(["NIGHT_EVERY=1m"], () => {
     ann = player("ann")
     expect anonymous().get("/exchange").text_at("next_night.at") == "2027-03-01T09:01:00.000Z"
     wait(150s)
@@ -699,8 +687,6 @@ test "a night that's late isn't announced for tomorrow" with scenarios {
 type Minutes = Int where 50 <= it <= 150
 type Spell = calm(Minutes) | stopped(Minutes) | disk_full(Minutes) | join_or_leave
 
-data Announced is Json { night: Int, at: Moment }
-
 // Adds what's announced now to `told`, and checks all that was told before against what happened.
 fn check_announced(client: TestClient, edit told: List<Announced>) {
   exchange = json.parse(client.get("/exchange").body)
@@ -725,7 +711,7 @@ test "a night keeps the time that it was announced for, and is never run before 
   spells: [Spell; 6],
 ) with scenarios {
   set_time_limit(120s)
-  scenarios.run(main, settings: ["NIGHT_EVERY=1h"], () => {
+  with_settings(["NIGHT_EVERY=1h"], () => {
     watcher = sign_up("watcher")
     var told = List<Announced>(), ann: TestClient? = none
     for spell in [Spell.join_or_leave] + spells[..] {
@@ -759,12 +745,6 @@ test "a night keeps the time that it was announced for, and is never run before 
   })
 }
 
-fn announced() -> Announced {
-  json.parse(anonymous().get("/exchange").body).at("next_night").decode<Announced>()
-}
-
-fn wait_until(at: Moment) { wait(max(at - Clock.now(), 0s), jumps: 10) }
-
 // Waits for the night that's announced, which has to keep its time, and to bill Ann once just then.
 fn check_night_comes() {
   told = announced()
@@ -775,10 +755,6 @@ fn check_night_comes() {
   ran_at = json.decode<Moment>(ann.get("/nights/{told.night}").json_at("ran_at"))
   expect told.at <= ran_at < told.at + 2s
   expect ann.get("/bills?limit=100").int_at("bills.size") == told.night
-}
-
-fn in_march(date: Int, time_of_day: Duration = 0s) -> Moment {
-  json.decode<Moment>(`"2027-03-01T00:00:00Z"`) + day * (date - 1) + time_of_day
 }
 
 test "after a clock that was ahead is put right, each night comes when it's announced"
@@ -901,7 +877,7 @@ type Mishap = nudge(Nudge) | leap(Leap) | leap_while_stopped(Leap) | restart | i
 
 // Checks what's announced after each mishap, and that a night then comes at that time.
 fn suffer(mishaps: [Mishap]) {
-  scenarios.run(main, settings: ["NIGHT_EVERY=1h"], () => {
+  with_settings(["NIGHT_EVERY=1h"], () => {
     _ = player("ann")
     wait(30s)  // Now no step ends just as a night is due.
     for mishap in mishaps {
@@ -1001,7 +977,7 @@ test "the server is healthy just when no night is over five minutes late, whatev
   troubles: [(Trouble, Lull); 8],
 ) with scenarios {
   set_time_limit(120s)
-  scenarios.run(main, settings: ["NIGHT_EVERY=10m"], () => {
+  with_settings(["NIGHT_EVERY=10m"], () => {
     var ann: TestClient? = player("ann"), is_disk_ok = true
     var night = 1, waiting_since = Clock.now()
     wait(30s)  // Now no check falls just on a limit.
@@ -1122,38 +1098,9 @@ test "the explained paths add up to every link's load and every bill" with scena
 
 // ## Crowding
 
-// The hub is founded first, and sells transit to home and to tiny. Returns the three in that order.
-fn hub_home_and_tiny(tiny_gb: Int) -> List<TestClient> {
-  (hub, home, tiny) = (player("hub", "carrier"), player("home"), player("tiny", "content"))
-  agree(home, hub, "buy_transit", 3, 10_000)
-  agree(tiny, hub, "buy_transit", 3, tiny_gb)
-  [hub, home, tiny]
-}
-
-// What each network delivered to each of the others, in the order that they were founded.
-fn deliveries(client: TestClient, night: Int) -> List<List<Int>> {
-  names = json.decode<List<Text>>(client.get("/nights/{night}").json_at("networks"))
-  names.map(name => {
-    reply = client.get("/nights/{night}/routes/{name}")
-    List.filled_by(names.size - 1, at => reply.int_at("routes.{at}.delivered_gb"))
-  })
-}
-
-data Load is Json { from: Text, to: Text, offered_gb: Int, carried_gb: Int, is_crowded: Bool }
-
-// Each crowded link, with what it carried.
-fn crowded(client: TestClient, night: Int) -> List<Text> {
-  json.decode<List<Load>>(client.get("/nights/{night}").json_at("crowded"))
-    .map(load => "{load.from} to {load.to}: {load.carried_gb}")
-}
-
 fn load_of(client: TestClient, night: Int, from: Str, to: Str) -> Load {
   loads = json.decode<List<Load>>(client.get("/nights/{night}/links/{from}").json_at("links"))
   loads.first_where(load => load.from == from and load.to == to) else panic("they have a link")
-}
-
-fn profits(clients: [TestClient]) -> List<Int> {
-  clients.map(client => client.get("/bills").int_at("bills.0.profit_cents"))
 }
 
 test "traffic that one link loses takes no room on the others" with scenarios {
@@ -1196,7 +1143,7 @@ test "links that tie are all crowded" with scenarios {
 const old_night = embed "../test/old-night/"
 
 test "a night that an older release ran still shows what it did" with scenarios {
-  scenarios.run(main, autostart: false, () => {
+  with_stopped_server([], () => {
     for (name, contents) in old_night { scenarios.write_file("data/{name}", contents) }
     move_clock(16h)
     start([])
@@ -1219,32 +1166,6 @@ test "a night that an older release ran still shows what it did" with scenarios 
 }
 
 // ## Policies
-
-// mid buys from top, and home buys from mid. Returns the three in that order.
-fn top_mid_and_home() -> (TestClient, TestClient, TestClient) {
-  (top, mid, home) = (player("top", "carrier"), player("mid", "carrier"), player("home"))
-  agree(mid, top, "buy_transit", 3)
-  agree(home, mid, "buy_transit", 3)
-  (top, mid, home)
-}
-
-fn settings_json(
-  partner: Str,
-  preference: Int = 100,
-  prepend: Int = 0,
-  hide: Bool = false,
-) -> Text {
-  json.object()
-    .put("partner", partner)
-    .put("preference", preference)
-    .put("prepend", prepend)
-    .put("hide", hide)
-    .finish()
-}
-
-fn policy_json(links: [Text], pins: Str = "") -> Text {
-  `{"links":[` + links.join(",") + `],"pins":[` + pins + `]}`
-}
 
 test "a policy is replaced whole, and is shown in order with every default" with scenarios {
   with_server(() => {
@@ -1316,7 +1237,7 @@ test "a policy's refusals come in order, and change nothing" with scenarios {
   })
 }
 
-fn expect_refusal(reply: scenarios.Reply, status: Int, code: Str, message: Str) {
+fn expect_refusal(reply: Reply, status: Int, code: Str, message: Str) {
   expect reply.status() == status
   expect reply.body == json.object().put("error", code).put("message", message).finish()
 }
@@ -1431,42 +1352,6 @@ test "a policy that races with a reversal and a closing keeps nothing that they 
 
 // ## Steering
 
-fn route(client: TestClient, from: Str, to: Str, night: Str = "last") -> scenarios.Reply {
-  client.get("/nights/{night}/routes/{from}/{to}")
-}
-
-fn path_of(explained: scenarios.Reply) -> Text {
-  json.decode<List<Text>>(explained.json_at("route.path")).join(" ")
-}
-
-// Each neighbor of the network at this step of the path, and its verdict.
-fn verdicts(explained: scenarios.Reply, step: Int = 0) -> List<Text> {
-  json.decode<List<reasons.Option>>(explained.json_at("steps.{step}.options"))
-    .map(option => "{option.neighbor} {option.verdict}")
-}
-
-// Sets the player's policy, runs a night, and returns their profit.
-fn profit_with(client: TestClient, policy: Str) -> Int {
-  steer(client, policy)
-  pass_night()
-  client.get("/bills").int_at("bills.0.profit_cents")
-}
-
-// dear and cheap peer, home buys from both, and flix buys from dear. Returns the four in that
-// order.
-fn dear_cheap_home_and_flix() -> (TestClient, TestClient, TestClient, TestClient) {
-  (dear, cheap) = (player("dear", "carrier"), player("cheap", "carrier"))
-  (home, flix) = (player("home"), player("flix", "content"))
-  agree(dear, cheap, "peer", 0, 100_000)
-  agree(home, dear, "buy_transit", 9, 20_000)
-  agree(home, cheap, "buy_transit", 1, 100_000)
-  agree(flix, dear, "buy_transit", 2, 100_000)
-  (dear, cheap, home, flix)
-}
-
-// The same, but returns only home.
-fn dear_and_cheap() -> TestClient { dear_cheap_home_and_flix().2 }
-
 test "a preference steers traffic out, but prepending doesn't move a provider off its customer"
     with scenarios {
   with_server(() => {
@@ -1493,9 +1378,6 @@ test "a preference steers traffic out, but prepending doesn't move a provider of
   })
 }
 
-const hiding_from_dear =
-  `{"links":[{"partner":"cheap","preference":200},{"partner":"dear","hide":true}]}`
-
 test "hiding steers traffic in, and a network that hides from everyone can only send"
     with scenarios {
   with_server(() => {
@@ -1515,20 +1397,6 @@ test "hiding steers traffic in, and a network that hides from everyone can only 
     expect bills.int_at("bills.0.delivered_gb") == 20_000
   })
 }
-
-// east and west peer, and flix, north and south each buy from both. Returns west, flix and south.
-fn east_and_west() -> (TestClient, TestClient, TestClient) {
-  (east, west) = (player("east", "carrier"), player("west", "carrier"))
-  (flix, north, south) = (player("flix", "content"), player("north"), player("south"))
-  agree(east, west, "peer")
-  for customer in [flix, north, south] {
-    for provider in [east, west] { agree(customer, provider, "buy_transit", 3, 45_000) }
-  }
-
-  (west, flix, south)
-}
-
-const south_via_west = `{"to":"south","via":"west"}`
 
 test "a pin moves one destination, whatever the preferences" with scenarios {
   with_server(() => {
@@ -1602,20 +1470,8 @@ fn check_unsteered_reports(client: TestClient) {
   }
 }
 
-// What every GET route says of night 1 and its networks.
-fn read_everything(client: TestClient) -> List<Text> {
-  var replies = List<Text>()
-  for (method, pattern) in scenarios.served_routes() {
-    if method != "GET" { continue }
-    paths = scenarios.fill_in_path(pattern, ["dear", "cheap", "home", "flix", "1", "last"])
-    replies += paths.map(path => client.get(path).body)
-  }
-
-  replies
-}
-
 test "each night keeps its reports, from before there were policies or since" with scenarios {
-  scenarios.run(main, autostart: false, () => {
+  with_stopped_server([], () => {
     for (name, contents) in unsteered_night { scenarios.write_file("data/{name}", contents) }
     move_clock(17h)
     start([])
@@ -1640,33 +1496,6 @@ test "each night keeps its reports, from before there were policies or since" wi
 // ## Forecasts
 
 fn forecast_at(client: TestClient, field: Str) -> Int { client.get("/forecast").int_at(field) }
-
-// The GB that the player is forecast to sell to this customer.
-fn sold_to(client: TestClient, customer: Str) -> Int? {
-  lines_at(json.parse(client.get("/forecast").body).root(), "transit_sold")
-    .first_where(line => line.partner == customer)?.gb
-}
-
-fn close(client: TestClient, account: Str) {
-  password = json.object().put("password", "{account} password").finish()
-  expect client.call("DELETE", "/me", password).status() == 204
-}
-
-// Signs up a player, who founds a network with a name that has been given up.
-fn heir_to(name: Str, kind: Str) -> TestClient {
-  heir = sign_up("heir")
-  expect found(heir, name, kind).status() == 201
-  heir
-}
-
-// Runs a night, after which each of these players' bills has to be just what they were forecast.
-fn check_forecasts(clients: [TestClient]) {
-  forecasts = clients.map(client => client.get("/forecast").body)
-  pass_night()
-  for at, client in clients {
-    expect client.get("/bills?limit=1").body.starts_with(`{"bills":[` + forecasts[at] + "]")
-  }
-}
 
 test "a forecast takes a network, but no contract and no night" with scenarios {
   with_server(() => {
@@ -1832,7 +1661,7 @@ test "a forecast that races with a closing is of one moment" with scenarios {
 const steered_night = embed "../test/steered-night/"
 
 fn with_steered_night(scenario: fn()) {
-  scenarios.run(main, autostart: false, () => {
+  with_stopped_server([], () => {
     for (name, contents) in steered_night { scenarios.write_file("data/{name}", contents) }
     move_clock(25h)
     start([])
@@ -1962,12 +1791,6 @@ fn try_tweak(client: TestClient, signed: Signed, seat: Seat, edit own: Policy<Si
 
   expect client.put("/policy", seat_policy_json(wanted)).status() == status
   if status == 200 { own = wanted }
-}
-
-data Line is Json { partner: Text, gb: Int, cents_per_gb: Int, cents: Int }
-
-fn lines_at(bill: json.Node, field: Str) -> List<Line> {
-  bill.at(field).decode<List<Line>>().sorted_by(line => line.partner[..])
 }
 
 fn model_night(signed: Signed, policies: [Policy<Size>], night: Int) -> model.Outcome {

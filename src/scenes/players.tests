@@ -1,6 +1,7 @@
-// Steps that the scenario tests share.
+// Steps that players take.
 import json
 import server/scenarios { Reply, TestClient, anonymous, as_user }
+import ./server { pass_night }
 
 pub fn sign_up(name: Str) -> TestClient {
   as_user(name).with_login(anonymous().post("/join", "name={name}&password={name}+password", :form))
@@ -20,6 +21,23 @@ pub fn player(name: Str, kind: Str = "access") -> TestClient {
   client = sign_up(name)
   expect found(client, name, kind).status() == 201
   client
+}
+
+pub fn found_with(client: TestClient, name: Str, code: Str) -> Reply {
+  body = json.object().put("name", name).put("kind", "access").put("invitation", code)
+  client.post("/networks", body.finish())
+}
+
+pub fn close(client: TestClient, account: Str) {
+  password = json.object().put("password", "{account} password").finish()
+  expect client.call("DELETE", "/me", password).status() == 204
+}
+
+// Signs up a player, who founds a network with a name that has been given up.
+pub fn heir_to(name: Str, kind: Str) -> TestClient {
+  heir = sign_up("heir")
+  expect found(heir, name, kind).status() == 201
+  heir
 }
 
 pub fn offer(
@@ -53,6 +71,27 @@ pub fn steer(client: TestClient, policy: Str) {
   expect client.put("/policy", policy).status() == 200
 }
 
-pub fn is_refused(reply: Reply, status: Int, code: Str) -> Bool {
-  reply.status() == status and reply.text_at("error") == code
+pub fn settings_json(
+  partner: Str,
+  preference: Int = 100,
+  prepend: Int = 0,
+  hide: Bool = false,
+) -> Text {
+  json.object()
+    .put("partner", partner)
+    .put("preference", preference)
+    .put("prepend", prepend)
+    .put("hide", hide)
+    .finish()
+}
+
+pub fn policy_json(links: [Text], pins: Str = "") -> Text {
+  `{"links":[` + links.join(",") + `],"pins":[` + pins + `]}`
+}
+
+// Sets the player's policy, runs a night, and returns their profit.
+pub fn profit_with(client: TestClient, policy: Str) -> Int {
+  steer(client, policy)
+  pass_night()
+  client.get("/bills").int_at("bills.0.profit_cents")
 }

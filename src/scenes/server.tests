@@ -1,0 +1,26 @@
+// Steps that start the real server, and let time pass, on a simulated network, disk and clock.
+import json
+import server/scenarios { day, move_clock, wait }
+import ../main
+
+pub fn with_server(scenario: fn()) { with_settings([], scenario) }
+
+pub fn with_settings(settings: [Str], scenario: fn()) {
+  scenarios.run(main.main, settings: settings, scenario)
+}
+
+// The scenario has to start the server itself.
+pub fn with_stopped_server(settings: [Str], scenario: fn()) {
+  scenarios.run(main.main, autostart: false, settings: settings, scenario)
+}
+
+pub fn pass_night() {
+  move_clock(day)
+  wait(5s)
+}
+
+pub fn wait_until(at: Moment) { wait(max(at - Clock.now(), 0s), jumps: 10) }
+
+pub fn in_march(date: Int, time_of_day: Duration = 0s) -> Moment {
+  json.decode<Moment>(`"2027-03-01T00:00:00Z"`) + day * (date - 1) + time_of_day
+}

@@ -19,15 +19,16 @@ import ./scenes/exchanges {
   small_exchange, south_via_west, top_mid_and_home,
 }
 import ./scenes/players {
-  accept, agree, close, found, found_with, heir_to, log_in, offer, player, policy_json, profit_with,
+  accept, agree, close, found, heir_to, leave, log_in, offer, player, policy_json, profit_with,
   settings_json, sign_up, steer,
 }
 import ./scenes/replies {
   Announced, Billed, Line, Load, announced, bills_shown, check_forecasts, crowded, deliveries,
-  is_refused, lines_at, path_of, profits, read_everything, route, sold_to, verdicts,
+  exchange_shown, is_refused, lines_at, path_of, profits, read_everything, readable_paths, route,
+  sold_to, verdicts,
 }
 import ./scenes/server {
-  in_march, pass_night, wait_until, with_server, with_settings, with_stopped_server,
+  in_march, pass_night, wait_until, with_old_data, with_server, with_settings,
 }
 
 // ## Networks
@@ -75,7 +76,7 @@ test "an old session needs the password to delete the account" with scenarios {
     ann = player("ann")
     wait(day)
     expect ann.delete("/me").status() == 403
-    expect ann.call("DELETE", "/me", `{"password":"ann password"}`).status() == 204
+    close(ann, "ann")
   })
 }
 
@@ -174,22 +175,22 @@ test "founding takes a listed code that's unused, and a refusal uses none up" wi
     missing = found(ann, "homenet", "access")
     expect is_uninvited(missing) and missing.text_at("message").contains("ask the host")
     for code in ["FIRST-CODE-0001", "", " {first_code}"[..], "{first_code},{second_code}"[..]] {
-      expect found_with(ann, "homenet", code).body == missing.body
+      expect found(ann, "homenet", code: code).body == missing.body
     }
 
     expect is_uninvited(ann.post("/networks", `{"name":"homenet","kind":"access","invitation":1}`))
-    expect found_with(ann, "homenet", first_code).status() == 201
+    expect found(ann, "homenet", code: first_code).status() == 201
     expect bo.get("/networks").int_at("networks.size") == 1
 
-    used = found_with(bo, "flix", first_code)
+    used = found(bo, "flix", code: first_code)
     expect used.status() == 403 and used.body == missing.body
     for code in [first_code, second_code, third_code] {
-      expect is_refused(found_with(bo, "homenet", code), 409, "name_taken")
-      expect is_refused(found_with(ann, "second", code), 409, "has_network")
-      expect found_with(bo, "Flix", code).status() == 400
+      expect is_refused(found(bo, "homenet", code: code), 409, "name_taken")
+      expect is_refused(found(ann, "second", code: code), 409, "has_network")
+      expect found(bo, "Flix", code: code).status() == 400
     }
 
-    expect found_with(bo, "flix", second_code).status() == 201
+    expect found(bo, "flix", code: second_code).status() == 201
   })
 }
 
@@ -197,17 +198,17 @@ test "a code stays used after its network has closed, and after it has left the 
     with scenarios {
   with_two_codes(() => {
     (ann, bo, cy, di) = (sign_up("ann"), sign_up("bo"), sign_up("cy"), sign_up("di"))
-    expect found_with(ann, "homenet", first_code).status() == 201
-    expect found_with(bo, "flix", second_code).status() == 201
+    expect found(ann, "homenet", code: first_code).status() == 201
+    expect found(bo, "flix", code: second_code).status() == 201
     expect ann.delete("/me").status() == 204
     pass_night()
     start(["INVITATIONS={third_code}"])
     pass_night()
     start(["INVITATIONS={first_code},{second_code},{third_code},{third_code}"])
-    expect is_uninvited(found_with(cy, "cy", first_code))
+    expect is_uninvited(found(cy, "cy", code: first_code))
 
     replies = simulate(only: [], () => tasks.map_index(2, i => {
-      found_with(if i == 0 { cy } else { di }, "net{i}", third_code)
+      found(if i == 0 { cy } else { di }, "net{i}", code: third_code)
     }))
 
     expect replies.map(reply => reply.status()).sorted() == [201, 403]
@@ -220,7 +221,7 @@ test "of three who send one code at once, one founds a network" with scenarios {
   with_two_codes(() => {
     clients = ["ann", "bo", "cy"].map(name => sign_up(name))
     statuses = simulate(only: [], () => tasks.map_index(3, i => {
-      found_with(clients[i], "net{i}", first_code).status()
+      found(clients[i], "net{i}", code: first_code).status()
     }))
 
     expect statuses.sorted() == [201, 403, 403]
@@ -233,10 +234,10 @@ test "whatever fails during a founding, its code is used up just when its networ
   set_time_limit(120s)
   with_two_codes(() => {
     (ann, bo) = (sign_up("ann"), sign_up("bo"))
-    simulate(() => { _ = found_with(ann, "ann", first_code) })
+    simulate(() => { _ = found(ann, "ann", code: first_code) })
     expect becomes_true(
       5m,
-      () => found_with(bo, "bo", first_code).end is :status(201) | :status(403),
+      () => found(bo, "bo", code: first_code).end is :status(201) | :status(403),
     )
     expect bo.get("/networks").int_at("networks.size") == 1
   })
@@ -244,14 +245,14 @@ test "whatever fails during a founding, its code is used up just when its networ
 
 test "an open exchange ignores an invitation, and leaves it unused" with scenarios {
   with_server(() => {
-    expect found_with(sign_up("ann"), "ann", first_code).status() == 201
+    expect found(sign_up("ann"), "ann", code: first_code).status() == 201
     bo = player("bo")
     odd = sign_up("di").post("/networks", `{"name":"di","kind":"access","invitation":[1]}`)
     expect odd.status() == 201
 
     start(["INVITATIONS={first_code}"])
     cy = sign_up("cy")
-    expect found_with(cy, "cy", first_code).status() == 201
+    expect found(cy, "cy", code: first_code).status() == 201
     agree(bo, cy, "peer")
   })
 }
@@ -259,7 +260,7 @@ test "an open exchange ignores an invitation, and leaves it unused" with scenari
 // test/empty-invitations.sh tries the empty list.
 test "a list of codes that's malformed stops the server" with scenarios {
   list = each(",", "short", "first-code-0001,short", "first-code-0001,")
-  with_stopped_server(["INVITATIONS={list}"], () => {
+  scenarios.run(main, autostart: false, settings: ["INVITATIONS={list}"], () => {
     ran = scenarios.run_command("")
     expect ran.exit_code == 2 and ran.stderr.contains("INVITATIONS")
     expect not (ran.stdout + ran.stderr).contains(first_code)
@@ -272,19 +273,16 @@ test "no reply, log or file has a code" with scenarios {
     start([])
     (ann, bo) = (sign_up("ann"), sign_up("bo"))
     var replies: List<Reply> = [
-      found_with(ann.with_header("idempotency-key", "once"), "homenet", first_code),
-      found_with(bo, "flix", first_code),
-      found_with(bo, "flix", third_code),
-      found_with(bo, "homenet", second_code),
-      found_with(bo, "Flix", second_code),
+      found(ann.with_header("idempotency-key", "once"), "homenet", code: first_code),
+      found(bo, "flix", code: first_code),
+      found(bo, "flix", code: third_code),
+      found(bo, "homenet", code: second_code),
+      found(bo, "Flix", code: second_code),
       bo.post("/networks", `{"name":"flix","kind":"access","invitation":["second-code-0002"]}`),
     ]
 
     pass_night()
-    for (method, pattern) in scenarios.served_routes() {
-      if method != "GET" { continue }
-      replies += scenarios.fill_in_path(pattern, ["homenet", "1"]).map(path => ann.get(path))
-    }
+    replies += readable_paths(["homenet", "1"]).map(path => ann.get(path))
 
     expect replies[0].status() == 201 and scenarios.count_writes_containing("homenet") > 0
     for code in [first_code, second_code, third_code] {
@@ -617,7 +615,7 @@ test "a player who leaves takes their contracts away, and their name's next owne
   with_server(() => {
     (ann, _, hub) = small_exchange()
     pass_night()
-    expect ann.call("DELETE", "/me", `{"password":"ann password"}`).status() == 204
+    close(ann, "ann")
     expect hub.get("/contracts").int_at("contracts.size") == 1
     expect hub.get("/bills").int_at("bills.0.transit_sold.0.cents") == 127_108
 
@@ -689,9 +687,8 @@ type Spell = calm(Minutes) | stopped(Minutes) | disk_full(Minutes) | join_or_lea
 
 // Adds what's announced now to `told`, and checks all that was told before against what happened.
 fn check_announced(client: TestClient, edit told: List<Announced>) {
-  exchange = json.parse(client.get("/exchange").body)
-  next = exchange.at("next_night").decode<Announced>()
-  is_empty = exchange.at("networks").int() == 0
+  exchange = exchange_shown(client)
+  (next, is_empty) = (exchange.next_night, exchange.networks == 0)
   for earlier in told {
     if earlier.night == next.night and is_empty and earlier.at < Clock.now() {
       expect 0s < next.at - Clock.now() <= 1h
@@ -718,8 +715,7 @@ test "a night keeps the time that it was announced for, and is never run before 
       match spell {
         :calm(minutes) => {
           wait(1m * minutes)
-          at = json.decode<Moment>(watcher.get("/exchange").json_at("next_night.at"))
-          expect -1m < at - Clock.now() <= 1h
+          expect -1m < announced().at - Clock.now() <= 1h
         }
         :stopped(minutes) => {
           kill()
@@ -734,7 +730,7 @@ test "a night keeps the time that it was announced for, and is never run before 
           wait(2m)
         }
         :join_or_leave => if ann.take() is some(leaver) {
-          expect leaver.call("DELETE", "/me", `{"password":"ann password"}`).status() == 204
+          close(leaver, "ann")
         } else {
           ann = player("ann")
         }
@@ -1143,10 +1139,7 @@ test "links that tie are all crowded" with scenarios {
 const old_night = embed "../test/old-night/"
 
 test "a night that an older release ran still shows what it did" with scenarios {
-  with_stopped_server([], () => {
-    for (name, contents) in old_night { scenarios.write_file("data/{name}", contents) }
-    move_clock(16h)
-    start([])
+  with_old_data(old_night, 16h, () => {
     clients = ["hub", "home", "tiny"].map(name => log_in(name))
     home = clients[1]
     pass_night()
@@ -1306,8 +1299,7 @@ test "a policy outlasts a new contract with the same roles, but not new roles or
     expect top.get("/policy").body == policy_json([settings_json("mid", 7)])
 
     expect home.delete("/me").status() == 204
-    heir = sign_up("heir")
-    expect found(heir, "home", "access").status() == 201
+    heir = heir_to("home", "access")
     expect mid.get("/policy").body == policy_json([settings_json("top", hide: true)])
     agree(heir, mid, "buy_transit", 3)
     expect heir.get("/policy").body == policy_json([settings_json("mid")])
@@ -1471,10 +1463,7 @@ fn check_unsteered_reports(client: TestClient) {
 }
 
 test "each night keeps its reports, from before there were policies or since" with scenarios {
-  with_stopped_server([], () => {
-    for (name, contents) in unsteered_night { scenarios.write_file("data/{name}", contents) }
-    move_clock(17h)
-    start([])
+  with_old_data(unsteered_night, 17h, () => {
     (home, flix) = (log_in("home"), log_in("flix"))
     check_unsteered_reports(flix)
     others = [log_in("dear"), log_in("cheap"), flix]
@@ -1486,7 +1475,7 @@ test "each night keeps its reports, from before there were policies or since" wi
     expect path_of(steered) == "flix dear cheap home" and verdicts(steered, 1).has("home hidden")
 
     expect profit_with(home, `{}`) == 145_447
-    expect home.call("DELETE", "/me", `{"password":"home password"}`).status() == 204
+    close(home, "home")
     start([])
     check_unsteered_reports(flix)
     expect route(flix, "flix", "home", "2").body == steered.body
@@ -1640,11 +1629,7 @@ test "a forecast that races with a closing is of one moment" with scenarios {
     pass_night()
     before = dear.get("/forecast").body
     replies = simulate(only: [], () => tasks.map_index(3, i => {
-      if i == 0 {
-        home.call("DELETE", "/me", `{"password":"home password"}`)
-      } else {
-        dear.get("/forecast")
-      }
+      if i == 0 { leave(home, "home") } else { dear.get("/forecast") }
     }))
 
     after = dear.get("/forecast").body
@@ -1660,17 +1645,8 @@ test "a forecast that races with a closing is of one moment" with scenarios {
 // - flix has closed, and the account "heir" has founded a new flix with the same contract.
 const steered_night = embed "../test/steered-night/"
 
-fn with_steered_night(scenario: fn()) {
-  with_stopped_server([], () => {
-    for (name, contents) in steered_night { scenarios.write_file("data/{name}", contents) }
-    move_clock(25h)
-    start([])
-    scenario()
-  })
-}
-
 test "the data of the last release without forecasts opens as it was left" with scenarios {
-  with_steered_night(() => {
+  with_old_data(steered_night, 25h, () => {
     home = log_in("home")
     expect home.get("/bills").int_at("bills.size") == 1
     expect verdicts(route(home, "dear", "flix")).has("flix hidden")
@@ -1682,7 +1658,7 @@ test "the data of the last release without forecasts opens as it was left" with 
 
 test "a forecast goes by the night that an older release ran, less what was reset since"
     with scenarios {
-  with_steered_night(() => {
+  with_old_data(steered_night, 25h, () => {
     (home, others) = (log_in("home"), ["dear", "cheap", "heir"].map(name => log_in(name)))
     expect sold_to(others[0], "home") == 0
     seen = others.map(client => client.get("/forecast").body)
@@ -2009,11 +1985,7 @@ fn bill_triangle(shift: Int) -> (Text, List<Text>) {
 
     anns_cursor = ann.get("/bills?limit=1").text_at("next")
     var paths: List<Text> = ["/bills?from={anns_cursor}"]
-    for (method, pattern) in scenarios.served_routes() {
-      if method != "GET" { continue }
-      paths += scenarios.fill_in_path(pattern, ["ann", "bo", "hub", "cy", "1", "last"])
-    }
-
+    paths += readable_paths(["ann", "bo", "hub", "cy", "1", "last"])
     expect paths.has("/nights/last/routes/ann/bo")
 
     for outsider in [cy, sign_up("newcomer"), anonymous()] {
@@ -2066,9 +2038,8 @@ test "the balances and loads give away the price of a network's only link" with 
 
 fn set_up_customer(name: Str) -> Customer {
   (owner, spare, partner) = (sign_up(name), log_in(name), player("{name}-partner", "carrier"))
-  expect found_with(owner, name, "{name}-invitation").status() == 201
-  password = json.object().put("password", "{name}-quitter password").finish()
-  expect player("{name}-quitter", "content").call("DELETE", "/me", password).status() == 204
+  expect found(owner, name, code: "{name}-invitation").status() == 201
+  close(player("{name}-quitter", "content"), "{name}-quitter")
   agree(partner, spare, "peer")
   agree(partner, spare, "sell_transit", 2)
   link = settings_json("{name}-partner", 50, 1)

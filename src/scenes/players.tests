@@ -12,8 +12,10 @@ pub fn log_in(name: Str) -> TestClient {
     .with_login(anonymous().post("/login", "name={name}&password={name}+password", :form))
 }
 
-pub fn found(client: TestClient, name: Str, kind: Str) -> Reply {
-  client.post("/networks", json.object().put("name", name).put("kind", kind).finish())
+pub fn found(client: TestClient, name: Str, kind: Str = "access", code: Str? = none) -> Reply {
+  var body = json.object().put("name", name).put("kind", kind)
+  if code is some(invitation) { body = body.put("invitation", invitation) }
+  client.post("/networks", body.finish())
 }
 
 // Signs up a player, whose network has the same name.
@@ -23,22 +25,19 @@ pub fn player(name: Str, kind: Str = "access") -> TestClient {
   client
 }
 
-pub fn found_with(client: TestClient, name: Str, code: Str) -> Reply {
-  body = json.object().put("name", name).put("kind", "access").put("invitation", code)
-  client.post("/networks", body.finish())
-}
-
-pub fn close(client: TestClient, account: Str) {
-  password = json.object().put("password", "{account} password").finish()
-  expect client.call("DELETE", "/me", password).status() == 204
-}
-
 // Signs up a player, who founds a network with a name that has been given up.
 pub fn heir_to(name: Str, kind: Str) -> TestClient {
   heir = sign_up("heir")
   expect found(heir, name, kind).status() == 201
   heir
 }
+
+// Asks to delete the account, with its right password.
+pub fn leave(client: TestClient, account: Str) -> Reply {
+  client.call("DELETE", "/me", json.object().put("password", "{account} password").finish())
+}
+
+pub fn close(client: TestClient, account: Str) { expect leave(client, account).status() == 204 }
 
 pub fn offer(
   client: TestClient,

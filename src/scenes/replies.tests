@@ -11,10 +11,13 @@ pub fn is_refused(reply: Reply, status: Int, code: Str) -> Bool {
 // ## The next night
 
 pub data Announced is Json { night: Int, at: Moment }
+pub data ExchangeShown is Json { networks: Int, next_night: Announced }
 
-pub fn announced() -> Announced {
-  json.parse(anonymous().get("/exchange").body).at("next_night").decode<Announced>()
+pub fn exchange_shown(client: TestClient) -> ExchangeShown {
+  json.decode<ExchangeShown>(client.get("/exchange").body)
 }
+
+pub fn announced() -> Announced { exchange_shown(anonymous()).next_night }
 
 // ## Bills and forecasts
 
@@ -86,14 +89,14 @@ pub fn verdicts(explained: Reply, step: Int = 0) -> List<Text> {
 
 // ## Every route
 
-// What every GET route says of night 1 and its networks.
-pub fn read_everything(client: TestClient) -> List<Text> {
-  var replies = List<Text>()
-  for (method, pattern) in scenarios.served_routes() {
-    if method != "GET" { continue }
-    paths = scenarios.fill_in_path(pattern, ["dear", "cheap", "home", "flix", "1", "last"])
-    replies += paths.map(path => client.get(path).body)
-  }
+// The path of every GET route, with these values for its inputs in every way that they fit.
+pub fn readable_paths(values: [Text]) -> List<Text> {
+  scenarios.served_routes()
+    .filter(((method, _)) => method == "GET")
+    .flat_map(((_, pattern)) => scenarios.fill_in_path(pattern, values))
+}
 
-  replies
+// What every GET route says of `dear_cheap_home_and_flix`, and of night 1 and the last night.
+pub fn read_everything(client: TestClient) -> List<Text> {
+  readable_paths(["dear", "cheap", "home", "flix", "1", "last"]).map(path => client.get(path).body)
 }

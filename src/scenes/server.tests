@@ -1,6 +1,6 @@
 // Steps that start the real server, and let time pass, on a simulated network, disk and clock.
 import json
-import server/scenarios { day, move_clock, wait }
+import server/scenarios { day, move_clock, start, wait }
 import ../main
 
 pub fn with_server(scenario: fn()) { with_settings([], scenario) }
@@ -9,9 +9,14 @@ pub fn with_settings(settings: [Str], scenario: fn()) {
   scenarios.run(main.main, settings: settings, scenario)
 }
 
-// The scenario has to start the server itself.
-pub fn with_stopped_server(settings: [Str], scenario: fn()) {
-  scenarios.run(main.main, autostart: false, settings: settings, scenario)
+// Starts the server on an older release's data folder, this long after a scene's usual start.
+pub fn with_old_data(files: [(Str, [u8])], later: Duration, scenario: fn()) {
+  scenarios.run(main.main, autostart: false, () => {
+    for (name, contents) in files { scenarios.write_file("data/{name}", contents) }
+    move_clock(later)
+    start([])
+    scenario()
+  })
 }
 
 pub fn pass_night() {

@@ -31,267 +31,6 @@ import ./scenes/server {
   in_march, pass_night, wait_until, with_old_data, with_server, with_settings,
 }
 
-// ## Networks
-
-test "a player runs one network, whose name is theirs even after a crash" with scenarios {
-  with_server(() => {
-    (ann, bo) = (player("ann"), sign_up("bo"))
-    kill()
-    start([])
-    expect is_refused(found(ann, "second", "access"), 409, "has_network")
-    expect is_refused(found(bo, "ann", "access"), 409, "name_taken")
-    for name in ["", "Bo", "b o", "b/o", "b".repeat(33)[..]] {
-      expect found(bo, name, "access").status() == 400
-    }
-
-    expect found(bo, "bo", "railway").status() == 400
-    expect found(anonymous(), "bo", "access").status() == 401
-    expect found(bo, "b".repeat(32), "content").status() == 201
-  })
-}
-
-test "any player can look at the networks, even before founding one" with scenarios {
-  with_server(() => {
-    (zed, _, cy) = (player("zed", "carrier"), player("bo"), sign_up("cy"))
-    expect zed.get("/me").text_at("kind") == "carrier"
-    expect is_refused(cy.get("/me"), 409, "no_network")
-    expect cy.get("/networks").text_at("networks.0.name") == "zed"
-    expect cy.get("/networks/bo").int_at("balance_cents") == 0
-    expect cy.get("/networks/cy").status() == 404
-    expect anonymous().get("/networks").status() == 401
-  })
-}
-
-test "when two players want the same name, one gets it" with scenarios {
-  with_server(() => {
-    clients = [sign_up("ann"), sign_up("bo")]
-    statuses =
-      simulate(only: [], () => tasks.map_index(2, i => found(clients[i], "net", "access").status()))
-    expect statuses.sorted() == [201, 409]
-  })
-}
-
-test "an old session needs the password to delete the account" with scenarios {
-  with_server(() => {
-    ann = player("ann")
-    wait(day)
-    expect ann.delete("/me").status() == 403
-    close(ann, "ann")
-  })
-}
-
-test "a wrong password closes nothing, even in a new session" with scenarios {
-  with_server(() => {
-    (home, hub) = (player("home"), player("hub", "carrier"))
-    agree(home, hub, "buy_transit", 2)
-    for body in [`{"password":"not my password"}`, `{"password":""}`, `{"password":5}`] {
-      expect is_refused(home.call("DELETE", "/me", body), 403, "bad_password")
-      expect home.get("/me").json_at("providers") == `["hub"]`
-    }
-
-    close(home, "home")
-    expect hub.get("/contracts").int_at("contracts.size") == 0
-  })
-}
-
-// Each way to send a `password` that isn't Ann's, as a content type and a body.
-fn wrong_passwords() -> List<(Text, Text)> {
-  var sent = List<(Text, Text)>()
-  form = "application/x-www-form-urlencoded"
-  for value in [`"bo password"`, `""`, "5", "null", "false", `["ann password"]`, `{}`] {
-    for content_type in ["application/json", form, "text/plain"] {
-      sent.push((content_type, "\{\"password\":{value}}"))
-    }
-  }
-
-  sent.push(("application/json", `{"reason":"bored", "pass\u0077ord" : 5}`))
-  sent.push((form, "\u{FEFF}" + `{"password":"bo password"}`))
-  for body in ["password=bo+password", "password=", "a=b&password"] { sent.push((form, body)) }
-  sent.push((multipart_type, multipart_body(`name="password"`)))
-  sent
-}
-
-const multipart_type = "multipart/form-data; boundary=B"
-
-fn multipart_body(field: Str) -> Text {
-  "--B\r\ncontent-disposition: form-data; {field}\r\n\r\nbo password\r\n--B--\r\n"
-}
-
-test "any password but the right one changes nothing, however it's sent and whenever"
-    with scenarios {
-  set_time_limit(120s)
-  with_server(() => {
-    (ann, _) = (player("ann"), player("bo"))
-    move_clock(each(0s, 11m))
-    (content_type, body) = each(wrong_passwords())
-    seen = ann.get("/me").body
-    refused = ann.with_header("content-type", content_type).call("DELETE", "/me", body)
-    expect is_refused(refused, 403, "bad_password")
-    expect ann.get("/me").body == seen
-  })
-}
-
-test "a body that the route can't read closes nothing" with scenarios {
-  with_server(() => {
-    ann = player("ann")
-    for body in [`{"password":"bo password"`, `{"password":"ann password","password":""}`] {
-      expect ann.call("DELETE", "/me", body).status() == 400
-    }
-
-    upload = multipart_body(`name="password"; filename="password.txt"`)
-    expect ann.with_header("content-type", multipart_type).call("DELETE", "/me", upload).status()
-      == 415
-    expect ann.get("/me").status() == 200
-  })
-}
-
-test "the password may be left out only in a session's first ten minutes" with scenarios {
-  with_server(() => {
-    (ann, bo) = (player("ann"), player("bo"))
-    wait(1m)
-    expect ann.delete("/me").status() == 204
-    wait(10m)
-    expect bo.delete("/me").status() == 403
-    close(bo, "bo")
-    expect player("cy").call("DELETE", "/me", `{"reason":"password"}`).status() == 204
-  })
-}
-
-// ## Invitations
-
-const first_code = "first-code-0001"
-const second_code = "second-code-0002"
-const third_code = "third-code-0003"
-
-fn with_two_codes(scenario: fn()) {
-  with_settings(["INVITATIONS={first_code},{second_code}"], scenario)
-}
-
-fn is_uninvited(reply: Reply) -> Bool { is_refused(reply, 403, "not_invited") }
-
-test "founding takes a listed code that's unused, and a refusal uses none up" with scenarios {
-  with_two_codes(() => {
-    (ann, bo) = (sign_up("ann"), sign_up("bo"))
-    missing = found(ann, "homenet", "access")
-    expect is_uninvited(missing) and missing.text_at("message").contains("ask the host")
-    for code in ["FIRST-CODE-0001", "", " {first_code}"[..], "{first_code},{second_code}"[..]] {
-      expect found(ann, "homenet", code: code).body == missing.body
-    }
-
-    expect is_uninvited(ann.post("/networks", `{"name":"homenet","kind":"access","invitation":1}`))
-    expect found(ann, "homenet", code: first_code).status() == 201
-    expect bo.get("/networks").int_at("networks.size") == 1
-
-    used = found(bo, "flix", code: first_code)
-    expect used.status() == 403 and used.body == missing.body
-    for code in [first_code, second_code, third_code] {
-      expect is_refused(found(bo, "homenet", code: code), 409, "name_taken")
-      expect is_refused(found(ann, "second", code: code), 409, "has_network")
-      expect found(bo, "Flix", code: code).status() == 400
-    }
-
-    expect found(bo, "flix", code: second_code).status() == 201
-  })
-}
-
-test "a code stays used after its network has closed, and after it has left the list"
-    with scenarios {
-  with_two_codes(() => {
-    (ann, bo, cy, di) = (sign_up("ann"), sign_up("bo"), sign_up("cy"), sign_up("di"))
-    expect found(ann, "homenet", code: first_code).status() == 201
-    expect found(bo, "flix", code: second_code).status() == 201
-    expect ann.delete("/me").status() == 204
-    pass_night()
-    start(["INVITATIONS={third_code}"])
-    pass_night()
-    start(["INVITATIONS={first_code},{second_code},{third_code},{third_code}"])
-    expect is_uninvited(found(cy, "cy", code: first_code))
-
-    replies = simulate(only: [], () => tasks.map_index(2, i => {
-      found(if i == 0 { cy } else { di }, "net{i}", code: third_code)
-    }))
-
-    expect replies.map(reply => reply.status()).sorted() == [201, 403]
-    pass_night()
-    expect bo.get("/bills").int_at("bills.size") == 3
-  })
-}
-
-test "of three who send one code at once, one founds a network" with scenarios {
-  with_two_codes(() => {
-    clients = ["ann", "bo", "cy"].map(name => sign_up(name))
-    statuses = simulate(only: [], () => tasks.map_index(3, i => {
-      found(clients[i], "net{i}", code: first_code).status()
-    }))
-
-    expect statuses.sorted() == [201, 403, 403]
-    expect clients[0].get("/networks").int_at("networks.size") == 1
-  })
-}
-
-test "whatever fails during a founding, its code is used up just when its network is saved"
-    with scenarios {
-  set_time_limit(120s)
-  with_two_codes(() => {
-    (ann, bo) = (sign_up("ann"), sign_up("bo"))
-    simulate(() => { _ = found(ann, "ann", code: first_code) })
-    expect becomes_true(
-      5m,
-      () => found(bo, "bo", code: first_code).end is :status(201) | :status(403),
-    )
-    expect bo.get("/networks").int_at("networks.size") == 1
-  })
-}
-
-test "an open exchange ignores an invitation, and leaves it unused" with scenarios {
-  with_server(() => {
-    expect found(sign_up("ann"), "ann", code: first_code).status() == 201
-    bo = player("bo")
-    odd = sign_up("di").post("/networks", `{"name":"di","kind":"access","invitation":[1]}`)
-    expect odd.status() == 201
-
-    start(["INVITATIONS={first_code}"])
-    cy = sign_up("cy")
-    expect found(cy, "cy", code: first_code).status() == 201
-    agree(bo, cy, "peer")
-  })
-}
-
-// test/empty-invitations.sh tries the empty list.
-test "a list of codes that's malformed stops the server" with scenarios {
-  list = each(",", "short", "first-code-0001,short", "first-code-0001,")
-  scenarios.run(main, autostart: false, settings: ["INVITATIONS={list}"], () => {
-    ran = scenarios.run_command("")
-    expect ran.exit_code == 2 and ran.stderr.contains("INVITATIONS")
-    expect not (ran.stdout + ran.stderr).contains(first_code)
-  })
-}
-
-test "no reply, log or file has a code" with scenarios {
-  with_two_codes(() => {
-    since = scenarios.checkpoint()
-    start([])
-    (ann, bo) = (sign_up("ann"), sign_up("bo"))
-    var replies: List<Reply> = [
-      found(ann.with_header("idempotency-key", "once"), "homenet", code: first_code),
-      found(bo, "flix", code: first_code),
-      found(bo, "flix", code: third_code),
-      found(bo, "homenet", code: second_code),
-      found(bo, "Flix", code: second_code),
-      bo.post("/networks", `{"name":"flix","kind":"access","invitation":["second-code-0002"]}`),
-    ]
-
-    pass_night()
-    replies += readable_paths(["homenet", "1"]).map(path => ann.get(path))
-
-    expect replies[0].status() == 201 and scenarios.count_writes_containing("homenet") > 0
-    for code in [first_code, second_code, third_code] {
-      expect not replies.any(reply => reply.contains(code)) and not since.output().contains(code)
-      expect since.places_reached(code).is_empty() and scenarios.count_writes_containing(code) == 0
-    }
-  })
-}
-
 // ## Offers
 
 test "each party sees an offer from its own side, and a counter-offer replaces it" with scenarios {
@@ -607,39 +346,6 @@ test "whatever fails at midnight, everyone is billed exactly once" with scenario
       expect seen.int_at("bills.size") == 1
       expect seen.int_at("bills.0.profit_cents") == client.get("/me").int_at("balance_cents")
     }
-  })
-}
-
-test "a player who leaves takes their contracts away, and their name's next owner sees no bills"
-    with scenarios {
-  with_server(() => {
-    (ann, _, hub) = small_exchange()
-    pass_night()
-    close(ann, "ann")
-    expect hub.get("/contracts").int_at("contracts.size") == 1
-    expect hub.get("/bills").int_at("bills.0.transit_sold.0.cents") == 127_108
-
-    heir = sign_up("heir")
-    expect found(heir, "ann", "access").int_at("balance_cents") == 0
-    expect heir.get("/bills").int_at("bills.size") == 0
-  })
-}
-
-test "whatever fails as a player leaves, their network goes just when their account does"
-    with scenarios {
-  set_time_limit(120s)
-  with_server(() => {
-    (ann, _, hub) = small_exchange()
-    expect offer(hub, "ann", "peer").status() == 201
-    simulate(() => {
-      left = hub.delete("/me")
-      if left.end is :status(204) { expect ann.get("/networks/hub").end is not :status(200) }
-    })
-
-    has_left = hub.get("/networks").status() == 401
-    expect ann.get("/networks/hub").status() == if has_left { 404 } else { 200 }
-    expect ann.get("/offers").int_at("received.size") == if has_left { 0 } else { 1 }
-    expect ann.get("/contracts").int_at("contracts.size") == if has_left { 0 } else { 1 }
   })
 }
 

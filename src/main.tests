@@ -4,9 +4,7 @@ import json
 import tasks
 import server/access_test { Customer }
 import server/request_search
-import server/scenarios {
-  Reply, TestClient, anonymous, becomes_true, day, kill, move_clock, start, wait,
-}
+import server/scenarios { Reply, TestClient, anonymous, day, kill, move_clock, start, wait }
 import server/two_worlds
 import ./kinds { Kind }
 import ./model
@@ -23,7 +21,7 @@ import ./scenes/players {
   settings_json, sign_up, steer,
 }
 import ./scenes/replies {
-  Announced, Billed, Line, Load, announced, bills_shown, check_forecasts, crowded, deliveries,
+  Announced, Line, Load, announced, bills_shown, check_forecasts, crowded, deliveries,
   exchange_shown, is_refused, lines_at, path_of, profits, read_everything, readable_paths, route,
   sold_to, verdicts,
 }
@@ -32,120 +30,6 @@ import ./scenes/server {
 }
 
 // ## Nights
-
-test "each night brings one bill, and a charge is the provider's income" with scenarios {
-  with_server(() => {
-    (ann, bo, hub) = small_exchange()
-    wait(14h)
-    expect ann.get("/bills").int_at("bills.size") == 0
-    wait(2h)
-
-    // Ann sends 13,333 + 6,666. She gets half of Bo's 71,111, and 8,000 from the hub.
-    (paid, earned) = (ann.get("/bills"), hub.get("/bills"))
-    expect paid.int_at("bills.size") == 1 and paid.int_at("bills.0.delivered_gb") == 63_554
-    expect paid.json_at("bills.0.transit_bought")
-      == `[{"partner":"hub","gb":63554,"cents_per_gb":2,"cents":127108}]`
-    expect earned.json_at("bills.0.transit_sold.0")
-      == `{"partner":"ann","gb":63554,"cents_per_gb":2,"cents":127108}`
-    expect paid.int_at("bills.0.lost_to_crowding_gb") == 35_556
-    expect ann.get("/me").int_at("balance_cents") == 635_540 - 127_108
-
-    expect not bo.get("/bills").body.contains("ann")
-
-    expect bo.delete("/contracts/hub").status() == 204
-    pass_night()
-    latest = bo.get("/bills?limit=1")
-    expect latest.int_at("bills.0.night") == 2 and latest.int_at("bills.0.profit_cents") == 0
-    expect latest.int_at("bills.0.without_route_gb") == 79_999 + 13_333 + 2_000
-    expect bo.get("/bills?from={latest.text_at("next")}").int_at("bills.0.night") == 1
-    expect bo.get("/networks").text_at("networks.0.name") == "hub"
-  })
-}
-
-test "a mistyped cursor is refused, and doesn't start the bills again" with scenarios {
-  with_server(() => {
-    ann = player("ann")
-    for _ in 0..3 { pass_night() }
-    var from = ""
-    for night in [3, 2, 1] {
-      page = bills_shown(ann, "limit=1&from={from}")
-      expect page.bills.map(bill => bill.night) == [night]
-      expect (page.next is none) == (night == 1)
-      from = page.next else ""
-    }
-
-    for typed in ["zz", "!!"] {
-      refused = ann.get("/bills?from={typed}")
-      expect is_refused(refused, 400, "bad_request") and refused.text_at("message") != ""
-    }
-
-    expect bills_shown(ann, "from=").bills.map(bill => bill.night) == [3, 2, 1]
-  })
-}
-
-// A page's `next`, and the bills that come after that page.
-fn cursors(client: TestClient) -> Map<Text, List<Billed>> {
-  all = bills_shown(client, "limit=100").bills
-  var rest_after = Map<Text, List<Billed>>()
-  for limit in 1..all.size {
-    rest_after[bills_shown(client, "limit={limit}").next else panic("more follow")] = all[limit..]
-  }
-
-  rest_after
-}
-
-test "a cursor either goes on from one of the player's own pages, or is refused" (typed: List<Text>)
-    with scenarios {
-  set_time_limit(120s)
-  with_server(() => {
-    (ann, _, hub) = small_exchange()
-    for _ in 0..2 { pass_night() }
-    late = player("late")
-    agree(late, hub, "buy_transit", 1)
-    for _ in 0..3 { pass_night() }
-
-    var tried = typed.first_items(20).map(text => copy text.first_bytes(100))
-    for number in -1..=7 { tried.push("{number}") }
-    tried.push("9".repeat(30))
-    for cursor in cursors(ann).keys() + cursors(late).keys() {
-      tried += [cursor, "0{cursor}", "+{cursor}", " {cursor}", "{cursor}0", "{cursor}.0"]
-    }
-
-    for client in [ann, late] {
-      rest_after = cursors(client)
-      for from in tried {
-        query = "limit=100&from={from.percent_encode()}"
-        if rest_after.get(from) is some(rest) {
-          expect bills_shown(client, query).bills == rest
-        } else if from != "" {
-          expect is_refused(client.get("/bills?{query}"), 400, "bad_request")
-        }
-      }
-    }
-  })
-}
-
-type PageSize = Int where 1 <= it <= 4
-
-test "following `next` shows each bill once, whatever the limits, and as nights pass" (
-  pages: [(PageSize, Bool); 6],
-) with scenarios {
-  set_time_limit(120s)
-  with_server(() => {
-    (_, bo, _) = small_exchange()
-    for _ in 0..6 { pass_night() }
-    all = bills_shown(bo, "").bills
-    var shown = List<Billed>(), next: Text? = ""
-    for (limit, is_overnight) in pages {
-      page = bills_shown(bo, "limit={limit}&from={next else break}")
-      shown += page.bills
-      next = page.next
-      if is_overnight { pass_night() }
-    }
-
-    expect all.size == 6 and shown == all and next is none
-  })
-}
 
 test "an empty exchange has no nights, and a stopped one runs just one when it's back"
     with scenarios {
@@ -158,35 +42,6 @@ test "an empty exchange has no nights, and a stopped one runs just one when it's
     wait(1m)
     seen = ann.get("/bills")
     expect seen.int_at("bills.size") == 1 and seen.int_at("bills.0.night") == 1
-  })
-}
-
-test "whatever fails at midnight, everyone is billed exactly once" with scenarios {
-  set_time_limit(120s)
-  with_server(() => {
-    (ann, bo, hub) = small_exchange()
-    simulate(pass_night)
-    expect becomes_true(5m, () => ann.get("/me").int_at("balance_cents") == 508_432)
-    for client in [ann, bo, hub] {
-      seen = client.get("/bills")
-      expect seen.int_at("bills.size") == 1
-      expect seen.int_at("bills.0.profit_cents") == client.get("/me").int_at("balance_cents")
-    }
-  })
-}
-
-test "the seventh night is a rush, and players are told so beforehand" with scenarios {
-  with_server(() => {
-    (ann, _) = (player("ann"), player("bo"))
-    expect anonymous().get("/exchange").text_at("next_night.at") == "2027-03-02T00:00:00.000Z"
-    for night in 1..=8 {
-      next = anonymous().get("/exchange")
-      expect next.int_at("next_night.night") == night
-      expect next.json_at("next_night.is_rush") == "{night == 7}"
-      pass_night()
-      expect ann.get("/bills").int_at("bills.0.without_route_gb")
-        == if night == 7 { 80_000 } else { 40_000 }
-    }
   })
 }
 

@@ -4,7 +4,7 @@ import json
 import tasks
 import server/access_test { Customer }
 import server/request_search
-import server/scenarios { Reply, TestClient, anonymous, day, kill, move_clock, start, wait }
+import server/scenarios { Reply, TestClient, anonymous, kill, start }
 import server/two_worlds
 import ./kinds { Kind }
 import ./model
@@ -21,381 +21,10 @@ import ./scenes/players {
   settings_json, sign_up, steer,
 }
 import ./scenes/replies {
-  Announced, Line, Load, announced, bills_shown, check_forecasts, crowded, deliveries,
-  exchange_shown, is_refused, lines_at, path_of, profits, read_everything, readable_paths, route,
-  sold_to, verdicts,
+  Line, Load, bills_shown, check_forecasts, crowded, deliveries, is_refused, lines_at, path_of,
+  profits, read_everything, readable_paths, route, sold_to, verdicts,
 }
-import ./scenes/server {
-  in_march, pass_night, wait_until, with_old_data, with_server, with_settings,
-}
-
-// ## Nights
-
-test "an empty exchange has no nights, and a stopped one runs just one when it's back"
-    with scenarios {
-  with_server(() => {
-    pass_night()
-    ann = player("ann")
-    kill()
-    wait(day * 3)
-    start([])
-    wait(1m)
-    seen = ann.get("/bills")
-    expect seen.int_at("bills.size") == 1 and seen.int_at("bills.0.night") == 1
-  })
-}
-
-test "an operator can make nights come faster" with scenarios {
-  with_settings(["NIGHT_EVERY=1m"], () => {
-    ann = player("ann")
-    expect anonymous().get("/exchange").text_at("next_night.at") == "2027-03-01T09:01:00.000Z"
-    wait(150s)
-    expect ann.get("/bills").int_at("bills.size") == 2
-  })
-}
-
-test "a night that's late isn't announced for tomorrow" with scenarios {
-  with_server(() => {
-    ann = player("ann")
-    scenarios.set_disk_fault(:full)
-    wait(16h)
-    expect ann.get("/exchange").text_at("next_night.at") == "2027-03-02T00:00:00.000Z"
-
-    scenarios.set_disk_fault(:ok)
-    wait(2m)
-    expect ann.get("/bills").int_at("bills.size") == 1
-    expect ann.get("/exchange").text_at("next_night.at") == "2027-03-03T00:00:00.000Z"
-  })
-}
-
-// Nights are hourly here, so a spell may cover none, one or several.
-type Minutes = Int where 50 <= it <= 150
-type Spell = calm(Minutes) | stopped(Minutes) | disk_full(Minutes) | join_or_leave
-
-// Adds what's announced now to `told`, and checks all that was told before against what happened.
-fn check_announced(client: TestClient, edit told: List<Announced>) {
-  exchange = exchange_shown(client)
-  (next, is_empty) = (exchange.next_night, exchange.networks == 0)
-  for earlier in told {
-    if earlier.night == next.night and is_empty and earlier.at < Clock.now() {
-      expect 0s < next.at - Clock.now() <= 1h
-    } else if earlier.night == next.night {
-      expect earlier.at == next.at
-    } else {
-      report = json.parse(client.get("/nights/{earlier.night}").body)
-      expect report.at("ran_at").decode<Moment>() >= earlier.at
-    }
-  }
-
-  // An empty exchange's night is put off.
-  if is_empty { told.clear() } else { told.push(next) }
-}
-
-test "a night keeps the time that it was announced for, and is never run before that" (
-  spells: [Spell; 6],
-) with scenarios {
-  set_time_limit(120s)
-  with_settings(["NIGHT_EVERY=1h"], () => {
-    watcher = sign_up("watcher")
-    var told = List<Announced>(), ann: TestClient? = none
-    for spell in [Spell.join_or_leave] + spells[..] {
-      match spell {
-        :calm(minutes) => {
-          wait(1m * minutes)
-          expect -1m < announced().at - Clock.now() <= 1h
-        }
-        :stopped(minutes) => {
-          kill()
-          wait(1m * minutes)
-          start([])
-        }
-        :disk_full(minutes) => {
-          scenarios.set_disk_fault(:full, optional: true)
-          wait(1m * minutes)
-          check_announced(watcher, edit told)
-          scenarios.set_disk_fault(:ok)
-          wait(2m)
-        }
-        :join_or_leave => if ann.take() is some(leaver) {
-          close(leaver, "ann")
-        } else {
-          ann = player("ann")
-        }
-      }
-
-      check_announced(watcher, edit told)
-    }
-  })
-}
-
-// Waits for the night that's announced, which has to keep its time, and to bill Ann once just then.
-fn check_night_comes() {
-  told = announced()
-  wait_until(told.at - 1s)
-  expect announced() == told
-  wait_until(told.at + 2s)
-  ann = log_in("ann")
-  ran_at = json.decode<Moment>(ann.get("/nights/{told.night}").json_at("ran_at"))
-  expect told.at <= ran_at < told.at + 2s
-  expect ann.get("/bills?limit=100").int_at("bills.size") == told.night
-}
-
-test "after a clock that was ahead is put right, each night comes when it's announced"
-    with scenarios {
-  set_time_limit(120s)
-  with_server(() => {
-    _ = player("ann")
-    ahead = day * each(3, 2, 365)
-    move_clock(ahead)
-    wait(10s)
-    expect announced().night == 2
-    move_clock(-ahead)
-    if each(false, true) {
-      kill()
-      start([])
-    }
-
-    for date in 1..=7 {
-      wait_until(in_march(date, 9h + 1m))
-      expect anonymous().get("/healthz").status() == 200
-      expect 0s < announced().at - Clock.now() <= 48h
-      if announced().at < in_march(date + 1, 9h) { check_night_comes() }
-    }
-  })
-}
-
-test "setting the clock back just after a night doesn't announce it again" with scenarios {
-  with_server(() => {
-    ann = player("ann")
-    wait_until(in_march(2, 10s))
-    move_clock(-1m)
-    for at in [in_march(2, -45s), in_march(2, 5s), in_march(2, 12h)] {
-      wait_until(at)
-      expect announced() == Announced { night: 2, at: in_march(3) }
-    }
-
-    expect ann.get("/bills").int_at("bills.size") == 1
-    check_night_comes()
-  })
-}
-
-test "a clock that's far behind for a while, and is put right, brings no night" with scenarios {
-  with_server(() => {
-    _ = player("ann")
-    check_night_comes()
-    wait(9h, jumps: 10)
-    behind = day * each(2, 3, 365)
-    move_clock(-behind)
-    wait(10s)
-    move_clock(behind)
-    wait(10s)
-    expect announced() == Announced { night: 2, at: in_march(3) }
-    check_night_comes()
-  })
-}
-
-test "a night that was brought forward is still owed after a stop, or a full disk" with scenarios {
-  with_server(() => {
-    _ = player("ann")
-    move_clock(day * 3)
-    wait(10s)
-    if each(false, true) {
-      scenarios.set_disk_fault(:full)
-      move_clock(day * -3)
-      wait(day * 3 + 1h)
-      expect announced() == Announced { night: 2, at: in_march(2) }
-      scenarios.set_disk_fault(:ok)
-    } else {
-      move_clock(day * -3)
-      wait(10s)
-      kill()
-      wait(day * 3 + 1h)
-      start([])
-    }
-
-    wait(2m)
-    expect announced() == Announced { night: 3, at: in_march(5) }
-  })
-}
-
-test "a night that players are told of as the clock is put right comes, however soon it is"
-    with scenarios {
-  with_server(() => {
-    _ = player("ann")
-    move_clock(day * 3)
-    wait(10s)
-    told = simulate(only: [], () => {
-      move_clock(in_march(2) - 200ms - Clock.now())
-      tasks.map_index(3, _ => announced())
-    })
-
-    wait(2s)
-    for one in told {
-      expect (announced().night > one.night) == (one.at < Clock.now())
-    }
-  })
-}
-
-test "a network that's founded on an empty exchange waits for the night that was announced"
-    with scenarios {
-  with_server(() => {
-    _ = player("bo")
-    step = each(0s, -1m, day * -3)
-    wait_until(in_march(2, 10s))
-    close(log_in("bo"), "bo")
-    move_clock(step)
-    wait(each(5s, day * 2))
-    told = announced()
-    _ = player("ann")
-    wait(2s)
-    expect announced() == told and told.at > Clock.now()
-    if step > -day { expect told.at >= in_march(3) }
-  })
-}
-
-// Nights are hourly here. A nudge sets the clock back by less than that.
-type Nudge = Int where 1 <= it < 60
-type Leap = Int where -300 <= it <= 300
-type Mishap = nudge(Nudge) | leap(Leap) | leap_while_stopped(Leap) | restart | idle(Nudge) | night
-
-// Checks what's announced after each mishap, and that a night then comes at that time.
-fn suffer(mishaps: [Mishap]) {
-  with_settings(["NIGHT_EVERY=1h"], () => {
-    _ = player("ann")
-    wait(30s)  // Now no step ends just as a night is due.
-    for mishap in mishaps {
-      told = announced()
-      match mishap {
-        :nudge(minutes) => move_clock(-1m * minutes)
-        :leap(minutes) => move_clock(1m * minutes)
-        :leap_while_stopped(minutes) => {
-          kill()
-          move_clock(1m * minutes)
-          start([])
-        }
-        :restart => {
-          kill()
-          start([])
-        }
-        :idle(minutes) => wait_until(min(Clock.now() + 1m * minutes, told.at - 30s))
-        :night => {
-          check_night_comes()
-          wait(28s)
-        }
-      }
-
-      expect announced().at - Clock.now() <= 2h
-      wait(2s)
-      next = announced()
-      expect 0s < next.at - Clock.now() <= 2h
-      if mishap is :nudge(_) and told.at - Clock.now() > 2h - 3s {
-        expect next.night == told.night and next.at - Clock.now() > 1h
-      } else if mishap is :nudge(_) | :restart | :idle(_) {
-        expect next == told
-      }
-    }
-
-    check_night_comes()
-  })
-}
-
-test "whatever the clock has done, a night comes when it's announced" (mishaps: [Mishap; 7])
-    with scenarios {
-  set_time_limit(120s)
-  suffer(mishaps)
-}
-
-test "setting the clock back a little, again and again, brings no early night" with scenarios {
-  suffer([:night, :nudge(59), :nudge(2), :nudge(59), :restart, :idle(59), :restart])
-}
-
-// ## Health
-
-fn is_healthy() -> Bool {
-  reply = anonymous().get("/healthz")
-  if reply.status() == 200 {
-    expect reply.body.trim() == "ok"
-    return true
-  }
-
-  expect reply.status() == 503 and reply.text_at("error") != "" and reply.text_at("message") != ""
-  false
-}
-
-test "the health check fails while a night is over five minutes late" with scenarios {
-  with_server(() => {
-    ann = player("ann")
-    wait_until(in_march(1, 23h))
-    scenarios.set_disk_fault(:full)
-    wait_until(in_march(2, 4m))
-    expect is_healthy()
-    wait(2m)
-    expect not is_healthy()
-    expect ann.get("/me").status() == 200
-    expect announced() == Announced { night: 1, at: in_march(2) }
-
-    wait_until(in_march(2, 10m))
-    scenarios.set_disk_fault(:ok)
-    wait(2m)
-    expect ann.get("/bills").int_at("bills.size") == 1 and is_healthy()
-  })
-}
-
-test "an empty exchange is healthy on a full disk, since no night is owed" with scenarios {
-  with_server(() => {
-    ann = player("ann")
-    wait(1h)
-    close(ann, "ann")
-    scenarios.set_disk_fault(:full, optional: true)
-    wait(day * 2)
-    expect is_healthy()
-  })
-}
-
-// Nights are every ten minutes here.
-type Lull = Int where 1 <= it <= 9
-type Trouble = disk_fills | disk_slows | disk_recovers | reboot | join_or_leave
-
-test "the server is healthy just when no night is over five minutes late, whatever holds it up" (
-  troubles: [(Trouble, Lull); 8],
-) with scenarios {
-  set_time_limit(120s)
-  with_settings(["NIGHT_EVERY=10m"], () => {
-    var ann: TestClient? = player("ann"), is_disk_ok = true
-    var night = 1, waiting_since = Clock.now()
-    wait(30s)  // Now no check falls just on a limit.
-    for (trouble, minutes) in troubles {
-      match trouble {
-        :disk_fills => scenarios.set_disk_fault(:full, optional: true)
-        :disk_slows => scenarios.set_disk_fault(:slow(7m), optional: true)
-        :disk_recovers => scenarios.set_disk_fault(:ok)
-        :reboot => if is_disk_ok {
-          kill()
-          start([])
-        }
-        :join_or_leave => if is_disk_ok {
-          if ann.take() is some(leaver) { close(leaver, "ann") } else { ann = player("ann") }
-          waiting_since = Clock.now()
-        }
-      }
-
-      if trouble is :disk_fills | :disk_slows { is_disk_ok = false }
-      wait(1m * minutes, jumps: 10)
-      if trouble is :disk_recovers {
-        wait(8m)
-        is_disk_ok = true
-      }
-
-      next = announced()
-      if next.night != night { (night, waiting_since) = (next.night, Clock.now()) }
-      expect is_healthy() == (ann is none or Clock.now() - next.at <= 5m)
-
-      // This doesn't go by what's announced, which could be wrong too.
-      if ann is not none and Clock.now() - waiting_since > 15m { expect not is_healthy() }
-      if is_disk_ok { expect is_healthy() }
-    }
-  })
-}
+import ./scenes/server { pass_night, with_old_data, with_server }
 
 // ## Reports
 

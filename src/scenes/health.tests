@@ -1,0 +1,91 @@
+// The health check.
+import server/scenarios { TestClient, anonymous, day, kill, start, wait }
+import ./players { close, player }
+import ./replies { Announced, announced }
+import ./server { in_march, wait_until, with_server, with_settings }
+
+fn is_healthy() -> Bool {
+  reply = anonymous().get("/healthz")
+  if reply.status() == 200 {
+    expect reply.body.trim() == "ok"
+    return true
+  }
+
+  expect reply.status() == 503 and reply.text_at("error") != "" and reply.text_at("message") != ""
+  false
+}
+
+test "the health check fails while a night is over five minutes late" with scenarios {
+  with_server(() => {
+    ann = player("ann")
+    wait_until(in_march(1, 23h))
+    scenarios.set_disk_fault(:full)
+    wait_until(in_march(2, 4m))
+    expect is_healthy()
+    wait(2m)
+    expect not is_healthy()
+    expect ann.get("/me").status() == 200
+    expect announced() == Announced { night: 1, at: in_march(2) }
+
+    wait_until(in_march(2, 10m))
+    scenarios.set_disk_fault(:ok)
+    wait(2m)
+    expect ann.get("/bills").int_at("bills.size") == 1 and is_healthy()
+  })
+}
+
+test "an empty exchange is healthy on a full disk, since no night is owed" with scenarios {
+  with_server(() => {
+    ann = player("ann")
+    wait(1h)
+    close(ann, "ann")
+    scenarios.set_disk_fault(:full, optional: true)
+    wait(day * 2)
+    expect is_healthy()
+  })
+}
+
+// Nights are every ten minutes here.
+type Lull = Int where 1 <= it <= 9
+type Trouble = disk_fills | disk_slows | disk_recovers | reboot | join_or_leave
+
+test "the server is healthy just when no night is over five minutes late, whatever holds it up" (
+  troubles: [(Trouble, Lull); 8],
+) with scenarios {
+  set_time_limit(120s)
+  with_settings(["NIGHT_EVERY=10m"], () => {
+    var ann: TestClient? = player("ann"), is_disk_ok = true
+    var night = 1, waiting_since = Clock.now()
+    wait(30s)  // Now no check falls just on a limit.
+    for (trouble, minutes) in troubles {
+      match trouble {
+        :disk_fills => scenarios.set_disk_fault(:full, optional: true)
+        :disk_slows => scenarios.set_disk_fault(:slow(7m), optional: true)
+        :disk_recovers => scenarios.set_disk_fault(:ok)
+        :reboot => if is_disk_ok {
+          kill()
+          start([])
+        }
+        :join_or_leave => if is_disk_ok {
+          if ann.take() is some(leaver) { close(leaver, "ann") } else { ann = player("ann") }
+          waiting_since = Clock.now()
+        }
+      }
+
+      if trouble is :disk_fills | :disk_slows { is_disk_ok = false }
+      wait(1m * minutes, jumps: 10)
+      if trouble is :disk_recovers {
+        wait(8m)
+        is_disk_ok = true
+      }
+
+      next = announced()
+      if next.night != night { (night, waiting_since) = (next.night, Clock.now()) }
+      expect is_healthy() == (ann is none or Clock.now() - next.at <= 5m)
+
+      // This doesn't go by what's announced, which could be wrong too.
+      if ann is not none and Clock.now() - waiting_since > 15m { expect not is_healthy() }
+      if is_disk_ok { expect is_healthy() }
+    }
+  })
+}

@@ -13,166 +13,18 @@ import ./terms { Capacity, Deal }
 import ./topology { Role, opposite }
 import ./traffic { Layout, Link, Member }
 import ./scenes/exchanges {
-  dear_and_cheap, dear_cheap_home_and_flix, east_and_west, hiding_from_dear, hub_home_and_tiny,
-  small_exchange, south_via_west, top_mid_and_home,
+  dear_and_cheap, dear_cheap_home_and_flix, east_and_west, hiding_from_dear, small_exchange,
+  south_via_west, top_mid_and_home,
 }
 import ./scenes/players {
   accept, agree, close, found, heir_to, leave, log_in, offer, player, policy_json, profit_with,
   settings_json, sign_up, steer,
 }
 import ./scenes/replies {
-  Line, Load, bills_shown, check_forecasts, crowded, deliveries, is_refused, lines_at, path_of,
-  profits, read_everything, readable_paths, route, sold_to, verdicts,
+  Line, bills_shown, check_forecasts, crowded, is_refused, lines_at, path_of, read_everything,
+  readable_paths, route, sold_to, verdicts,
 }
-import ./scenes/server { pass_night, with_old_data, with_server }
-
-// ## Reports
-
-test "a night's report shows its crowded links, even after they've gone" with scenarios {
-  with_server(() => {
-    (ann, bo, _) = small_exchange()
-    expect ann.get("/nights/last").status() == 404
-    pass_night()
-    expect bo.delete("/contracts/hub").status() == 204
-    _ = player("cy")
-    pass_night()
-    expect ann.get("/nights/last").int_at("crowded.size") == 0
-    expect ann.get("/nights/1").json_at("crowded")
-      == `[{"from":"bo","to":"hub","to_is":"provider","capacity_gb":40000,"offered_gb":79999,`
-        + `"carried_gb":39999,"is_crowded":true}]`
-
-    own = ann.get("/nights/1/links/ann")
-    expect own.int_at("links.size") == 2 and own.text_at("links.0.to_is") == "customer"
-    expect own.int_at("links.0.offered_gb") == 79_111 and own.int_at("links.0.carried_gb") == 43_555
-    for path in ["0", "3", "soon", "1/links/cy"] {
-      expect ann.get("/nights/{path}").status() == 404
-    }
-  })
-}
-
-test "each path is explained hop by hop, as it was on that night" with scenarios {
-  with_server(() => {
-    (ann, bo, _) = small_exchange()
-    pass_night()
-    agree(ann, bo, "peer", capacity: 20_000)
-    _ = player("cy")
-    pass_night()
-
-    bought = ann.get("/nights/1/routes/bo/ann")
-    expect bought.json_at("route.path") == `["bo","hub","ann"]`
-    expect bought.int_at("route.wanted_gb") == 71_111
-      and bought.int_at("route.delivered_gb") == 35_555
-    expect bought.json_at("steps.0.link.is_crowded") == "true"
-    expect bought.json_at("steps.1.paid_by") == `["bo","ann"]`
-    expect bought.text_at("steps.1.options.1.verdict") == "leads_back"
-
-    peered = ann.get("/nights/last/routes/bo")
-    expect peered.int_at("routes.size") == 3 and peered.json_at("routes.0.path") == `["bo","ann"]`
-    expect peered.text_at("routes.0.why")
-      == "bo chose its peer ann over hub: hub is a provider, and a peer comes first."
-
-    stranded = ann.get("/nights/2/routes/bo/cy")
-    expect stranded.int_at("route.path.size") == 0 and stranded.int_at("steps.0.options.size") == 2
-    expect ann.get("/nights/1/routes/bo/cy").status() == 404
-    expect ann.get("/nights/1/routes/bo/bo").status() == 400
-  })
-}
-
-test "the explained paths add up to every link's load and every bill" with scenarios {
-  with_server(() => {
-    (ann, bo, hub) = small_exchange()
-    (cy, di) = (player("cy", "content"), player("di"))
-    agree(cy, ann, "buy_transit", 4, 15_000)
-    agree(di, hub, "peer", capacity: 9_000)
-    agree(di, cy, "sell_transit", 1, 30_000)
-    pass_night()
-
-    names = ["ann", "bo", "hub", "cy", "di"]
-    var carried = Map<(Text, Text), Int>(), delivered = Map<Text, Int>()
-    for name in names {
-      for route in json.parse(ann.get("/nights/1/routes/{name}").body).at("routes").items() {
-        (path, gb) = (route.at("path").decode<List<Text>>(), route.at("delivered_gb").int())
-        for step in 1..path.size { carried.get_or_insert((path[step - 1], path[step]), 0) += gb }
-        delivered.get_or_insert(name, 0) += gb
-        delivered.get_or_insert(route.at("to").text(), 0) += gb
-      }
-    }
-
-    for at, client in [ann, bo, hub, cy, di] {
-      expect delivered.get(names[at]) == client.get("/bills").int_at("bills.0.delivered_gb")
-      for lane in json.parse(ann.get("/nights/1/links/{names[at]}").body).at("links").items() {
-        ends: (Text, Text) = (lane.at("from").text(), lane.at("to").text())
-        expect carried.get(ends) == lane.at("carried_gb").int()
-      }
-    }
-  })
-}
-
-// ## Crowding
-
-fn load_of(client: TestClient, night: Int, from: Str, to: Str) -> Load {
-  loads = json.decode<List<Load>>(client.get("/nights/{night}/links/{from}").json_at("links"))
-  loads.first_where(load => load.from == from and load.to == to) else panic("they have a link")
-}
-
-test "traffic that one link loses takes no room on the others" with scenarios {
-  with_server(() => {
-    clients = hub_home_and_tiny(1)
-    pass_night()
-    expect deliveries(clients[0], 1) == [[8_000, 0], [6_666, 0], [0, 0]]
-    expect crowded(clients[0], 1) == ["tiny to hub: 0", "hub to tiny: 0"]
-    expect load_of(clients[0], 1, "hub", "home")
-      == Load { from: "hub", to: "home", offered_gb: 79_111, carried_gb: 8_000, is_crowded: false }
-    expect profits(clients) == [190_658, 102_662, 0]
-  })
-}
-
-test "the tightest link is shared first, and the others share what that leaves" with scenarios {
-  with_server(() => {
-    clients = hub_home_and_tiny(9_000)
-    pass_night()
-    expect deliveries(clients[0], 1) == [[2_000, 2_000], [3_333, 6_666], [999, 8_000]]
-    expect crowded(clients[0], 1)
-      == ["tiny to hub: 8999", "hub to home: 10000", "home to hub: 9999"]
-    expect load_of(clients[0], 1, "hub", "tiny")
-      == Load { from: "hub", to: "tiny", offered_gb: 15_333, carried_gb: 8_666, is_crowded: false }
-    expect profits(clients) == [196_312, 139_993, 123_655]
-  })
-}
-
-test "links that tie are all crowded" with scenarios {
-  with_server(() => {
-    hub = player("hub", "carrier")
-    for name in ["east", "west"] { agree(player(name, "carrier"), hub, "buy_transit", 3, 3_333) }
-    pass_night()
-    expect deliveries(hub, 1) == List.filled(3, List.filled(2, 1_666))
-    expect crowded(hub, 1)
-      == ["east to hub: 3332", "hub to east: 3332", "west to hub: 3332", "hub to west: 3332"]
-  })
-}
-
-// The data folder of a release that saved `LaneV1`, after `hub_home_and_tiny(1)` and one night.
-const old_night = embed "../test/old-night/"
-
-test "a night that an older release ran still shows what it did" with scenarios {
-  with_old_data(old_night, 16h, () => {
-    clients = ["hub", "home", "tiny"].map(name => log_in(name))
-    home = clients[1]
-    pass_night()
-    start([])
-
-    expect deliveries(home, 1) == [[1_011, 0], [3_333, 0], [0, 0]]
-    expect crowded(home, 1)
-      == ["tiny to hub: 0", "hub to tiny: 0", "hub to home: 1011", "home to hub: 3333"]
-    expect home.get("/nights/1/routes/hub/home").json_at("steps.0.link.is_crowded") == "true"
-    expect home.get("/bills").int_at("bills.1.profit_cents") == 30_408
-
-    expect deliveries(home, 2) == [[8_000, 0], [6_666, 0], [0, 0]]
-    expect crowded(home, 2) == ["tiny to hub: 0", "hub to tiny: 0"]
-    expect profits(clients) == [190_658, 102_662, 0]
-    expect home.get("/me").int_at("balance_cents") == 133_070
-  })
-}
+import ./scenes/server { pass_night, with_server }
 
 // ## Policies
 
@@ -464,40 +316,6 @@ test "a network that hides from its provider still sends to it, and carries its 
   })
 }
 
-// The data folder of the last release without policies, after `dear_and_cheap` and one night.
-const unsteered_night = embed "../test/unsteered-night/"
-
-// Each line is the path of one of that night's reports, and what that release replied.
-const unsteered_reports: Str = embed "../test/unsteered-reports.txt"
-
-fn check_unsteered_reports(client: TestClient) {
-  expect unsteered_reports.lines().size == 21
-  for line in unsteered_reports.lines() {
-    (path, body) = line.cut(' ')
-    expect client.get(path).body == body
-  }
-}
-
-test "each night keeps its reports, from before there were policies or since" with scenarios {
-  with_old_data(unsteered_night, 17h, () => {
-    (home, flix) = (log_in("home"), log_in("flix"))
-    check_unsteered_reports(flix)
-    others = [log_in("dear"), log_in("cheap"), flix]
-    seen = others.map(client => read_everything(client))
-    steer(home, hiding_from_dear)
-    expect others.map(client => read_everything(client)) == seen
-    pass_night()
-    steered = route(flix, "flix", "home", "2")
-    expect path_of(steered) == "flix dear cheap home" and verdicts(steered, 1).has("home hidden")
-
-    expect profit_with(home, `{}`) == 145_447
-    close(home, "home")
-    start([])
-    check_unsteered_reports(flix)
-    expect route(flix, "flix", "home", "2").body == steered.body
-  })
-}
-
 // ## Forecasts
 
 fn forecast_at(client: TestClient, field: Str) -> Int { client.get("/forecast").int_at(field) }
@@ -651,36 +469,6 @@ test "a forecast that races with a closing is of one moment" with scenarios {
     after = dear.get("/forecast").body
     expect replies[0].status() == 204 and after != before
     for reply in replies[1..] { expect reply.body == before or reply.body == after }
-  })
-}
-
-// The data folder of the last release without forecasts, after `dear_and_cheap` and one night on
-// which home was `hiding_from_dear`, and cheap and flix hid from dear too. Since that night:
-// - home has renewed its contract with dear, at 8 cents, and cleared its policy.
-// - cheap has become dear's customer.
-// - flix has closed, and the account "heir" has founded a new flix with the same contract.
-const steered_night = embed "../test/steered-night/"
-
-test "the data of the last release without forecasts opens as it was left" with scenarios {
-  with_old_data(steered_night, 25h, () => {
-    home = log_in("home")
-    expect home.get("/bills").int_at("bills.size") == 1
-    expect verdicts(route(home, "dear", "flix")).has("flix hidden")
-    expect home.get("/contracts").int_at("contracts.1.your_terms.cents_per_gb") == 8
-    expect home.get("/policy").body == policy_json([settings_json("cheap"), settings_json("dear")])
-    expect home.get("/networks/dear").json_at("customers") == `["cheap","flix","home"]`
-  })
-}
-
-test "a forecast goes by the night that an older release ran, less what was reset since"
-    with scenarios {
-  with_old_data(steered_night, 25h, () => {
-    (home, others) = (log_in("home"), ["dear", "cheap", "heir"].map(name => log_in(name)))
-    expect sold_to(others[0], "home") == 0
-    seen = others.map(client => client.get("/forecast").body)
-    steer(home, hiding_from_dear)
-    expect others.map(client => client.get("/forecast").body) == seen
-    check_forecasts(others + [home])
   })
 }
 

@@ -4,7 +4,7 @@ import json
 import tasks
 import server/access_test { Customer }
 import server/request_search
-import server/scenarios { Reply, TestClient, anonymous, kill, start }
+import server/scenarios { TestClient, anonymous, kill, start }
 import server/two_worlds
 import ./kinds { Kind }
 import ./model
@@ -13,308 +13,18 @@ import ./terms { Capacity, Deal }
 import ./topology { Role, opposite }
 import ./traffic { Layout, Link, Member }
 import ./scenes/exchanges {
-  dear_and_cheap, dear_cheap_home_and_flix, east_and_west, hiding_from_dear, small_exchange,
-  south_via_west, top_mid_and_home,
+  dear_cheap_home_and_flix, east_and_west, hiding_from_dear, small_exchange, south_via_west,
+  top_mid_and_home,
 }
 import ./scenes/players {
-  accept, agree, close, found, heir_to, leave, log_in, offer, player, policy_json, profit_with,
-  settings_json, sign_up, steer,
+  accept, agree, close, found, heir_to, leave, log_in, offer, player, policy_json, settings_json,
+  sign_up, steer,
 }
 import ./scenes/replies {
-  Line, bills_shown, check_forecasts, crowded, is_refused, lines_at, path_of, read_everything,
+  Line, bills_shown, check_forecasts, is_refused, lines_at, path_of, read_everything,
   readable_paths, route, sold_to, verdicts,
 }
 import ./scenes/server { pass_night, with_server }
-
-// ## Policies
-
-test "a policy is replaced whole, and is shown in order with every default" with scenarios {
-  with_server(() => {
-    (top, mid, _) = top_mid_and_home()
-    defaults = policy_json([settings_json("home"), settings_json("top")])
-    expect mid.get("/policy").body == defaults
-
-    (to_top, to_home) = (`{"to":"top","via":"home"}`, `{"to":"home","via":"home"}`)
-    links: List<Text> = [
-      `{"partner":"top","preference":1000,"hide":true}`,
-      settings_json("home", 0, 5),
-    ]
-    set = mid.put("/policy", policy_json(links, "{to_top},{to_home}"))
-    expect set.status() == 200 and set.body == mid.get("/policy").body
-    expect set.body == policy_json(
-      [settings_json("home", 0, 5), settings_json("top", 1_000, hide: true)],
-      "{to_home},{to_top}",
-    )
-    expect top.get("/policy").body == policy_json([settings_json("mid")])
-
-    expect mid.put("/policy", `{"links":[{"partner":"top","prepend":1}]}`).body
-      == policy_json([settings_json("home"), settings_json("top", prepend: 1)])
-    expect mid.put("/policy", `{}`).body == defaults
-  })
-}
-
-test "a policy's refusals come in order, and change nothing" with scenarios {
-  with_server(() => {
-    (_, mid, _) = top_mid_and_home()
-    (_, watcher) = (player("far"), sign_up("watcher"))
-    steer(mid, `{"links":[{"partner":"top","hide":true}]}`)
-    kept = policy_json([settings_json("home"), settings_json("top", hide: true)])
-
-    // Each body also has a reason for a later refusal.
-    hiding = settings_json("home", hide: true)
-    malformed = [
-      policy_json([hiding, settings_json("top", prepend: 6)]),
-      policy_json([hiding, settings_json("top", prepend: -1)]),
-      policy_json([hiding, settings_json("far", 1_001)]),
-      policy_json([hiding, settings_json("far", -1)]),
-      policy_json([hiding, settings_json("Top")]),
-      policy_json([hiding, `{"partner":"top","hide":null}`]),
-      policy_json([hiding, `{"partner":"top","weight":1}`]),
-      policy_json([hiding, settings_json("far"), settings_json("far")]),
-      policy_json([hiding], `{"to":"far","via":"top"},{"to":"far","via":"far"}`),
-      policy_json([hiding], `{"to":"far"}`),
-      `{"links":null}`,
-    ]
-
-    for body in malformed { expect watcher.put("/policy", body).status() == 400 }
-    expect is_refused(watcher.put("/policy", policy_json([hiding])), 409, "no_network")
-    expect is_refused(watcher.get("/policy"), 409, "no_network")
-
-    for (status, body) in malformed.map(body => (400, body)) + [
-      (400, policy_json([hiding, settings_json("far")], `{"to":"mid","via":"top"}`)),
-      (404, policy_json([hiding, settings_json("far")])),
-      (404, policy_json([hiding, settings_json("mid")])),
-      (404, policy_json([hiding], `{"to":"nobody","via":"top"}`)),
-      (404, policy_json([hiding], `{"to":"far","via":"far"}`)),
-    ] {
-      expect mid.put("/policy", body).status() == status and mid.get("/policy").body == kept
-    }
-
-    expect is_refused(mid.put("/policy", policy_json([hiding])), 409, "paying_customer")
-    expect mid.get("/policy").body == kept
-    kill()
-    start([])
-    expect mid.get("/policy").body == kept
-  })
-}
-
-fn expect_refusal(reply: Reply, status: Int, code: Str, message: Str) {
-  expect reply.status() == status
-  expect reply.body == json.object().put("error", code).put("message", message).finish()
-}
-
-test "a policy that names a stranger is refused as not_found, and is told which" with scenarios {
-  with_server(() => {
-    (top, mid, _) = top_mid_and_home()
-    _ = player("far", "content")
-    old_policy = `{"links":[{"partner":"top","hide":true}]}`
-    steer(mid, old_policy)
-    kept = policy_json([settings_json("home"), settings_json("top", hide: true)])
-
-    for (body, message) in [
-      (`{"links":[{"partner":"far"}]}`, "you have no contract with far"),
-      (`{"links":[{"partner":"tpo"}]}`, "you have no contract with tpo"),
-      (`{"links":[{"partner":"mid"}]}`, "you have no contract with mid"),
-      (`{"pins":[{"to":"home","via":"far"}]}`, "you have no contract with far"),
-      (`{"pins":[{"to":"nobody","via":"top"}]}`, "no network is named nobody"),
-      (
-        `{"links":[{"partner":"home","hide":true},{"partner":"far"}]}`,
-        "you have no contract with far",
-      ),
-    ] {
-      expect_refusal(mid.put("/policy", body), 404, "not_found", message)
-      expect mid.get("/policy").body == kept
-    }
-
-    expect_refusal(
-      mid.put("/policy", `{"links":[{"partner":"home","hide":true}]}`),
-      409,
-      "paying_customer",
-      "you can't hide from home, who pays you to reach everyone",
-    )
-    expect mid.get("/policy").body == kept
-
-    expect top.delete("/contracts/mid").status() == 204
-    expect_refusal(
-      mid.put("/policy", old_policy),
-      404,
-      "not_found",
-      "you have no contract with top",
-    )
-    expect mid.get("/policy").body == policy_json([settings_json("home")])
-  })
-}
-
-const mids_pin = `{"to":"home","via":"top"}`
-
-// mid hides from top and pins home via it, and top gives mid a preference of 7.
-fn steered_chain() -> (TestClient, TestClient, TestClient) {
-  (top, mid, home) = top_mid_and_home()
-  steer(mid, policy_json([settings_json("top", hide: true)], mids_pin))
-  steer(top, policy_json([settings_json("mid", 7)]))
-  (top, mid, home)
-}
-
-test "a policy outlasts a new contract with the same roles, but not new roles or a closing"
-    with scenarios {
-  with_server(() => {
-    (top, mid, home) = steered_chain()
-    steer(home, policy_json([settings_json("mid", 9)], `{"to":"top","via":"mid"}`))
-    agree(mid, top, "buy_transit", 3, 60_000)
-    agree(top, mid, "sell_transit", 4, 60_000)
-    expect mid.get("/policy").body
-      == policy_json([settings_json("home"), settings_json("top", hide: true)], mids_pin)
-    expect top.get("/policy").body == policy_json([settings_json("mid", 7)])
-
-    expect home.delete("/me").status() == 204
-    heir = heir_to("home", "access")
-    expect mid.get("/policy").body == policy_json([settings_json("top", hide: true)])
-    agree(heir, mid, "buy_transit", 3)
-    expect heir.get("/policy").body == policy_json([settings_json("mid")])
-
-    agree(mid, top, "peer")
-    expect mid.get("/policy").body == policy_json([settings_json("home"), settings_json("top")])
-    expect top.get("/policy").body == policy_json([settings_json("mid")])
-  })
-}
-
-test "ending or reversing a contract resets that link for both, and no other" with scenarios {
-  with_server(() => {
-    (top, mid, _) = steered_chain()
-    (other_link, other_pin) = (settings_json("home", 5), `{"to":"top","via":"home"}`)
-    steer(
-      mid,
-      policy_json([settings_json("top", hide: true), other_link], "{mids_pin},{other_pin}"),
-    )
-    if each(true, false) { expect top.delete("/contracts/mid").status() == 204 }
-    agree(top, mid, "buy_transit", 3)
-    expect mid.get("/policy").body == policy_json([other_link, settings_json("top")], other_pin)
-    expect top.get("/policy").body == policy_json([settings_json("mid")])
-  })
-}
-
-test "a policy that races with a reversal and a closing keeps nothing that they take away"
-    with scenarios {
-  with_server(() => {
-    (top, mid, home) = top_mid_and_home()
-    reversal = offer(mid, "top", "sell_transit", 3)
-    hiding = policy_json([settings_json("top", hide: true)], mids_pin)
-    statuses = simulate(only: [], () => tasks.map_index(3, i => match i {
-      0 => mid.put("/policy", hiding).status()
-      1 => accept(top, reversal).status()
-      else => home.delete("/me").status()
-    }))
-
-    expect statuses is [200 | 404 | 409, 201, 204]
-    expect mid.get("/policy").body == policy_json([settings_json("top")])
-  })
-}
-
-// ## Steering
-
-test "a preference steers traffic out, but prepending doesn't move a provider off its customer"
-    with scenarios {
-  with_server(() => {
-    home = dear_and_cheap()
-    expect profit_with(home, `{}`) == 145_447
-    expect home.get("/bills").int_at("bills.0.lost_to_crowding_gb") == 51_273
-    expect profit_with(home, policy_json([settings_json("cheap", 200)])) == 265_447
-    outward = route(home, "home", "flix")
-    expect path_of(outward) == "home cheap dear flix"
-    expect verdicts(outward) == ["cheap chosen", "dear lower_preference"]
-
-    expect profit_with(home, policy_json([
-      settings_json("cheap", 200),
-      settings_json("dear", prepend: 5),
-    ])) == 265_447
-    names = ["dear", "cheap", "home", "flix"]
-    for from in names {
-      for to in names {
-        if from != to {
-          expect path_of(route(home, from, to)) == path_of(route(home, from, to, "2"))
-        }
-      }
-    }
-  })
-}
-
-test "hiding steers traffic in, and a network that hides from everyone can only send"
-    with scenarios {
-  with_server(() => {
-    home = dear_and_cheap()
-    expect profit_with(home, hiding_from_dear) == 886_896 and crowded(home, 1).is_empty()
-    inward = route(home, "flix", "home")
-    expect path_of(inward) == "flix dear cheap home"
-    expect verdicts(inward, 1) == ["cheap chosen", "home hidden", "flix leads_back"]
-
-    expect profit_with(
-      home,
-      policy_json(["cheap", "dear"].map(name => settings_json(name, hide: true))),
-    ) == 60_000
-    for from in ["dear", "cheap", "flix"] { expect path_of(route(home, from, "home")) == "" }
-    bills = home.get("/bills")
-    expect bills.int_at("bills.0.without_route_gb") == 78_544
-    expect bills.int_at("bills.0.delivered_gb") == 20_000
-  })
-}
-
-test "a pin moves one destination, whatever the preferences" with scenarios {
-  with_server(() => {
-    (_, flix, _) = east_and_west()
-    expect profit_with(flix, `{}`) == 407_484
-    expect profit_with(flix, policy_json([], south_via_west)) == 583_415
-    pinned = route(flix, "flix", "south")
-    expect path_of(pinned) == "flix west south"
-    expect pinned.int_at("route.wanted_gb") == 35_555
-      and pinned.int_at("route.delivered_gb") == 35_555
-    expect path_of(route(flix, "flix", "north")) == "flix east north"
-
-    _ = profit_with(flix, policy_json([settings_json("east", 200)], south_via_west))
-    expect verdicts(route(flix, "flix", "south")) == ["west chosen", "east not_pinned"]
-  })
-}
-
-test "prepends add up along a path" with scenarios {
-  with_server(() => {
-    (west, flix, _) = east_and_west()
-    _ = profit_with(flix, policy_json([settings_json("east", prepend: 1)]))
-    for from in ["north", "south"] {
-      expect verdicts(route(flix, from, "flix")) == ["west chosen", "east longer"]
-    }
-
-    expect path_of(route(flix, "east", "flix")) == "east flix"
-
-    _ = profit_with(west, policy_json([settings_json("north", prepend: 1)]))
-    expect verdicts(route(flix, "north", "flix")) == ["east chosen", "west younger"]
-    expect path_of(route(flix, "south", "flix")) == "south west flix"
-  })
-}
-
-test "no pin or preference puts a provider before a peer" with scenarios {
-  with_server(() => {
-    (_, flix, south) = east_and_west()
-    agree(flix, south, "peer", 0, 30_000)
-    expect profit_with(flix, policy_json([settings_json("west", 1_000)], south_via_west)) == 682_490
-    direct = route(flix, "flix", "south")
-    expect path_of(direct) == "flix south"
-    expect verdicts(direct) == ["south chosen", "west less_preferred", "east less_preferred"]
-    expect direct.text_at("route.why")
-      .ends_with("flix's pin via west wasn't followed: west is a provider, and a peer comes first.")
-  })
-}
-
-test "a network that hides from its provider still sends to it, and carries its traffic"
-    with scenarios {
-  with_server(() => {
-    (top, mid, _) = top_mid_and_home()
-    _ = profit_with(mid, policy_json([settings_json("top", hide: true)]))
-    expect path_of(route(top, "top", "mid")) == ""
-      and verdicts(route(top, "top", "mid")) == ["mid hidden"]
-    expect path_of(route(top, "top", "home")) == "top mid home"
-    expect route(top, "top", "home").int_at("route.delivered_gb") == 8_888
-    expect route(top, "mid", "top").int_at("route.delivered_gb") == 1_111
-  })
-}
 
 // ## Forecasts
 

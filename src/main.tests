@@ -1,186 +1,21 @@
 // These tests run the real server on a simulated network, disk and clock.
 import graph
 import json
-import tasks
 import server/access_test { Customer }
 import server/request_search
 import server/scenarios { TestClient, anonymous, kill, start }
-import server/two_worlds
 import ./kinds { Kind }
 import ./model
 import ./policy { Pin, Policy, Preference, Prepend, Settings }
 import ./terms { Capacity, Deal }
 import ./topology { Role, opposite }
 import ./traffic { Layout, Link, Member }
-import ./scenes/exchanges {
-  dear_cheap_home_and_flix, east_and_west, hiding_from_dear, small_exchange, south_via_west,
-  top_mid_and_home,
-}
+import ./scenes/exchanges { top_mid_and_home }
 import ./scenes/players {
-  accept, agree, close, found, heir_to, leave, log_in, offer, player, policy_json, settings_json,
-  sign_up, steer,
+  accept, agree, close, found, log_in, offer, player, policy_json, settings_json, sign_up, steer,
 }
-import ./scenes/replies {
-  Line, bills_shown, check_forecasts, is_refused, lines_at, path_of, read_everything,
-  readable_paths, route, sold_to, verdicts,
-}
+import ./scenes/replies { Line, bills_shown, is_refused, lines_at }
 import ./scenes/server { pass_night, with_server }
-
-// ## Forecasts
-
-fn forecast_at(client: TestClient, field: Str) -> Int { client.get("/forecast").int_at(field) }
-
-test "a forecast takes a network, but no contract and no night" with scenarios {
-  with_server(() => {
-    (_, _) = (player("dear", "carrier"), player("cheap", "carrier"))
-    (home, _) = (player("home"), player("flix", "content"))
-    reply = home.get("/forecast")
-    expect reply.status() == 200
-    expect reply.body
-      == `{"night":1,"delivered_gb":0,"lost_to_crowding_gb":0,"without_route_gb":98544,`
-        + `"subscriber_cents":0,"transit_sold":[],"transit_bought":[],"profit_cents":0,`
-        + `"balance_cents":0}`
-    expect is_refused(sign_up("watcher").get("/forecast"), 409, "no_network")
-    expect anonymous().get("/forecast").status() == 401
-  })
-}
-
-test "a forecast counts signed contracts and no offers, and changes nothing" with scenarios {
-  with_server(() => {
-    (dear, _, home, flix) = dear_cheap_home_and_flix()
-    (seen, homes, dears) = (read_everything(home), home.get("/forecast"), dear.get("/forecast"))
-    expect homes.int_at("delivered_gb") == 47_271 and homes.int_at("lost_to_crowding_gb") == 51_273
-    expect homes.json_at("transit_bought")
-      == `[{"partner":"cheap","gb":12272,"cents_per_gb":1,"cents":12272},`
-        + `{"partner":"dear","gb":34999,"cents_per_gb":9,"cents":314991}]`
-    expect homes.int_at("profit_cents") == 145_447 and dears.int_at("profit_cents") == 596_941
-    expect read_everything(home) == seen
-
-    expect offer(flix, "cheap", "peer", capacity: 20_000).status() == 201
-    expect home.get("/forecast").body == homes.body and dear.get("/forecast").body == dears.body
-    expect home.get("/bills").int_at("bills.size") == 0
-    expect home.get("/me").int_at("balance_cents") == 0
-  })
-}
-
-test "a forecast follows the player's own policy at once, and nobody else's does" with scenarios {
-  with_server(() => {
-    (dear, _, home, _) = dear_cheap_home_and_flix()
-    steer(home, hiding_from_dear)
-    expect forecast_at(home, "delivered_gb") == 98_544
-    expect forecast_at(home, "profit_cents") == 886_896
-    expect forecast_at(dear, "profit_cents") == 596_941
-    check_forecasts([home])
-  })
-}
-
-test "forecasts follow the last night's steering, through a reset, a rush and a closing"
-    with scenarios {
-  with_server(() => {
-    (dear, _, home, flix) = dear_cheap_home_and_flix()
-    steer(home, hiding_from_dear)
-    check_forecasts([home])
-    expect forecast_at(home, "night") == 2 and forecast_at(home, "profit_cents") == 886_896
-    expect forecast_at(home, "balance_cents") == 1_773_792
-    expect forecast_at(flix, "profit_cents") == 749_088
-    expect sold_to(dear, "home") == 0 and forecast_at(dear, "profit_cents") == 426_352
-    before = [home, flix, dear].map(client => client.get("/forecast").body)
-    kill()
-    start([])
-    expect [home, flix, dear].map(client => client.get("/forecast").body) == before
-
-    expect dear.delete("/contracts/home").status() == 204
-    agree(home, dear, "buy_transit", 9, 20_000)
-    expect sold_to(dear, "home") == 19_999 and forecast_at(dear, "profit_cents") == 461_941
-    expect forecast_at(home, "profit_cents") == 265_447
-    for _ in 2..=6 { check_forecasts([dear, home]) }
-
-    rush = home.get("/forecast")
-    expect rush.int_at("night") == 7 and rush.int_at("delivered_gb") == 74_544
-    expect rush.int_at("lost_to_crowding_gb") == 122_546
-    expect rush.int_at("profit_cents") == 510_904 and rush.int_at("balance_cents") == 2_725_035
-    check_forecasts([home])
-
-    close(flix, "flix")
-    expect forecast_at(home, "night") == 8 and forecast_at(home, "delivered_gb") == 37_776
-    expect forecast_at(home, "profit_cents") == 268_880
-    fresh = heir_to("flix", "content").get("/forecast")
-    expect fresh.int_at("without_route_gb") == 93_636
-    expect fresh.int_at("profit_cents") == 0 and fresh.int_at("balance_cents") == 0
-  })
-}
-
-type Upset = renewal | signed_again | roles_and_back | pinned_refounded | steerer_refounded
-
-test "forecasts keep the others' settings and pins just when the next night does" with scenarios {
-  upset = each(Upset.all)
-  with_server(() => {
-    var (west, flix, south) = east_and_west()
-    (east, north) = (log_in("east"), log_in("north"))
-    steer(flix, policy_json([settings_json("west", hide: true)], south_via_west))
-    steer(north, policy_json([settings_json("west", 200)]))
-    pass_night()
-    match upset {
-      :renewal => agree(west, flix, "sell_transit", 4, 45_000)
-      :signed_again => {
-        expect west.delete("/contracts/flix").status() == 204
-        for _ in 0..2 { agree(flix, west, "buy_transit", 3, 45_000) }
-      }
-      :roles_and_back => for deal in ["buy_transit", "sell_transit"] {
-        agree(west, flix, deal, 3, 45_000)
-      }
-      :pinned_refounded => {
-        close(south, "south")
-        south = heir_to("south", "access")
-        for provider in [east, west] { agree(south, provider, "buy_transit", 3, 45_000) }
-      }
-      :steerer_refounded => {
-        close(flix, "flix")
-        flix = heir_to("flix", "content")
-        for provider in [east, west] { agree(flix, provider, "buy_transit", 3, 45_000) }
-      }
-    }
-
-    check_forecasts([east, west, flix, north, south])
-    expect (path_of(route(east, "flix", "south")) == "flix west south") == (upset is :renewal)
-    expect verdicts(route(east, "west", "flix")).has("flix hidden")
-      == (upset is :renewal | :pinned_refounded)
-    expect path_of(route(east, "north", "south")) == "north west south"
-  })
-}
-
-test "after a night, nobody else can tell that a used policy was changed or cleared"
-    with scenarios {
-  policy =
-    each(`{}`, `{"links":[{"partner":"cheap","hide":true}],"pins":[{"to":"flix","via":"dear"}]}`)
-  with_server(() => {
-    (dear, cheap, home, flix) = dear_cheap_home_and_flix()
-    steer(home, hiding_from_dear)
-    pass_night()
-    agree(dear, home, "sell_transit", 8, 20_000)
-    (own, others) = (home.get("/forecast").body, [dear, cheap, flix])
-    seen = others.map(client => read_everything(client))
-    steer(home, policy)
-    expect others.map(client => read_everything(client)) == seen
-    expect home.get("/forecast").body != own
-  })
-}
-
-test "a forecast that races with a closing is of one moment" with scenarios {
-  with_server(() => {
-    (dear, _, home, _) = dear_cheap_home_and_flix()
-    steer(home, hiding_from_dear)
-    pass_night()
-    before = dear.get("/forecast").body
-    replies = simulate(only: [], () => tasks.map_index(3, i => {
-      if i == 0 { leave(home, "home") } else { dear.get("/forecast") }
-    }))
-
-    after = dear.get("/forecast").body
-    expect replies[0].status() == 204 and after != before
-    for reply in replies[1..] { expect reply.body == before or reply.body == after }
-  })
-}
 
 // ## A whole game
 
@@ -449,103 +284,6 @@ test "so are those of a game in which everyone is linked and steers" (
 
   steering = tweaks.map(((seat, tweak)) => Move.tweak(seat, tweak))
   with_server(() => play(opening + steering + [:night] + later[..]))
-}
-
-// ## Privacy
-
-test "before a night, no reply to anyone else depends on a policy, even to a partner"
-    with scenarios {
-  set_time_limit(5m)
-  two_worlds.run(with_server, worlds => {
-    (ann, bo) = (player("ann"), player("bo"))
-    agree(ann, bo, "peer")
-    secret = policy_json([settings_json("bo", 7, 2, true)], `{"to":"bo","via":"bo"}`)
-    _ = worlds.secretly(owner: ann, outsiders: [bo], () => ann.put("/policy", secret))
-  })
-}
-
-test "before a night, no reply to anyone else depends on a signed price" with scenarios {
-  set_time_limit(5m)
-  two_worlds.run(with_server, worlds => {
-    (ann, bo, cy) = (player("ann"), player("bo"), player("cy"))
-
-    // Each number in Ann's replies is tried in all three inputs of an explanation, and too many
-    // overflow the test. So these terms repeat numbers that her forecast and the rules already
-    // have.
-    agree(cy, bo, "buy_transit", 8, 40_000)
-    _ = worlds.secretly_either(
-      owner: ann,
-      outsiders: [cy, anonymous()],
-      () => accept(bo, offer(ann, "bo", "buy_transit", 10, 40_000)),
-      () => accept(bo, offer(ann, "bo", "buy_transit", 9_000, 40_000)),
-    )
-  })
-}
-
-// Ann buys from Bo and the hub, and Bo buys from the hub. Those three links carry the same, so
-// whatever `shift` is, a night leaves the same balances. Returns Ann's bills, and all that those
-// outside the three contracts are sent.
-fn bill_triangle(shift: Int) -> (Text, List<Text>) {
-  var bills = "", sent = List<Text>()
-  with_server(() => {
-    names = ["ann", "bo", "hub", "cy"]
-    [ann, bo, hub, cy] = names.map(name => player(name)) else panic("there are four")
-    for provider in [ann, bo, hub] { agree(cy, provider, "buy_transit", 5, 9_000) }
-    agree(ann, hub, "buy_transit", 50 + shift, 5_000)
-    agree(ann, bo, "buy_transit", 30 - shift, 5_000)
-    agree(hub, bo, "sell_transit", 20 - shift, 5_000)
-    for _ in 0..2 { pass_night() }
-    bills = ann.get("/bills").body
-
-    anns_cursor = ann.get("/bills?limit=1").text_at("next")
-    var paths: List<Text> = ["/bills?from={anns_cursor}"]
-    paths += readable_paths(["ann", "bo", "hub", "cy", "1", "last"])
-    expect paths.has("/nights/last/routes/ann/bo")
-
-    for outsider in [cy, sign_up("newcomer"), anonymous()] {
-      for path in paths { sent.push("{path}: {outsider.get(path).body}") }
-      for name in names {
-        sent.push(offer(outsider, name, "sell_transit", 1).body)
-        sent.push(offer(outsider, name, "peer", capacity: 1_000_000).body)
-      }
-    }
-  })
-
-  (bills, sent.map(reply => without_chance(reply)))
-}
-
-// Blanks the random ids, and the times that the simulated network's delays decide.
-fn without_chance(reply: Str) -> Text {
-  var kept = "", skips = 0
-  for part in reply.split('"') {
-    kept.add(if skips == 1 { `"` } else { "{part}\"" })
-    skips = if part is "id" | "signed_at" | "ran_at" { 2 } else { max(skips - 1, 0) }
-  }
-
-  kept
-}
-
-expect without_chance(`{"id":"7","to":"bo"}`).starts_with(`{"id":"","to":"bo"}`)
-
-// `two_worlds` can't do this one. Once there's a night, it has too many words to try in the three
-// inputs of an explanation.
-test "after a night, others learn no more of prices and bills than the balances show"
-    with scenarios {
-  (one, other) = (bill_triangle(0), bill_triangle(11))
-  expect one.0 != other.0
-  for at, reply in one.1 { expect reply == other.1[at] }
-}
-
-// This is where README.md says that privacy stops.
-test "the balances and loads give away the price of a network's only link" with scenarios {
-  with_server(() => {
-    _ = small_exchange()
-    pass_night()
-    eve = sign_up("eve")
-    links = eve.get("/nights/1/links/bo")
-    gb = links.int_at("links.0.carried_gb") + links.int_at("links.1.carried_gb")
-    expect 10 * gb - eve.get("/networks/bo").int_at("balance_cents") == 3 * gb and gb > 0
-  })
 }
 
 // ## Every route

@@ -1,12 +1,12 @@
 // Forecasts of a player's next bill.
 import tasks
-import server/scenarios { TestClient, anonymous, kill, start }
+import server/scenarios { TestClient, anonymous }
 import ./exchanges { dear_cheap_home_and_flix, east_and_west, hiding_from_dear, south_via_west }
 import ./players {
   agree, close, heir_to, leave, log_in, offer, player, policy_json, settings_json, sign_up, steer,
 }
 import ./replies { check_forecasts, is_refused, path_of, read_everything, route, sold_to, verdicts }
-import ./server { pass_night, with_server }
+import ./server { pass_night, restart, with_server }
 
 fn forecast_at(client: TestClient, field: Str) -> Int { client.get("/forecast").int_at(field) }
 
@@ -65,8 +65,7 @@ test "forecasts follow the last night's steering, through a reset, a rush and a 
     expect forecast_at(flix, "profit_cents") == 749_088
     expect sold_to(dear, "home") == 0 and forecast_at(dear, "profit_cents") == 426_352
     before = [home, flix, dear].map(client => client.get("/forecast").body)
-    kill()
-    start([])
+    restart()
     expect [home, flix, dear].map(client => client.get("/forecast").body) == before
 
     expect dear.delete("/contracts/home").status() == 204

@@ -1,8 +1,8 @@
 // The health check.
-import server/scenarios { TestClient, anonymous, day, kill, start, wait }
-import ./players { close, player }
+import server/scenarios { TestClient, anonymous, day, set_disk_fault, wait }
+import ./players { close, join_or_leave, player }
 import ./replies { Announced, announced }
-import ./server { in_march, wait_until, with_server, with_settings }
+import ./server { in_march, restart, wait_until, with_server, with_settings }
 
 fn is_healthy() -> Bool {
   reply = anonymous().get("/healthz")
@@ -19,7 +19,7 @@ test "the health check fails while a night is over five minutes late" with scena
   with_server(() => {
     ann = player("ann")
     wait_until(in_march(1, 23h))
-    scenarios.set_disk_fault(:full)
+    set_disk_fault(:full)
     wait_until(in_march(2, 4m))
     expect is_healthy()
     wait(2m)
@@ -28,7 +28,7 @@ test "the health check fails while a night is over five minutes late" with scena
     expect announced() == Announced { night: 1, at: in_march(2) }
 
     wait_until(in_march(2, 10m))
-    scenarios.set_disk_fault(:ok)
+    set_disk_fault(:ok)
     wait(2m)
     expect ann.get("/bills").int_at("bills.size") == 1 and is_healthy()
   })
@@ -39,42 +39,39 @@ test "an empty exchange is healthy on a full disk, since no night is owed" with 
     ann = player("ann")
     wait(1h)
     close(ann, "ann")
-    scenarios.set_disk_fault(:full, optional: true)
+    set_disk_fault(:full, optional: true)
     wait(day * 2)
     expect is_healthy()
   })
 }
 
 // Nights are every ten minutes here.
-type Lull = Int where 1 <= it <= 9
-type Trouble = disk_fills | disk_slows | disk_recovers | reboot | join_or_leave
+type IdleMinutes = Int where 1 <= it <= 9
+type HealthStep = disk_full | disk_slow | disk_ok | restart | join_or_leave
 
 test "the server is healthy just when no night is over five minutes late, whatever holds it up" (
-  troubles: [(Trouble, Lull); 8],
+  steps: [(HealthStep, IdleMinutes); 8],
 ) with scenarios {
   set_time_limit(120s)
   with_settings(["NIGHT_EVERY=10m"], () => {
     var ann: TestClient? = player("ann"), is_disk_ok = true
     var night = 1, waiting_since = Clock.now()
     wait(30s)  // Now no check falls just on a limit.
-    for (trouble, minutes) in troubles {
-      match trouble {
-        :disk_fills => scenarios.set_disk_fault(:full, optional: true)
-        :disk_slows => scenarios.set_disk_fault(:slow(7m), optional: true)
-        :disk_recovers => scenarios.set_disk_fault(:ok)
-        :reboot => if is_disk_ok {
-          kill()
-          start([])
-        }
+    for (step, minutes) in steps {
+      match step {
+        :disk_full => set_disk_fault(:full, optional: true)
+        :disk_slow => set_disk_fault(:slow(7m), optional: true)
+        :disk_ok => set_disk_fault(:ok)
+        :restart => if is_disk_ok { restart() }
         :join_or_leave => if is_disk_ok {
-          if ann.take() is some(leaver) { close(leaver, "ann") } else { ann = player("ann") }
+          join_or_leave(edit ann)
           waiting_since = Clock.now()
         }
       }
 
-      if trouble is :disk_fills | :disk_slows { is_disk_ok = false }
+      if step is :disk_full | :disk_slow { is_disk_ok = false }
       wait(1m * minutes, jumps: 10)
-      if trouble is :disk_recovers {
+      if step is :disk_ok {
         wait(8m)
         is_disk_ok = true
       }

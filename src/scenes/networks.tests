@@ -1,15 +1,14 @@
 // Founding a network, and looking at the others.
 import tasks
-import server/scenarios { anonymous, kill, start }
+import server/scenarios { anonymous }
 import ./players { found, player, sign_up }
 import ./replies { is_refused }
-import ./server { with_server }
+import ./server { restart, with_server }
 
 test "a player runs one network, whose name is theirs even after a crash" with scenarios {
   with_server(() => {
     (ann, bo) = (player("ann"), sign_up("bo"))
-    kill()
-    start([])
+    restart()
     expect is_refused(found(ann, "second", "access"), 409, "has_network")
     expect is_refused(found(bo, "ann", "access"), 409, "name_taken")
     for name in ["", "Bo", "b o", "b/o", "b".repeat(33)[..]] {

@@ -25,6 +25,11 @@ pub fn player(name: Str, kind: Str = "access") -> TestClient {
   client
 }
 
+// Ann leaves if she's playing, and otherwise joins.
+pub fn join_or_leave(edit ann: TestClient?) {
+  if ann.take() is some(leaver) { close(leaver, "ann") } else { ann = player("ann") }
+}
+
 // Signs up a player, who founds a network with a name that has been given up.
 pub fn heir_to(name: Str, kind: Str) -> TestClient {
   heir = sign_up("heir")

@@ -1,13 +1,13 @@
 // Setting a policy, and what resets one.
 import json
 import tasks
-import server/scenarios { Reply, TestClient, kill, start }
+import server/scenarios { Reply, TestClient }
 import ./exchanges { top_mid_and_home }
 import ./players {
   accept, agree, heir_to, offer, player, policy_json, settings_json, sign_up, steer,
 }
 import ./replies { is_refused }
-import ./server { with_server }
+import ./server { restart, with_server }
 
 test "a policy is replaced whole, and is shown in order with every default" with scenarios {
   with_server(() => {
@@ -73,8 +73,7 @@ test "a policy's refusals come in order, and change nothing" with scenarios {
 
     expect is_refused(mid.put("/policy", policy_json([hiding])), 409, "paying_customer")
     expect mid.get("/policy").body == kept
-    kill()
-    start([])
+    restart()
     expect mid.get("/policy").body == kept
   })
 }

@@ -1,19 +1,21 @@
 // When nights come, whatever the server, its disk and the clock do.
 import json
 import tasks
-import server/scenarios { TestClient, anonymous, day, kill, move_clock, start, wait }
-import ./players { close, log_in, player, sign_up }
+import server/scenarios { TestClient, anonymous, day, move_clock, set_disk_fault, wait }
+import ./players { close, join_or_leave, log_in, player, sign_up }
 import ./replies { Announced, announced, exchange_shown }
-import ./server { in_march, pass_night, wait_until, with_server, with_settings }
+import ./server {
+  in_march, pass_night, restart, restart_after, wait_until, with_server, with_settings,
+}
+
+// ## Stops and a full disk
 
 test "an empty exchange has no nights, and a stopped one runs just one when it's back"
     with scenarios {
   with_server(() => {
     pass_night()
     ann = player("ann")
-    kill()
-    wait(day * 3)
-    start([])
+    restart_after(() => wait(day * 3))
     wait(1m)
     seen = ann.get("/bills")
     expect seen.int_at("bills.size") == 1 and seen.int_at("bills.0.night") == 1
@@ -32,20 +34,20 @@ test "an operator can make nights come faster" with scenarios {
 test "a night that's late isn't announced for tomorrow" with scenarios {
   with_server(() => {
     ann = player("ann")
-    scenarios.set_disk_fault(:full)
+    set_disk_fault(:full)
     wait(16h)
     expect ann.get("/exchange").text_at("next_night.at") == "2027-03-02T00:00:00.000Z"
 
-    scenarios.set_disk_fault(:ok)
+    set_disk_fault(:ok)
     wait(2m)
     expect ann.get("/bills").int_at("bills.size") == 1
     expect ann.get("/exchange").text_at("next_night.at") == "2027-03-03T00:00:00.000Z"
   })
 }
 
-// Nights are hourly here, so a spell may cover none, one or several.
+// Nights are hourly here, so a step may cover none, one or several.
 type Minutes = Int where 50 <= it <= 150
-type Spell = calm(Minutes) | stopped(Minutes) | disk_full(Minutes) | join_or_leave
+type DelayStep = idle(Minutes) | restart_after(Minutes) | disk_full_for(Minutes) | join_or_leave
 
 // Adds what's announced now to `told`, and checks all that was told before against what happened.
 fn check_announced(client: TestClient, edit told: List<Announced>) {
@@ -67,41 +69,35 @@ fn check_announced(client: TestClient, edit told: List<Announced>) {
 }
 
 test "a night keeps the time that it was announced for, and is never run before that" (
-  spells: [Spell; 6],
+  steps: [DelayStep; 6],
 ) with scenarios {
   set_time_limit(120s)
   with_settings(["NIGHT_EVERY=1h"], () => {
     watcher = sign_up("watcher")
     var told = List<Announced>(), ann: TestClient? = none
-    for spell in [Spell.join_or_leave] + spells[..] {
-      match spell {
-        :calm(minutes) => {
+    for step in [DelayStep.join_or_leave] + steps[..] {
+      match step {
+        :idle(minutes) => {
           wait(1m * minutes)
           expect -1m < announced().at - Clock.now() <= 1h
         }
-        :stopped(minutes) => {
-          kill()
-          wait(1m * minutes)
-          start([])
-        }
-        :disk_full(minutes) => {
-          scenarios.set_disk_fault(:full, optional: true)
+        :restart_after(minutes) => restart_after(() => wait(1m * minutes))
+        :disk_full_for(minutes) => {
+          set_disk_fault(:full, optional: true)
           wait(1m * minutes)
           check_announced(watcher, edit told)
-          scenarios.set_disk_fault(:ok)
+          set_disk_fault(:ok)
           wait(2m)
         }
-        :join_or_leave => if ann.take() is some(leaver) {
-          close(leaver, "ann")
-        } else {
-          ann = player("ann")
-        }
+        :join_or_leave => join_or_leave(edit ann)
       }
 
       check_announced(watcher, edit told)
     }
   })
 }
+
+// ## Setting the clock
 
 // Waits for the night that's announced, which has to keep its time, and to bill Ann once just then.
 fn check_night_comes() {
@@ -125,10 +121,7 @@ test "after a clock that was ahead is put right, each night comes when it's anno
     wait(10s)
     expect announced().night == 2
     move_clock(-ahead)
-    if each(false, true) {
-      kill()
-      start([])
-    }
+    if each(false, true) { restart() }
 
     for date in 1..=7 {
       wait_until(in_march(date, 9h + 1m))
@@ -175,17 +168,15 @@ test "a night that was brought forward is still owed after a stop, or a full dis
     move_clock(day * 3)
     wait(10s)
     if each(false, true) {
-      scenarios.set_disk_fault(:full)
+      set_disk_fault(:full)
       move_clock(day * -3)
       wait(day * 3 + 1h)
       expect announced() == Announced { night: 2, at: in_march(2) }
-      scenarios.set_disk_fault(:ok)
+      set_disk_fault(:ok)
     } else {
       move_clock(day * -3)
       wait(10s)
-      kill()
-      wait(day * 3 + 1h)
-      start([])
+      restart_after(() => wait(day * 3 + 1h))
     }
 
     wait(2m)
@@ -229,29 +220,29 @@ test "a network that's founded on an empty exchange waits for the night that was
 }
 
 // Nights are hourly here. A nudge sets the clock back by less than that.
-type Nudge = Int where 1 <= it < 60
+type UnderAnHour = Int where 1 <= it < 60
 type Leap = Int where -300 <= it <= 300
-type Mishap = nudge(Nudge) | leap(Leap) | leap_while_stopped(Leap) | restart | idle(Nudge) | night
 
-// Checks what's announced after each mishap, and that a night then comes at that time.
-fn suffer(mishaps: [Mishap]) {
+type ClockStep =
+  | nudge(UnderAnHour)
+  | leap(Leap)
+  | restart_after_leap(Leap)
+  | restart
+  | idle(UnderAnHour)
+  | night
+
+// Checks what's announced after each step, and that a night then comes at that time.
+fn check_clock_steps(steps: [ClockStep]) {
   with_settings(["NIGHT_EVERY=1h"], () => {
     _ = player("ann")
     wait(30s)  // Now no step ends just as a night is due.
-    for mishap in mishaps {
+    for step in steps {
       told = announced()
-      match mishap {
+      match step {
         :nudge(minutes) => move_clock(-1m * minutes)
         :leap(minutes) => move_clock(1m * minutes)
-        :leap_while_stopped(minutes) => {
-          kill()
-          move_clock(1m * minutes)
-          start([])
-        }
-        :restart => {
-          kill()
-          start([])
-        }
+        :restart_after_leap(minutes) => restart_after(() => move_clock(1m * minutes))
+        :restart => restart()
         :idle(minutes) => wait_until(min(Clock.now() + 1m * minutes, told.at - 30s))
         :night => {
           check_night_comes()
@@ -263,9 +254,9 @@ fn suffer(mishaps: [Mishap]) {
       wait(2s)
       next = announced()
       expect 0s < next.at - Clock.now() <= 2h
-      if mishap is :nudge(_) and told.at - Clock.now() > 2h - 3s {
+      if step is :nudge(_) and told.at - Clock.now() > 2h - 3s {
         expect next.night == told.night and next.at - Clock.now() > 1h
-      } else if mishap is :nudge(_) | :restart | :idle(_) {
+      } else if step is :nudge(_) | :restart | :idle(_) {
         expect next == told
       }
     }
@@ -274,12 +265,12 @@ fn suffer(mishaps: [Mishap]) {
   })
 }
 
-test "whatever the clock has done, a night comes when it's announced" (mishaps: [Mishap; 7])
+test "whatever the clock has done, a night comes when it's announced" (steps: [ClockStep; 7])
     with scenarios {
   set_time_limit(120s)
-  suffer(mishaps)
+  check_clock_steps(steps)
 }
 
 test "setting the clock back a little, again and again, brings no early night" with scenarios {
-  suffer([:night, :nudge(59), :nudge(2), :nudge(59), :restart, :idle(59), :restart])
+  check_clock_steps([:night, :nudge(59), :nudge(2), :nudge(59), :restart, :idle(59), :restart])
 }

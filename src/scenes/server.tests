@@ -1,6 +1,9 @@
 // Steps that start the real server, and let time pass, on a simulated network, disk and clock.
+//
+// A test that draws its steps has a type of its own for them, with the ranges that it needs. Those
+// all use the same words: `idle` for a wait, `restart` as below, and `disk_` with a `DiskFault`.
 import json
-import server/scenarios { day, move_clock, start, wait }
+import server/scenarios { day, kill, move_clock, start, wait }
 import ../main
 
 pub fn with_server(scenario: fn()) { with_settings([], scenario) }
@@ -17,6 +20,17 @@ pub fn with_old_data(files: [(Str, [u8])], later: Duration, scenario: fn()) {
     start([])
     scenario()
   })
+}
+
+// Kills the server, and starts it again.
+pub fn restart() {
+  restart_after(() => {})
+}
+
+pub fn restart_after(meanwhile: fn()) {
+  kill()
+  meanwhile()
+  start([])
 }
 
 pub fn pass_night() {

@@ -1,7 +1,7 @@
 // Whole games, played on both the server and a plain model.
 import graph
 import json
-import server/scenarios { TestClient, kill, start }
+import server/scenarios { TestClient }
 import ../kinds { Kind }
 import ../model
 import ../policy { Pin, Policy, Preference, Prepend, Settings }
@@ -10,7 +10,7 @@ import ../topology { Role, opposite }
 import ../traffic { Layout, Link, Member }
 import ./players { accept, offer, player, policy_json, settings_json }
 import ./replies { Line, is_refused, lines_at }
-import ./server { pass_night, with_server }
+import ./server { pass_night, restart, with_server }
 
 type Seat = Int where 0 <= it < 4
 
@@ -30,7 +30,7 @@ data Tweak {
   pin: Seat? = none,
 }
 
-type Move = sign(Seat, Seat, Deal, Width) | end(Seat, Seat) | tweak(Seat, Tweak) | night | crash
+type Move = sign(Seat, Seat, Deal, Width) | end(Seat, Seat) | tweak(Seat, Tweak) | night | restart
 type Moves = List<Move> where it.size <= 16
 
 // In the model, a contract is its link and its price.
@@ -214,10 +214,7 @@ fn play(moves: [Move]) {
           balances[seat] += profit
         }
       }
-      :crash => {
-        kill()
-        start([])
-      }
+      :restart => restart()
     }
 
     expect clients.map(client => client.get("/me").int_at("balance_cents")) == balances
@@ -253,7 +250,7 @@ test "so are those of a game with refusals, a reversal and a rush" with scenario
     :night,
     :sign(0, 1, :buy_transit, :narrow),
     :sign(1, 2, :peer, :wide),
-    :crash,
+    :restart,
     :end(2, 0),
     :sign(1, 3, :sell_transit, :wide),
   ]

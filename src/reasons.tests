@@ -144,6 +144,9 @@ test "the options are in the order that gossiping routers prefer, and each verdi
   check_verdicts(mesh(roles), [], destination)
 }
 
-test "so are those of networks that steer" (roles: [Role?; 15], steps: [Steer; 40]) {
+test "with steering, the options are in gossiping routers' order, and each verdict is true" (
+  roles: [Role?; 15],
+  steps: [Steer; 40],
+) {
   for destination in 0..layout_size { check_verdicts(mesh(roles), steps, destination) }
 }

@@ -71,7 +71,7 @@ test "the paths are those that gossiping routers settle on" (
   }
 }
 
-test "so are steered paths, and only hiding changes who has one" (
+test "steered paths are those of gossiping routers, and only hiding changes who has one" (
   roles: [Role?; 15],
   steps: [Steer; 40],
 ) {

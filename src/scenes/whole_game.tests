@@ -240,7 +240,7 @@ test "contracts, policies, paths, forecasts, bills and balances are those of a p
   with_server(() => play(moves))
 }
 
-test "so are those of a game with refusals, a reversal and a rush" with scenarios {
+test "a game with refusals, a reversal and a rush agrees with the plain model" with scenarios {
   opening: List<Move> = [
     :sign(0, 2, :buy_transit, :widest),
     :sign(0, 1, :sell_transit, :widest),
@@ -258,7 +258,7 @@ test "so are those of a game with refusals, a reversal and a rush" with scenario
   with_server(() => play(opening + List.filled(6, Move.night)))
 }
 
-test "so are those of a game in which everyone is linked and steers" (
+test "a game in which everyone is linked and steers agrees with the plain model" (
   tweaks: [(Seat, Tweak); 12],
   later: [Move; 4],
 ) with scenarios {

@@ -10,10 +10,10 @@ import ./server { pass_night, with_old_data }
 // ## From before the tightest link was shared first
 
 // The data folder of a release that saved `LaneV1`, after `hub_home_and_tiny(1)` and one night.
-const old_night = embed "../../test/old-night/"
+const before_tightest_link_first = embed "../../test/old-data/before-tightest-link-first/"
 
 test "a night that an older release ran still shows what it did" with scenarios {
-  with_old_data(old_night, 16h, () => {
+  with_old_data(before_tightest_link_first, 16h, () => {
     clients = ["hub", "home", "tiny"].map(name => log_in(name))
     home = clients[1]
     pass_night()
@@ -35,23 +35,23 @@ test "a night that an older release ran still shows what it did" with scenarios 
 // ## From before policies
 
 // The data folder of the last release without policies, after `dear_and_cheap` and one night.
-const unsteered_night = embed "../../test/unsteered-night/"
+const before_policies = embed "../../test/old-data/before-policies/"
 
 // Each line is the path of one of that night's reports, and what that release replied.
-const unsteered_reports: Str = embed "../../test/unsteered-reports.txt"
+const reports_before_policies: Str = embed "../../test/old-data/before-policies-reports.txt"
 
-fn check_unsteered_reports(client: TestClient) {
-  expect unsteered_reports.lines().size == 21
-  for line in unsteered_reports.lines() {
+fn check_reports_before_policies(client: TestClient) {
+  expect reports_before_policies.lines().size == 21
+  for line in reports_before_policies.lines() {
     (path, body) = line.cut(' ')
     expect client.get(path).body == body
   }
 }
 
 test "each night keeps its reports, from before there were policies or since" with scenarios {
-  with_old_data(unsteered_night, 17h, () => {
+  with_old_data(before_policies, 17h, () => {
     (home, flix) = (log_in("home"), log_in("flix"))
-    check_unsteered_reports(flix)
+    check_reports_before_policies(flix)
     others = [log_in("dear"), log_in("cheap"), flix]
     seen = others.map(client => read_everything(client))
     steer(home, hiding_from_dear)
@@ -63,7 +63,7 @@ test "each night keeps its reports, from before there were policies or since" wi
     expect profit_with(home, `{}`) == 145_447
     close(home, "home")
     start([])
-    check_unsteered_reports(flix)
+    check_reports_before_policies(flix)
     expect route(flix, "flix", "home", "2").body == steered.body
   })
 }
@@ -75,10 +75,10 @@ test "each night keeps its reports, from before there were policies or since" wi
 // - home has renewed its contract with dear, at 8 cents, and cleared its policy.
 // - cheap has become dear's customer.
 // - flix has closed, and the account "heir" has founded a new flix with the same contract.
-const steered_night = embed "../../test/steered-night/"
+const before_forecasts = embed "../../test/old-data/before-forecasts/"
 
 test "the data of the last release without forecasts opens as it was left" with scenarios {
-  with_old_data(steered_night, 25h, () => {
+  with_old_data(before_forecasts, 25h, () => {
     home = log_in("home")
     expect home.get("/bills").int_at("bills.size") == 1
     expect verdicts(route(home, "dear", "flix")).has("flix hidden")
@@ -90,7 +90,7 @@ test "the data of the last release without forecasts opens as it was left" with 
 
 test "a forecast goes by the night that an older release ran, less what was reset since"
     with scenarios {
-  with_old_data(steered_night, 25h, () => {
+  with_old_data(before_forecasts, 25h, () => {
     (home, others) = (log_in("home"), ["dear", "cheap", "heir"].map(name => log_in(name)))
     expect sold_to(others[0], "home") == 0
     seen = others.map(client => client.get("/forecast").body)

@@ -6,7 +6,7 @@ import server/request_search
 import server/scenarios { anonymous }
 import ./scenes/exchanges { top_mid_and_home }
 import ./scenes/players {
-  agree, close, found, log_in, player, policy_json, settings_json, sign_up, steer,
+  agree, close, found, log_in, offer, player, policy_json, settings_json, sign_up, steer,
 }
 import ./scenes/replies { bills_shown }
 import ./scenes/server { pass_night, with_server }
@@ -22,10 +22,7 @@ fn set_up_customer(name: Str) -> Customer {
   steer(spare, policy_json([link], pin))
   for _ in 0..2 { pass_night() }
   expect bills_shown(owner, "from={owner.get("/bills?limit=1").text_at("next")}").bills.size == 1
-  terms = json.object().put("deal", "buy_transit").put("cents_per_gb", 3).put("capacity_gb", 50_000)
-  body =
-    json.object().put("to", "{name}-partner").object("terms", terms).put("message", "from {name}")
-  expect spare.post("/offers", body.finish()).status() == 201
+  expect offer(spare, "{name}-partner", "buy_transit", 3, message: "from {name}").status() == 201
   Customer {
     people: [owner, partner, sign_up("{name}-newcomer")],
     leavers: [(spare, spare.new_request("POST", "/logout", ""))],

@@ -1,11 +1,22 @@
-// Leaving: the password that it takes, and what goes with the account.
-import server/scenarios { day, move_clock, wait }
+// Logging in and out, and leaving.
+import server/scenarios { anonymous, day, move_clock, wait }
 import ./exchanges { small_exchange }
-import ./players { agree, close, found, offer, player, sign_up }
+import ./players { agree, close, found, log_in, offer, player, sign_up }
 import ./replies { is_refused }
 import ./server { pass_night, with_server }
 
-// ## The password
+test "logging in takes the right password, and logging out ends just that session" with scenarios {
+  with_server(() => {
+    first = player("ann")
+    expect anonymous().post("/login", `{"name":"ann","password":"bo password"}`).status() == 401
+    second = log_in("ann")
+    expect second.get("/me").status() == 200
+    expect second.post("/logout", "").status() == 204
+    expect second.get("/me").status() == 401 and first.get("/me").status() == 200
+  })
+}
+
+// ## The password that leaving takes
 
 test "an old session needs the password to delete the account" with scenarios {
   with_server(() => {

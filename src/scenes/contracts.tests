@@ -41,6 +41,22 @@ test "a new contract replaces the old one, and may reverse it and reuse its port
   })
 }
 
+test "an offer that no longer fits the ports stays open, and can be accepted once it does"
+    with scenarios {
+  with_server(() => {
+    (ann, bo, cy) = (player("ann"), player("bo"), player("cy"))
+    offered = offer(ann, "bo", "peer", capacity: 70_000)
+    agree(ann, cy, "peer", capacity: 60_000)
+    refused = accept(bo, offered)
+    expect is_refused(refused, 409, "no_ports")
+    expect refused.text_at("message") == "ann only has ports for 60000 GB on this link"
+
+    expect cy.delete("/contracts/ann").status() == 204
+    expect accept(bo, offered).status() == 201
+    expect ann.get("/me").int_at("free_ports_gb") == 50_000
+  })
+}
+
 test "anyone can see a network's neighbors and free ports, but not its prices" with scenarios {
   with_server(() => {
     (ann, bo, cy, di) = (player("ann"), player("bo"), player("cy"), player("di"))

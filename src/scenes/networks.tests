@@ -5,6 +5,18 @@ import ./players { found, player, sign_up }
 import ./replies { is_refused }
 import ./server { restart, with_server }
 
+test "anyone can see the kinds of network, even on an empty exchange" with scenarios {
+  with_server(() => {
+    shown = anonymous().get("/exchange")
+    expect shown.int_at("networks") == 0 and shown.int_at("max_networks") == 200
+    expect shown.int_at("subscriber_cents_per_gb") == 10
+    expect shown.json_at("kinds")
+      == `[{"kind":"access","sends_gb":20000,"appetite":8,"ports_gb":120000},`
+        + `{"kind":"content","sends_gb":80000,"appetite":2,"ports_gb":120000},`
+        + `{"kind":"carrier","sends_gb":10000,"appetite":1,"ports_gb":600000}]`
+  })
+}
+
 test "a player runs one network, whose name is theirs even after a crash" with scenarios {
   with_server(() => {
     (ann, bo) = (player("ann"), sign_up("bo"))

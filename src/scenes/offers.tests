@@ -46,6 +46,17 @@ test "an offer has to make sense" with scenarios {
   })
 }
 
+test "a message may be 500 bytes, and a longer one replaces nothing" with scenarios {
+  with_server(() => {
+    (ann, bo) = (player("ann"), player("bo"))
+    longest = "é".repeat(250)
+    expect offer(ann, "bo", "peer", message: longest).status() == 201
+    expect offer(ann, "bo", "peer", message: "{longest}!").status() == 400
+    seen = bo.get("/offers")
+    expect seen.int_at("received.size") == 1 and seen.text_at("received.0.message") == longest
+  })
+}
+
 test "nobody else can tell that an offer was made" with scenarios {
   set_time_limit(5m)
   two_worlds.run(with_server, worlds => {

@@ -1,9 +1,27 @@
 // Reading bills a page at a time.
 import server/scenarios { TestClient }
 import ./exchanges { small_exchange }
-import ./players { agree, player }
+import ./players { agree, player, sign_up }
 import ./replies { Billed, bills_shown, is_refused }
 import ./server { pass_night, with_server }
+
+test "a page has seven bills, unless it's given a limit from 1 to 100" with scenarios {
+  with_server(() => {
+    ann = player("ann")
+    for _ in 0..8 { pass_night() }
+    first = bills_shown(ann, "")
+    expect first.bills.map(bill => bill.night) == [8, 7, 6, 5, 4, 3, 2]
+    last = ann.get("/bills?from={first.next else panic("one bill is left")}")
+    expect last.int_at("bills.size") == 1 and last.int_at("bills.0.night") == 1
+    expect last.json_at("next") == "null"
+
+    for (limit, status) in [(0, 400), (101, 400), (100, 200)] {
+      expect ann.get("/bills?limit={limit}").status() == status
+    }
+
+    expect is_refused(sign_up("eve").get("/bills?from=zz"), 409, "no_network")
+  })
+}
 
 test "a mistyped cursor is refused, and doesn't start the bills again" with scenarios {
   with_server(() => {

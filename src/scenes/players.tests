@@ -50,9 +50,12 @@ pub fn offer(
   deal: Str,
   price: Int = 0,
   capacity: Int = 50_000,
+  message: Str? = none,
 ) -> Reply {
   terms = json.object().put("deal", deal).put("cents_per_gb", price).put("capacity_gb", capacity)
-  client.post("/offers", json.object().put("to", to).object("terms", terms).finish())
+  var body = json.object().put("to", to).object("terms", terms)
+  if message is some(text) { body = body.put("message", text) }
+  client.post("/offers", body.finish())
 }
 
 pub fn accept(client: TestClient, offered: Reply) -> Reply {

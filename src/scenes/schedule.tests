@@ -1,11 +1,23 @@
 // When nights come, whatever the server, its disk and the clock do.
 import json
 import tasks
-import server/scenarios { TestClient, anonymous, day, move_clock, set_disk_fault, wait }
+import server/scenarios { TestClient, anonymous, day, move_clock, set_disk_fault, start, wait }
 import ./players { close, join_or_leave, log_in, player, sign_up }
 import ./replies { Announced, announced, exchange_shown }
 import ./server {
   in_march, pass_night, restart, restart_after, wait_until, with_server, with_settings,
+}
+
+// Waits for the night that's announced, which has to keep its time, and to bill Ann once just then.
+fn check_night_comes() {
+  told = announced()
+  wait_until(told.at - 1s)
+  expect announced() == told
+  wait_until(told.at + 2s)
+  ann = log_in("ann")
+  ran_at = json.decode<Moment>(ann.get("/nights/{told.night}").json_at("ran_at"))
+  expect told.at <= ran_at < told.at + 2s
+  expect ann.get("/bills?limit=100").int_at("bills.size") == told.night
 }
 
 // ## Stops and a full disk
@@ -28,6 +40,24 @@ test "an operator can make nights come faster" with scenarios {
     expect anonymous().get("/exchange").text_at("next_night.at") == "2027-03-01T09:01:00.000Z"
     wait(150s)
     expect ann.get("/bills").int_at("bills.size") == 2
+  })
+}
+
+test "a restart with a new period keeps to that period from the last night" with scenarios {
+  with_server(() => {
+    ann = player("ann")
+    wait_until(in_march(1, 12h + 30m))
+    start(["NIGHT_EVERY=1h"])
+    wait(5s)
+    expect ann.get("/bills").int_at("bills.size") == 1
+    expect announced() == Announced { night: 2, at: in_march(1, 13h) }
+
+    wait_until(in_march(1, 12h + 35m))
+    start(["NIGHT_EVERY=24h"])
+    wait(5s)
+    expect ann.get("/bills").int_at("bills.size") == 1
+    expect announced() == Announced { night: 2, at: in_march(2) }
+    check_night_comes()
   })
 }
 
@@ -98,18 +128,6 @@ test "a night keeps the time that it was announced for, and is never run before 
 }
 
 // ## Setting the clock
-
-// Waits for the night that's announced, which has to keep its time, and to bill Ann once just then.
-fn check_night_comes() {
-  told = announced()
-  wait_until(told.at - 1s)
-  expect announced() == told
-  wait_until(told.at + 2s)
-  ann = log_in("ann")
-  ran_at = json.decode<Moment>(ann.get("/nights/{told.night}").json_at("ran_at"))
-  expect told.at <= ran_at < told.at + 2s
-  expect ann.get("/bills?limit=100").int_at("bills.size") == told.night
-}
 
 test "after a clock that was ahead is put right, each night comes when it's announced"
     with scenarios {

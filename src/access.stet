@@ -126,6 +126,6 @@ pub fn statements(
   state.statements.all().under(player.seniority).through((player.seniority, night))
 }
 
-pub fn was_billed(state: State, player: Player, night: Int) -> Bool {
+pub fn has_bill(state: State, player: Player, night: Int) -> Bool {
   state.statements.has((player.seniority, night))
 }

@@ -71,7 +71,7 @@ fn page_start(state: State, player: Player, from: Str) -> Int {
   if from.to_int() is some(night)
       and from == "{night}"
       and night < state.last_night
-      and access.was_billed(state, player, night) {
+      and access.has_bill(state, player, night) {
     return night
   }
 

@@ -6,11 +6,11 @@ import ./topology { Role, Topology }
 pub const layout_size = 6
 pub type Number = Int where 0 <= it < layout_size
 
-// In each link, the second network has that role for the first.
-pub type Link = (Number, Number, Role)
+// Two networks, and what the second is to the first.
+pub type Relation = (Number, Number, Role)
 
 // A link that would close a provider loop is left out, as it is in the game.
-pub fn layout(links: [Link]) -> Topology {
+pub fn layout(links: [Relation]) -> Topology {
   var topology = Topology(layout_size)
   for (a, b, role) in links {
     if a != b { _ = loops.link(edit topology, a, b, role) }
@@ -20,8 +20,8 @@ pub fn layout(links: [Link]) -> Topology {
 }
 
 // Every two networks are usually linked, so that there are several routes to choose from.
-pub fn mesh(roles: [Role?]) -> List<Link> {
-  var links = List<Link>()
+pub fn mesh(roles: [Role?]) -> List<Relation> {
+  var links = List<Relation>()
   for a in 0..layout_size {
     for b in 0..a {
       if roles[a * (a - 1) / 2 + b] is some(role) { links.push((a, b, role)) }

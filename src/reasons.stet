@@ -84,7 +84,7 @@ fn judge(members: [Member], routes: Routes, network: Size, neighbor: Size) -> (V
     return (:leads_back, "{other}'s own path goes through {name}")
   }
 
-  if neighbor == routes.destination and routes.routers.link(neighbor, network).hide {
+  if neighbor == routes.destination and routes.routers.channel(neighbor, network).hide {
     return (:hidden, "{other} hides from {name}, so it doesn't announce itself on their link")
   }
 

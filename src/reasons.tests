@@ -1,8 +1,8 @@
-import ./layouts { Link, Number, Steer, layout, layout_size, mesh, policies }
+import ./layouts { Relation, Number, Steer, layout, layout_size, mesh, policies }
 import ./model
 import ./routers { Routers }
 
-fn explain(links: [Link], network: Size, destination: Size, steps: [Steer] = []) -> Choice {
+fn explain(links: [Relation], network: Size, destination: Size, steps: [Steer] = []) -> Choice {
   members = ["a", "b", "c", "d", "e", "f"].map(name => Member { name, sends_gb: 1, appetite: 1 })
   networks = layout(links)
   routers = Routers(networks, policies(networks, steps))
@@ -17,13 +17,18 @@ test "a choice is explained against the next best" {
   expect explain([(0, 2, :provider), (0, 1, :provider), (1, 2, :peer)], 0, 2).why
     == "a chose its provider c over b: the way through b takes 2 hops instead of 1."
 
-  diamond: List<Link> = [(0, 2, :provider), (0, 1, :provider), (3, 2, :provider), (3, 1, :provider)]
+  diamond: List<Relation> = [
+    (0, 2, :provider),
+    (0, 1, :provider),
+    (3, 2, :provider),
+    (3, 1, :provider),
+  ]
   expect explain(diamond, 0, 3).why
     == "a chose its provider b over c: the way through c is just as good, but a tie goes to the older network."
 }
 
 test "the next best is the best route that lost, even if an older neighbor lost too" {
-  sellers: List<Link> = [(4, 1, :provider), (4, 2, :provider), (4, 3, :provider)]
+  sellers: List<Relation> = [(4, 1, :provider), (4, 2, :provider), (4, 3, :provider)]
   expect explain(sellers + [(0, 1, :provider), (0, 2, :peer), (0, 3, :customer)], 0, 4).why
     == "a chose its customer d over c: c is a peer, and a customer comes first."
 }
@@ -43,7 +48,7 @@ test "a customer that depends on the network is no way out of it" {
 }
 
 // a and d each buy from b and from c.
-const two_ways: List<Link> = [
+const two_ways: List<Relation> = [
   (0, 1, :provider),
   (0, 2, :provider),
   (3, 1, :provider),
@@ -77,7 +82,7 @@ test "a pin that isn't followed is explained, even if there's no route" {
 }
 
 test "every neighbor is judged, and the chosen one is next on the path" (
-  links: List<Link>,
+  links: List<Relation>,
   destination: Number,
 ) {
   networks = layout(links)
@@ -96,7 +101,7 @@ test "every neighbor is judged, and the chosen one is next on the path" (
 }
 
 // Compares each network's explanation with what gossiping routers would say.
-fn check_verdicts(links: [Link], steps: [Steer], destination: Size) {
+fn check_verdicts(links: [Relation], steps: [Steer], destination: Size) {
   networks = layout(links)
   steered = policies(networks, steps)
   paths = model.gossip(networks, steered, destination)

@@ -7,16 +7,16 @@ import ./topology { Topology }
 pub type Routers {
   pub readonly topology: Topology,
   pub readonly bottom_up: List<Size>,
-  links: List<List<Link>>,  // by speaker and listener
-  pins: List<List<Size?>>,  // by destination and network
+  channels: List<List<Channel>>,  // by speaker and listener
+  pins: List<List<Size?>>,        // by destination and network
 }
   claim is_bottom_up(@topology, @bottom_up)
-  claim @links.size == @topology.size() and every row in @links { row.size == @links.size }
+  claim @channels.size == @topology.size() and every row in @channels { row.size == @channels.size }
   claim @pins.size == @topology.size() and every row in @pins { row.size == @pins.size }
 
-// The settings for announcements in one direction. The preference is the listener's, and the rest
-// are the speaker's.
-pub data Link { preference: Preference, prepend: Prepend, hide: Bool }
+// The settings for what a speaker announces to one listener. The preference is the listener's, and
+// the rest are the speaker's.
+pub data Channel { preference: Preference, prepend: Prepend, hide: Bool }
 
 // `policies` has one for each network.
 pub fn Routers.new(take topology: Topology, policies: [Policy<Size>]) -> Routers {
@@ -27,10 +27,10 @@ pub fn Routers.new(take topology: Topology, policies: [Policy<Size>]) -> Routers
   Routers {
     bottom_up: customers_first(topology),
     topology,
-    links: List.filled_by(size, speaker => List.filled_by(size, listener => {
+    channels: List.filled_by(size, speaker => List.filled_by(size, listener => {
       outward = policies[speaker].settings(listener)
       preference = policies[listener].settings(speaker).preference
-      Link { preference, prepend: outward.prepend, hide: outward.hide }
+      Channel { preference, prepend: outward.prepend, hide: outward.hide }
     })),
     pins: List.filled_by(size, destination => policies.map(policy => policy.pin(destination))),
   }
@@ -38,10 +38,10 @@ pub fn Routers.new(take topology: Topology, policies: [Policy<Size>]) -> Routers
 
 pub fn Routers.size(self) -> Size { @topology.size() }
 
-pub fn Routers.link(self, speaker: Size, listener: Size) -> Link {
+pub fn Routers.channel(self, speaker: Size, listener: Size) -> Channel {
   require speaker < @size() and listener < @size()
 
-  @links[speaker][listener]
+  @channels[speaker][listener]
 }
 
 pub fn Routers.pin(self, network: Size, destination: Size) -> Size? {
@@ -53,9 +53,9 @@ pub fn Routers.pin(self, network: Size, destination: Size) -> Size? {
 pub spec fn Routers.follow(self, policies: [Policy<Size>]) -> Bool {
   policies.size == @size() and every a in 0..@size() {
     every b in 0..@size() {
-      @link(b, a).preference == policies[a].settings(b).preference
-        and @link(a, b).prepend == policies[a].settings(b).prepend
-        and @link(a, b).hide == policies[a].settings(b).hide
+      @channel(b, a).preference == policies[a].settings(b).preference
+        and @channel(a, b).prepend == policies[a].settings(b).prepend
+        and @channel(a, b).hide == policies[a].settings(b).hide
         and @pin(a, b) == policies[a].pin(b)
     }
   }

@@ -60,14 +60,14 @@ pub fn announcement(
 ) -> Route? {
   role = try routers.topology.role(speaker, listener)
   if not is_announced(route.source, role) { return none }
-  link = routers.link(speaker, listener)
-  if speaker == destination and link.hide { return none }
+  channel = routers.channel(speaker, listener)
+  if speaker == destination and channel.hide { return none }
   Route {
     source: source_of(opposite(role)),
     is_pinned: routers.pin(listener, destination) == some(speaker),
-    preference: link.preference,
+    preference: channel.preference,
     hops: route.hops + 1,
-    prepends: route.prepends + link.prepend,
+    prepends: route.prepends + channel.prepend,
     via: speaker,
   }
 }
@@ -112,7 +112,7 @@ spec fn would_hear(
     and 0 <= speaker < routers.size()
     and routers.topology.role(speaker, listener) is some(role)
     and (onward.source is :own | :customer or role is :customer)
-    and not (speaker == destination and routers.link(speaker, listener).hide)
+    and not (speaker == destination and routers.channel(speaker, listener).hide)
 }
 
 // `route` is what `listener` makes of `onward`, which its `via` has chosen.
@@ -127,9 +127,9 @@ spec fn is_heard_as(
     and would_hear(routers, destination, listener, route.via, onward)
     and is_learned_from(route.source, routers.topology.role(listener, route.via))
     and route.is_pinned == (routers.pin(listener, destination) == some(route.via))
-    and route.preference == routers.link(route.via, listener).preference
+    and route.preference == routers.channel(route.via, listener).preference
     and route.hops == onward.hops + 1
-    and route.prepends == onward.prepends + routers.link(route.via, listener).prepend
+    and route.prepends == onward.prepends + routers.channel(route.via, listener).prepend
 }
 
 spec fn is_learned_from(source: Source, role: Role?) -> Bool {
@@ -155,8 +155,8 @@ spec fn has_nothing_better(
         and would_hear(routers, destination, listener, speaker, onward) {
           chosen[listener] is some(route) and {
             is_pinned = routers.pin(listener, destination) == some(speaker)
-            preference = routers.link(speaker, listener).preference
-            length = onward.hops + onward.prepends + 1 + routers.link(speaker, listener).prepend
+            preference = routers.channel(speaker, listener).preference
+            length = onward.hops + onward.prepends + 1 + routers.channel(speaker, listener).prepend
             is_shorter = route.hops + route.prepends < length
               or (route.hops + route.prepends == length and route.via <= speaker)
             is_preferred =
@@ -303,7 +303,7 @@ spec fn are_alike(one: Routes, other: Routes) -> Bool {
   one.destination == other.destination
     and one.chosen.size == other.chosen.size
     and every a in 0..one.chosen.size {
-      one.routers.link(one.destination, a).hide == other.routers.link(one.destination, a).hide
+      one.routers.channel(one.destination, a).hide == other.routers.channel(one.destination, a).hide
         and every b in 0..one.chosen.size {
           one.routers.topology.role(a, b) == other.routers.topology.role(a, b)
         }

@@ -5,10 +5,11 @@ import ./routers { Routers }
 import ./routing { Routes, is_paid_for }
 import ./topology { Role, Topology, is_same_pair, opposite }
 
+// A network, as one night has it. The library's server/members is about accounts, and not these.
 pub data Member { name: Text, sends_gb: Size, appetite: Size, policy: Policy<Size> = Policy {} }
 
-// `first` and `second` are positions among the members, and `role` is what the second is to the
-// first.
+// A contract, as one night has it. `first` and `second` are positions among the members, and `role`
+// is what the second is to the first.
 pub data Link { first: Size, second: Size, role: Role, capacity_gb: Size }
 
 // All that decides a night's routes and traffic. It has no prices, so any player may see it. The

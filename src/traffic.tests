@@ -37,7 +37,7 @@ test "a network on its own has nobody to send to" {
 
 type Room = Int where 1 <= it <= 900
 
-fn six_members(wanted: [layouts.Link], room: Room) -> Layout {
+fn six_members(wanted: [layouts.Relation], room: Room) -> Layout {
   networks = layouts.layout(wanted)
   var links = List<Link>()
   for first in 0..layout_size {
@@ -50,7 +50,7 @@ fn six_members(wanted: [layouts.Link], room: Room) -> Layout {
   Layout { members: [home, video, hub, home, video, hub], links }
 }
 
-test "a night's traffic is that of the plain model" (wanted: List<layouts.Link>, room: Room) {
+test "a night's traffic is that of the plain model" (wanted: List<layouts.Relation>, room: Room) {
   layout = six_members(wanted, room)
   (traffic, expected) = (send(layout), model.night(layout))
   expect traffic.usage == expected.usage
@@ -61,7 +61,7 @@ test "a night's traffic is that of the plain model" (wanted: List<layouts.Link>,
 }
 
 test "what a network carries for others fits on its customers' links" (
-  wanted: List<layouts.Link>,
+  wanted: List<layouts.Relation>,
   room: Room,
 ) {
   (networks, layout) = (layouts.layout(wanted), six_members(wanted, room))

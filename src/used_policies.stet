@@ -20,10 +20,10 @@ pub fn still_in_force(state: State) -> Map<Text, Policy<Name>> {
     links = member.policy.links.filter(link => lasting.has((at, link.partner)))
     pins = member.policy.pins.filter(pin => lasting.has((at, pin.via)) and has_stayed[pin.to])
     left = named(Policy { links, pins }, night.layout)
-    prove was_billed(state, member.name)
+    prove was_there_spec(state, member.name)
     prove every link in left.links { has_stood(state, member.name, link.partner) }
     prove every pin in left.pins { has_stood(state, member.name, pin.via) }
-    prove every pin in left.pins { was_billed(state, pin.to) }
+    prove every pin in left.pins { was_there_spec(state, pin.to) }
     prove is_part_of(left, member.policy, night.layout)
     prove is_left_over(state, member.name, left)
     policies[member.name] = left
@@ -36,10 +36,10 @@ pub fn still_in_force(state: State) -> Map<Text, Policy<Name>> {
 // reset since, or a pin to a network that has closed, even if its name has a new owner.
 pub spec fn is_left_over(state: State, name: Str, kept: Policy<Name>) -> Bool {
   state.nights.row(state.last_night) is some(night)
-    and was_billed(state, name)
+    and was_there_spec(state, name)
     and (every link in kept.links { has_stood(state, name, link.partner) })
     and (every pin in kept.pins {
-      has_stood(state, name, pin.via) and was_billed(state, pin.to)
+      has_stood(state, name, pin.via) and was_there_spec(state, pin.to)
     })
     and any member in night.layout.members {
       member.name == name and is_part_of(kept, member.policy, night.layout)
@@ -63,11 +63,6 @@ spec fn is_part_of(kept: Policy<Name>, used: Policy<Size>, layout: Layout) -> Bo
     }
 }
 
-spec fn was_billed(state: State, name: Str) -> Bool {
-  state.networks.row(name) is some(network)
-    and state.statements.row((network.seniority, state.last_night)) is not none
-}
-
 spec fn has_stood(state: State, name: Str, partner: Str) -> Bool {
   (state.contracts.row((name, partner)) is some(ours) and ours.first_night <= state.last_night)
     or (state.contracts.row((partner, name)) is some(theirs)
@@ -77,10 +72,16 @@ spec fn has_stood(state: State, name: Str, partner: Str) -> Bool {
 // Whether the network that has this name now was there on the last night. A night keeps only names,
 // which pass to new owners, but it bills each network by its seniority.
 fn was_there(state: State, name: Str) -> Bool {
-  claim result == was_billed(state, name)
+  claim result == was_there_spec(state, name)
 
   state.networks.get(name) is some(network)
     and state.statements.has((network.seniority, state.last_night))
+}
+
+// `was_there` for claims, which can only read a table on disk by `row`.
+spec fn was_there_spec(state: State, name: Str) -> Bool {
+  state.networks.row(name) is some(network)
+    and state.statements.row((network.seniority, state.last_night)) is not none
 }
 
 // The ends of each link that has lasted between networks that have stayed, both ways around.

@@ -8,9 +8,10 @@ import server/verbs { Verbs }
 import ./access { Player }
 import ./billing
 import ./kinds { Kind }
-import ./policy { Pin, Policy, Settings }
+import ./numbering { Roster, is_same_policy, numbered }
+import ./policy { Policy }
 import ./schedule { Plan }
-import ./state { database, max_networks, Name, Night, Pair, Roster, State, Statement }
+import ./state { database, max_networks, Name, Night, Pair, State, Statement }
 import ./terms { Price, Terms }
 import ./traffic { Layout, Link, Member, Traffic }
 
@@ -163,7 +164,7 @@ fn survey(state: State, night: Int, policy_of: fn(Str) -> Policy<Name>) -> (Layo
   claim is_survey_of(state, night, policy_of, result.0) and result.1 == agreed_prices(state)
   claim if state.is_valid() { result.0.has_no_twins() }
 
-  roster = state.roster()
+  roster = Roster(state)
   members = roster.names.map(name => {
     kind = state.networks.get(name)?.kind else panic("a roster only has networks")
     policy = numbered(policy_of(name), roster)
@@ -179,35 +180,6 @@ fn survey(state: State, night: Int, policy_of: fn(Str) -> Policy<Name>) -> (Layo
   })
 
   (Layout { members, links }, contracts.map(((_, contract)) => contract.terms.cents_per_gb))
-}
-
-fn numbered(policy: Policy<Name>, roster: Roster) -> Policy<Size> {
-  claim is_same_policy(policy, result, roster.names)
-
-  Policy {
-    links: policy.links.map(link => Settings {
-      partner: roster.number(link.partner),
-      preference: link.preference,
-      prepend: link.prepend,
-      hide: link.hide,
-    }),
-    pins: policy.pins.map(pin => Pin { to: roster.number(pin.to), via: roster.number(pin.via) }),
-  }
-}
-
-// `kept` says just what `set` does, with each name replaced by its position.
-spec fn is_same_policy(set: Policy<Name>, kept: Policy<Size>, names: [Text]) -> Bool {
-  kept.links.size == set.links.size
-    and kept.pins.size == set.pins.size
-    and (every at, link in kept.links {
-      names.get(link.partner) == some(set.links[at].partner)
-        and link.preference == set.links[at].preference
-        and link.prepend == set.links[at].prepend
-        and link.hide == set.links[at].hide
-    })
-    and every at, pin in kept.pins {
-      names.get(pin.to) == some(set.pins[at].to) and names.get(pin.via) == some(set.pins[at].via)
-    }
 }
 
 spec fn agreed_prices(state: State) -> [Price] {

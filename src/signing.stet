@@ -2,7 +2,8 @@
 import error
 import ./dealings { are_single, has_no_loop, is_drawn, role_after, signed_role, used_gb }
 import ./loops
-import ./state { Contract, Pair, Roster, State }
+import ./numbering { Roster }
+import ./state { Contract, Pair, State }
 import ./terms { Terms }
 import ./topology { Topology }
 
@@ -78,7 +79,7 @@ fn check_no_loop(state: State, pair: Pair, terms: Terms) {
     any chain: List<Text> { is_closed_by(state, pair, terms, chain) }
   }
 
-  roster = state.roster()
+  roster = Roster(state)
   var topology = signed_topology(state, roster)
   proof if state.is_valid() {
     dealings.same_loops((a, b) => signed_role(state.contracts, a, b), roster.names, topology)

@@ -108,39 +108,6 @@ pub fn State.is_run_by(self, name: Str, user_id: Str) -> Bool {
   @networks.get(name) is some(network) and network.owner == user_id
 }
 
-// The networks, numbered from 0 as a Topology has them, with the oldest first.
-pub type Roster { pub readonly names: List<Text>, numbers: Map<Text, Size> }
-  claim every name, number in @numbers { @names.get(number) == some(name) }
-  claim every number, name in @names { @numbers.get(name) == some(number) }
-
-pub fn State.roster(self) -> Roster {
-  claim every name: Text { result.names.has(name) == (@networks.row(name) is not none) }
-  claim every i in 1..result.names.size {
-    @networks.row(result.names[i - 1]) is some(older)
-      and @networks.row(result.names[i]) is some(younger)
-      and older.seniority <= younger.seniority
-  }
-
-  rows = @networks.all().to_list()
-  prove every i in 0..rows.size {
-    every j in 0..i { rows[i].0 != rows[j].0 }
-  }
-
-  oldest_first = rows.sorted_by(((_, network)) => network.seniority)
-  proof permutation_distinct(oldest_first, @networks.entries(), row => row.0)
-  names = oldest_first.map(((name, _)) => name)
-
-  var numbers = Map<Text, Size>()
-  for number, name in names { numbers[name] = number }
-  Roster { names, numbers }
-}
-
-pub fn Roster.number(self, name: Str) -> Size {
-  claim result < @names.size and @names[result] == name
-
-  @numbers.get(name) else panic("offers, contracts and policies only name networks")
-}
-
 // Two networks have at most one contract, which either of them may have proposed.
 pub fn State.contract_between(self, one: Str, other: Str) -> (Pair, Contract)? {
   if @contracts.get((one, other)) is some(contract) { return ((one, other), contract) }

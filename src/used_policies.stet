@@ -1,6 +1,7 @@
 // How the networks steer, as far as anyone may know. This goes by the last night's copies of their
 // policies, and never reads the ones that stand, which are private until a night has used them.
-import ./policy { Pin, Policy, Settings }
+import ./numbering { named }
+import ./policy { Policy }
 import ./state { Name, State }
 import ./traffic { Layout, Link }
 
@@ -110,21 +111,4 @@ fn has_lasted(state: State, layout: Layout, link: Link) -> Bool {
   state.contract_between(first, second) is some((_, contract))
     and contract.first_night <= state.last_night
     and state.role(first, second) == some(link.role)
-}
-
-fn named(policy: Policy<Size>, layout: Layout) -> Policy<Name> {
-  claim is_part_of(result, policy, layout)
-
-  Policy {
-    links: policy.links.map(link => Settings<Name> {
-      partner: layout.members[link.partner].name,
-      preference: link.preference,
-      prepend: link.prepend,
-      hide: link.hide,
-    }),
-    pins: policy.pins.map(pin => Pin<Name> {
-      to: layout.members[pin.to].name,
-      via: layout.members[pin.via].name,
-    }),
-  }
 }

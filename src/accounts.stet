@@ -4,6 +4,7 @@ import json
 import server/account
 import server/http { Anyone, NoLimit, Request, Response, SignedIn }
 import server/members
+import server/saved_state { Tx }
 import server/verbs { Verbs }
 import ./state { database, State }
 
@@ -17,9 +18,8 @@ pub fn add_routes(edit router: http.Router<Text>) {
     group.write("DELETE /me", leave)
   })
 
-  // This erases a removed member's stored replies, and closes any network that an older release
-  // left.
-  members.on_removed(edit router, database, State.remove_member)
+  // This also erases a deleted account's stored replies.
+  members.on_removed(edit router, database, close_leftover)
 }
 
 // server/members limits these two itself. Give any other route that lets anyone write a rate limit
@@ -49,10 +49,17 @@ fn leave(caller: SignedIn<Text>, request: Request, body: http.Body) -> Response 
   // This is one change, so that nobody can deal with a network whose owner has gone.
   database.write(request, caller, (state, tx) => {
     id = copy tx.user_id
-    state.remove_member(edit tx, id)
+    state.close_network_of(id)
     members.remove_account(edit tx, id, members.as_self(), database)
     http.empty(204)
   })
+}
+
+// An older release closed a network after its account was deleted, and so may have left one open.
+fn close_leftover(edit state: State, edit tx: Tx, owner: Str) {
+  require owner == tx.user_id  // The library makes this change as that account.
+
+  state.close_network_of(owner)
 }
 
 // The library takes a password that isn't text, such as a number, for none. It also finds none in

@@ -71,7 +71,7 @@ import ./steering
 
 fn add_routes(edit router: http.Router<Text>) {
   // No route or job deletes an account without first closing its network.
-  claim before members.remove_account(_, id, _, _) { State.remove_member(_, _, id) returned _ }
+  claim before members.remove_account(_, id, _, _) { State.close_network_of(_, id) returned _ }
 
   // Nor without looking for a password, and having any that it finds confirmed.
   claim before members.remove_account(_, _, _, _) {

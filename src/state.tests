@@ -354,14 +354,14 @@ test "a night has a link for each contract, and no others" {
   expect broken_rule(state, "", it => add_night(edit it)).contains("contract's price")
 }
 
-test "a removed member's network is closed, and nobody else's is" {
-  var state = sample(), tx = saved_state.fake_tx("ann", Moment.epoch())
+test "a deleted account's network is closed, and nobody else's is" {
+  var state = sample()
   for (from, to) in [("ann", "bo"), ("bo", "cy"), ("cy", "ann")] {
     add_contract(edit state, from, to)
     add_offer(edit state, from, to)
   }
 
-  state.remove_member(edit tx, "ann")
+  state.close_network_of("ann")
   expect state.offers.all().keys() == [("bo", "cy")]
   expect state.contracts.all().keys() == [("bo", "cy")]
   expect state.networks.all().keys() == ["bo", "cy"]

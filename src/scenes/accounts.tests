@@ -138,3 +138,13 @@ test "whatever fails as a player leaves, their network goes just when their acco
     expect ann.get("/contracts").int_at("contracts.size") == if has_left { 0 } else { 1 }
   })
 }
+
+// A panic in the cleanup, which runs in the background, would fail this.
+test "the cleanup after a deleted account runs as that account, and spares others" with scenarios {
+  with_server(() => {
+    (ann, bo) = (player("ann"), player("bo"))
+    close(ann, "ann")
+    wait(5m)
+    expect bo.get("/me").status() == 200
+  })
+}

@@ -303,6 +303,9 @@ uses the checks and lookups below, saves just what was sent, and shows what's st
   the number that its bills are kept under is never given out again.
 - The exchange never grows past 200 networks.
 - An invitation that's marked as used stays so.
+- What's stored of a past night, and its bills, never change.
+- A renewal in the same roles is recorded as the same link, and any other contract as a new one.
+  Forecasts go by that. Older releases didn't record it, as "Looking first" explains.
 
 **Proved of invitations:** when there's a list, the check passes a code just when it's listed and unused,
 going by its SHA-256, and marks it as used. With no list, it passes anything and marks nothing. How the
@@ -367,14 +370,11 @@ only for the party that would pay.
 **Not proved, but checked at each change, which is refused otherwise:**
 - A balance moves only by one bill a night. A night's charges are those of the stored contracts, and add
   up to its transit income.
-- What's stored of a past night, and its bills, never change.
 - An open offer's terms never change under the same id.
 - A link's settings, and the pins via it, go when its contract ends or its roles change. A network that
   closes takes its policy, and all pins to it, with it.
 - Nobody else's move changes your policy in any other way. That your own moves, such as accepting a
   renewal, leave the rest of it alone is only tested.
-- A renewal in the same roles is recorded as the same link, and any other contract as a new one.
-  Forecasts go by that. Older releases didn't record it, as "Looking first" explains.
 
 **Only tested:**
 - Signing in, and the health check.

@@ -1,5 +1,7 @@
-// The stored data, and the rules that every change to it has to pass.
-part state/removals
+// The stored data, and how to look things up in it. The rules that every change has to pass are in
+// state/, by subject.
+part state/network_rules, state/offer_rules, state/contract_rules, state/policy_rules
+part state/money_rules, state/removals
 
 import graph
 import server/saved_state { Tx }
@@ -144,23 +146,6 @@ pub fn State.free_ports_gb(self, name: Str) -> Int {
 
 pub spec fn State.ports_gb(self, name: Str) -> Int { @networks.row(name)?.kind.ports_gb else 0 }
 
-fn State.has_dealings(self, name: Str) -> Bool {
-  claim result == any pair: Pair {
-    is_party(name, pair) and (@offers.row(pair) is not none or @contracts.row(pair) is not none)
-  }
-
-  @offers.all_with_key(it => it.party, name).keys().size > 0
-    or @contracts.all_with_key(it => it.party, name).keys().size > 0
-}
-
-fn State.is_within_ports(self, name: Str) -> Bool {
-  @networks.has(name) and @free_ports_gb(name) >= 0
-}
-
-fn State.are_networks(self, pair: Pair) -> Bool {
-  pair.0 != pair.1 and @networks.has(pair.0) and @networks.has(pair.1)
-}
-
 pub fn State.allows(self, name: Str, policy: Policy<Name>) -> Bool {
   policy.links.all(
     link => @role(name, link.partner) is some(role) and not (link.hide and role is :customer)
@@ -170,303 +155,35 @@ pub fn State.allows(self, name: Str, policy: Policy<Name>) -> Bool {
     )
 }
 
-fn State.steers_link(self, name: Str, partner: Str) -> Bool {
-  @policies.get(name) is some(policy)
-    and (policy.links.any(link => link.partner == partner)
-      or policy.pins.any(pin => pin.via == partner))
-}
-
-fn State.is_pinned_to(self, name: Str) -> Bool {
-  @policies.all().values().any(policy => policy.pins.any(pin => pin.to == name))
-}
-
-// The policy has lost just what `other` took away, by changing their roles or by closing.
-fn State.has_only_lost(self, before: State, name: Str, other: Str) -> Bool {
-  earlier = before.policies.get(name) else return false
-  (is_reset, has_closed) =
-    (@role(name, other) != before.role(name, other), not @networks.has(other))
-  @policies.get(name) == some(Policy {
-    links: earlier.links.filter(link => not (is_reset and link.partner == other)),
-    pins: earlier.pins.filter(
-      pin => not (is_reset and pin.via == other) and not (has_closed and pin.to == other)
-    ),
-  })
-}
-
-// The customer and the provider in a contract, unless it's for peering.
-fn purchase(pair: Pair, terms: Terms) -> (Text, Text)? {
-  match terms.deal {
-    :buy_transit => (pair.0, pair.1)
-    :sell_transit => (pair.1, pair.0)
-    :peer => none
-  }
-}
-
-// This uses the library's search, so that it doesn't share a mistake with the routes' own.
-fn State.has_provider_loop(self) -> Bool {
-  purchases =
-    @contracts.all().to_list().filter_map(((pair, contract)) => purchase(pair, contract.terms))
-  graph.dependency_order(@networks.all().keys(), purchases) is :cycle(_)
-}
-
-fn State.has_settled_bill(self, before: State, name: Str) -> Bool {
-  @networks.get(name) is some(network)
-    and before.networks.get(name) is some(earlier)
-    and @statements.get((network.seniority, @last_night)) is some(statement)
-    and network.balance_cents == earlier.balance_cents + statement.bill.profit_cents()
-}
-
-// What each of the night's links carried, by the names at its ends.
-fn Night.carried_gb(self) -> Map<Pair, Size> {
-  var carried_gb = Map<Pair, Size>()
-  for at, link in @layout.links {
-    (forward, back) = lanes_of(at)
-    pair: Pair = (@layout.members[link.first].name, @layout.members[link.second].name)
-    carried_gb[pair] = @lanes[forward].carried_gb + @lanes[back].carried_gb
-  }
-
-  carried_gb
-}
-
-// This works the last night's charges out again from the contracts, and not through billing.stet.
-fn State.has_charged_contracts(self, before: State) -> Bool {
-  carried_gb = (@nights.get(@last_night) else return false).carried_gb()
-  var bought = Map<Text, List<Charge>>(), sold = Map<Text, List<Charge>>()
-  for row in before.contracts.all() {
-    (pair, terms) = (row.key(), row.value().terms)
-    gb = carried_gb.get(pair) else return false
-    (customer, provider) = purchase(pair, terms) else continue
-    cents_per_gb = terms.cents_per_gb
-    charge = Charge { customer, provider, gb, cents_per_gb, cents: gb * cents_per_gb }
-    bought.get_or_insert(customer, []).push(charge)
-    sold.get_or_insert(provider, []).push(charge)
-  }
-
-  carried_gb.size == before.contracts.size()
-    and @networks.all().to_list().all(((name, network)) => {
-      @statements.get((network.seniority, @last_night)) is some(statement)
-        and statement.bill.transit_bought == (bought.get(name) else [])
-        and statement.bill.transit_sold == (sold.get(name) else [])
-    })
-}
-
 pub State is saved_state.Stored {
   keeps_members = true
   keeps_jobs = true  // Older releases' data has a job, and won't open without this.
 
   // This runs after every change, whichever route or job made it. If a rule is broken, nothing is
-  // saved.
+  // saved. That's all that `guard_rule` does. With `keeps_rule` and `proved require`, it's also
+  // proved that no route or job breaks the rule. Use those if the proof goes through, and otherwise
+  // say why it doesn't.
   fn rules(before: State, after: State, edit tx: Tx) {
     // A new table won't compile until it's listed here.
     State {
-      networks,
-      networks_founded,
-      used_codes,
-      offers,
-      contracts,
-      policies,
-      last_night,
+      networks: _,
+      networks_founded: _,
+      used_codes: _,
+      offers: _,
+      contracts: _,
+      policies: _,
+      last_night: _,
       day_began: _,
       night_moved_to: _,
-      nights,
-      statements,
+      nights: _,
+      statements: _,
     } = after
 
-    only_by_owner = networks.all_changes(before.networks, (_, was, now) => match (was, now) {
-      (some(earlier), some(later)) => later
-        == Network { ..earlier, balance_cents: later.balance_cents }
-      (some(network), none) | (none, some(network)) => network.owner == tx.user_id
-      (none, none) => true
-    })
-
-    kept_only_by_owner = tx.keeps_rule(
-      "only its owner founds or closes a network, and it keeps its identity",
-      only_by_owner,
-    )
-    proved require kept_only_by_owner
-
-    // Bills are kept by seniority, so a network that reused one would see another's.
-    seniority_is_new = networks_founded >= before.networks_founded
-      and networks.all_changes(before.networks, (_, was, now) => match (was, now) {
-        (none, some(network)) => before.networks_founded < network.seniority <= networks_founded
-        _ => true
-      })
-
-    kept_seniority_is_new = tx.keeps_rule("a seniority is never reused", seniority_is_new)
-    proved require kept_seniority_is_new
-
-    stay_used = used_codes.all_changes(before.used_codes, (_, was, now) => {
-      was is none
-        and now is some(seniority)
-        and before.networks_founded < seniority <= networks_founded
-    })
-
-    kept_stay_used =
-      tx.keeps_rule("only a founding uses up an invitation, and that's for good", stay_used)
-    proved require kept_stay_used
-
-    has_room = networks.size() <= max(before.networks.size(), max_networks)
-    kept_has_room = tx.keeps_rule("the exchange isn't overfilled", has_room)
-    proved require kept_has_room
-
-    offers_are_genuine = offers.all_changes(before.offers, ((from, to), _, now) => {
-      before.is_run_by(from, tx.user_id) or (now is none and before.is_run_by(to, tx.user_id))
-    })
-
-    kept_offers_are_genuine =
-      tx.keeps_rule("only its sender makes an offer, and only a party drops it", offers_are_genuine)
-    proved require kept_offers_are_genuine
-
-    both_agreed = contracts.all_changes(before.contracts, ((from, to), _, now) => match now {
-      some(contract) => before.offers.get((from, to))?.terms == some(contract.terms)
-        and before.is_run_by(to, tx.user_id)
-      none => before.is_run_by(from, tx.user_id) or before.is_run_by(to, tx.user_id)
-    })
-
-    kept_both_agreed =
-      tx.keeps_rule("a contract is an accepted offer, and only a party ends it", both_agreed)
-    proved require kept_both_agreed
-
-    one_per_pair = contracts.all_changes(before.contracts, ((from, to), _, now) => {
-      now is none or not contracts.has((to, from))
-    })
-
-    kept_one_per_pair = tx.keeps_rule("two networks have at most one contract", one_per_pair)
-    proved require kept_one_per_pair
-
-    // Otherwise a name's next owner would be bound by the last one's terms.
-    leaves_nothing = networks.all_changes(
-      before.networks,
-      (name, _, now) => now is not none or not after.has_dealings(name),
-    )
-
-    kept_leaves_nothing =
-      tx.keeps_rule("a closed network leaves no offer or contract", leaves_nothing)
-    proved require kept_leaves_nothing
-
-    parties_exist = offers.all_changes(
-      before.offers,
-      (pair, _, now) => now is none or after.are_networks(pair),
-    )
-      and contracts.all_changes(
-        before.contracts,
-        (pair, _, now) => now is none or after.are_networks(pair),
-      )
-    kept_parties_exist =
-      tx.keeps_rule("an offer or a contract is between two networks", parties_exist)
-    proved require kept_parties_exist
-
-    // Otherwise a player could be bound by terms that they'd moved on from.
-    one_offer = offers.all_changes(before.offers, ((from, to), _, now) => {
-      now is none or not offers.has((to, from))
-    })
-
-    kept_one_offer = tx.keeps_rule("two networks have at most one offer open", one_offer)
-    proved require kept_one_offer
-
-    is_used_up =
-      contracts.all_changes(before.contracts, (pair, _, now) => now is none or not offers.has(pair))
-    kept_is_used_up = tx.keeps_rule("an offer is used up when it's accepted", is_used_up)
-    proved require kept_is_used_up
-
-    // An offer is accepted by its id, so the id has to stand for the terms that were seen.
-    ids_fix_terms = offers.all_changes(before.offers, (pair, _, now) => {
-      offer = now else return true
-      (earlier_pair, earlier) = before.offers.find(it => it.id, offer.id) else return true
-      earlier_pair == pair and earlier.terms == offer.terms
-    })
-
-    tx.guard_rule("an offer's terms never change under the same id", ids_fix_terms)
-
-    ports_suffice = contracts.all_changes(before.contracts, ((from, to), _, now) => {
-      now is none or (after.is_within_ports(from) and after.is_within_ports(to))
-    })
-
-    tx.guard_rule("a network's contracts fit its ports", ports_suffice)
-
-    adds_no_transit = contracts.all_changes(before.contracts, (_, _, now) => {
-      now?.terms.deal is none | some(:peer)
-    })
-
-    tx.guard_rule(
-      "no network is its own provider",
-      adds_no_transit or not after.has_provider_loop(),
-    )
-
-    set_by_owner = policies.all_changes(before.policies, (name, _, _) => {
-      (actor, _) = before.networks.find(it => it.owner, tx.user_id) else return false
-      actor == name or after.has_only_lost(before, name, actor)
-    })
-
-    tx.guard_rule("only its owner sets a policy", set_by_owner)
-
-    are_allowed = policies.all_changes(before.policies, (name, _, now) => {
-      not before.is_run_by(name, tx.user_id) or after.allows(name, now else return true)
-    })
-
-    tx.guard_rule(
-      "a policy only names partners and other networks, and hides from no customer",
-      are_allowed,
-    )
-
-    links_are_reset = contracts.all_changes(before.contracts, ((from, to), _, _) => {
-      after.role(from, to) == before.role(from, to)
-        or not (after.steers_link(from, to) or after.steers_link(to, from))
-    })
-
-    tx.guard_rule("a link is reset when it ends or its roles change", links_are_reset)
-
-    // Forecasts go by this to tell which links have been reset since the last night.
-    links_are_dated = contracts.all_changes(before.contracts, ((from, to), _, now) => {
-      contract = now else return true
-      if after.role(from, to) == before.role(from, to) {
-        before.contract_between(from, to)?.1.first_night == some(contract.first_night)
-      } else {
-        contract.first_night > last_night
-      }
-    })
-
-    tx.guard_rule("only a renewal keeps a link's first night, and it always does", links_are_dated)
-
-    is_forgotten = networks.all_changes(before.networks, (name, _, now) => {
-      now is not none or not (policies.has(name) or after.is_pinned_to(name))
-    })
-
-    tx.guard_rule("a closed network leaves no policy, and no pin to it", is_forgotten)
-
-    is_night = last_night == before.last_night + 1
-    history_grows = (is_night or last_night == before.last_night)
-      and nights.all_changes(
-        before.nights,
-        (night, was, _) => is_night and night == last_night and was is none,
-      )
-      and statements.all_changes(
-        before.statements,
-        ((_, night), was, _) => is_night and night == last_night and was is none,
-      )
-    tx.guard_rule("only a new night adds to the history, and nothing rewrites it", history_grows)
-
-    moved_by_bills = if is_night {
-      networks.all().keys().all(name => after.has_settled_bill(before, name))
-    } else {
-      networks.all_changes(before.networks, (_, was, now) => {
-        now is none or now?.balance_cents == some(was?.balance_cents else 0)
-      })
-    }
-
-    tx.guard_rule("a balance moves by one bill each night, and by nothing else", moved_by_bills)
-
-    transit_cents = statements.total_change(before.statements, statement => {
-      total_cents(statement.bill.transit_sold) - total_cents(statement.bill.transit_bought)
-    })
-
-    tx.guard_rule("transit charges add up to transit income", transit_cents == 0)
-
-    tx.guard_rule(
-      "a night charges each contract's price for what its link carried, and nothing else",
-      not is_night or after.has_charged_contracts(before),
-    )
-
+    keep_network_rules(before, after, edit tx)
+    keep_offer_rules(before, after, edit tx)
+    keep_contract_rules(before, after, edit tx)
+    keep_policy_rules(before, after, edit tx)
+    keep_money_rules(before, after, edit tx)
     if not tx.skips_proof {
       proved require if before.is_valid() { after.is_valid() }
     }

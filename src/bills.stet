@@ -5,7 +5,7 @@ import server/http { Request, SignedIn }
 import server/verbs { Verbs }
 import ./access { Player }
 import ./billing { Charge }
-import ./nights
+import ./forecasts
 import ./state { database, State, Statement }
 
 pub fn add_routes(edit router: http.Router<Text>) {
@@ -81,7 +81,7 @@ fn page_start(state: State, player: Player, from: Str) -> Int {
 fn forecast(caller: SignedIn<Text>, request: Request) -> BillView {
   database.read(request, state => {
     player = access.player(state, caller.id)
-    (night, statement) = nights.forecast(state, player, access.known_policies(state, player))
+    (night, statement) = forecasts.forecast(state, player, access.known_policies(state, player))
     view(night, statement)
   })
 }

@@ -16,7 +16,7 @@
 // - A forecast changes something. Its route is a `read`, which can't save.
 // - A forecast isn't the bill, though nobody else has moved. It's worked out by a night's own code,
 //   and used_policies.stet drops what has been reset since the last night. See the claims on
-//   `nights.forecast` and `access.known_policies`.
+//   `forecasts.forecast` and `access.known_policies`.
 // - A network is its own provider, or uses more ports than it has. signing.stet refuses both, and
 //   `State.rules` proves that every change keeps `State.is_valid`.
 // - A charge isn't what its contract says, or isn't someone's income, or a night is billed twice.
@@ -64,6 +64,7 @@ import ./invitations { Invitations }
 import ./networks
 import ./nights
 import ./offers
+import ./overview
 import ./reports
 import ./schedule { Schedule, Timetable }
 import ./state { database, State }
@@ -85,6 +86,7 @@ fn add_routes(edit router: http.Router<Text>) {
   steering.add_routes(edit router)
   bills.add_routes(edit router)
   reports.add_routes(edit router)
+  overview.add_routes(edit router)
   nights.add_routes(edit router)
   router.health("/healthz", () => not nights.is_overdue())
 }

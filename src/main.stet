@@ -23,7 +23,7 @@
 //   See the claims on `nights.run` and `billing.bills`, and `State.rules`.
 // - A night doesn't come when it's announced, or a small step back of the clock brings an extra
 //   one. Announcing and running both go by `schedule.next_night`. See the claims there, and on
-//   `nights.follow`.
+//   `schedule.follow`.
 // - The nights stop, and the host isn't told. /healthz goes by the announced time, and not by the
 //   task that runs them, so it fails whatever stopped them.
 // - A player is bound by terms that they didn't agree to, or inherits a closed network's contracts
@@ -62,7 +62,6 @@ import ./bills
 import ./contracts
 import ./invitations { Invitations }
 import ./networks
-import ./nights
 import ./offers
 import ./overview
 import ./reports
@@ -87,8 +86,7 @@ fn add_routes(edit router: http.Router<Text>) {
   bills.add_routes(edit router)
   reports.add_routes(edit router)
   overview.add_routes(edit router)
-  nights.add_routes(edit router)
-  router.health("/healthz", () => not nights.is_overdue())
+  schedule.add_routes(edit router)
 }
 
 fn sign_in(request: http.SignInRequest) -> auth.SignIn<Text> {

@@ -7,6 +7,7 @@ import server/verbs { Verbs }
 import ./access
 import ./invitations { Invitations }
 import ./kinds { Kind }
+import ./schedule
 import ./state { database, max_networks, Name, Network, State }
 import ./topology { Role }
 
@@ -85,8 +86,7 @@ fn found(caller: SignedIn<Text>, request: Request, new: NewNetwork) -> Response 
       )
     }
 
-    // No night is owed for the time that the exchange was empty.
-    if state.networks.size() == 0 { state.day_began = max(state.day_began else tx.now, tx.now) }
+    if state.networks.size() == 0 { schedule.begin_day_for_first_network(edit state, tx.now) }
     state.networks_founded += 1
     settings.Given<Invitations>.get().use_up(edit state, code)
     network = Network { owner: tx.user_id, kind: new.kind, seniority: state.networks_founded }

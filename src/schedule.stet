@@ -1,6 +1,11 @@
-// When the next night is. What runs it and what announces it both ask `next_night`.
+// When nights come. Only this module reads or sets the State's `day_began` and `night_moved_to`.
 import settings
-import ./state { State }
+import tasks
+import server/http
+import server/rules
+import server/saved_state { Tx }
+import ./nights
+import ./state { database, State }
 
 // Nights come at multiples of `period` since 1970, so 24h is midnight UTC.
 type Period = Duration where 1s <= it <= 24h
@@ -24,9 +29,6 @@ pub fn Timetable.from_settings() -> Timetable {
 
   Timetable { period }
 }
-
-// How often to ask, so as to notice when the clock is set. It's less than any period.
-pub const check_every = 500ms
 
 // `moved_to` is what the State's `night_moved_to` should be.
 pub data Plan { night: Int, at: Moment, moved_to: Moment? }
@@ -90,4 +92,69 @@ fn next_after(time: Moment, period: Period) -> Moment {
   claim time < result <= time + period
 
   Moment.from_ms((time.ms().floor_div(period.ms()) + 1) * period.ms())
+}
+
+// ## Keeping to the plan
+
+pub fn add_routes(edit router: http.Router<Text>) {
+  router.background(keep_time)
+  router.health("/healthz", () => not is_overdue())
+}
+
+// An empty exchange's night is put off, so it's never overdue.
+fn is_overdue() -> Bool { next_night(database.state()).at + 5m < Clock.now() }
+
+// How often to ask, so as to notice when the clock is set. It's less than any period.
+const check_every = 500ms
+
+// If a change fails, the router logs that and starts this again, within a minute.
+fn keep_time() {
+  begin_day_for_old_data()
+  loop {
+    plan = next_night(database.state())
+    time_left = plan.at - Clock.now()
+    if time_left <= 0s or plan.moved_to != database.state().night_moved_to {
+      database.change(rules.no_caller(), (state, tx) => follow(edit state, edit tx, plan))
+    } else if tasks.sleep(min(time_left, check_every)) is not :woke {
+      return
+    }
+  }
+}
+
+// Runs the night if it's due, and otherwise saves its move. The plan may be out of date by the time
+// that this change has its turn.
+fn follow(edit state: State, edit tx: Tx, plan: Plan) {
+  claim if state.last_night != old state.last_night {
+    state.last_night == plan.night and plan.at <= old tx.now
+  }
+
+  if plan.night != state.last_night + 1 { return }
+  if tx.now < plan.at {
+    state.night_moved_to = plan.moved_to
+  } else if state.networks.size() > 0 {
+    nights.run(edit state, edit tx)
+    begin_day_after_night(edit state, tx.now)
+  }
+}
+
+// ## When a day begins
+
+fn begin_day_after_night(edit state: State, now: Moment) {
+  state.day_began = now
+  state.night_moved_to = none
+}
+
+// No night is owed for the time that the exchange was empty. The day never begins earlier than it
+// did, or a clock that was set back could bring the last night again.
+pub fn begin_day_for_first_network(edit state: State, now: Moment) {
+  state.day_began = max(state.day_began else now, now)
+}
+
+// The first releases didn't record when the day began.
+fn begin_day_for_old_data() {
+  if database.state().day_began is none and database.state().networks.size() > 0 {
+    database.change(rules.no_caller(), (state, tx) => {
+      state.day_began = state.nights.get(state.last_night)?.ran_at else tx.now
+    })
+  }
 }

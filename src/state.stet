@@ -86,9 +86,8 @@ pub type State {
   // by the network's name
   pub policies: store.Table<Text, Policy<Name>> = store.Table(),
   pub last_night: Int = 0,
-  // when a night was last run, or when an empty exchange got a network if that's later
+  // schedule.stet keeps these two, and works out the next night's time from them.
   pub day_began: Moment? = none,
-  // the next night's time, if setting the clock back has brought it forward
   pub night_moved_to: Moment? = none,
   pub nights: store.Table<Int, Night, store.OnDisk> = store.Table(),
   // by the network's seniority, and the night

@@ -22,7 +22,7 @@
 // - A charge isn't what its contract says, or isn't someone's income, or a night is billed twice.
 //   See the claims on `nights.run` and `billing.bills`, and `State.rules`.
 // - A night doesn't come when it's announced, or a small step back of the clock brings an extra
-//   one. Announcing and running both go by `schedule.next_night`. See the claims there, and on
+//   one. Announcing and running both go by `schedule.update_plan`. See the claims there, and on
 //   `schedule.follow`.
 // - The nights stop, and the host isn't told. /healthz goes by the announced time, and not by the
 //   task that runs them, so it fails whatever stopped them.

@@ -24,7 +24,7 @@ data ExchangeView is Json {
 
 fn describe(_: Anyone) -> ExchangeView {
   state = database.state()
-  Plan { night, at, .. } = schedule.next_night(state)
+  Plan { night, at, .. } = schedule.update_plan(state)
   ExchangeView {
     networks: state.networks.size(),
     max_networks,

@@ -1,4 +1,8 @@
 // When nights come. Only this module reads or sets the State's `day_began` and `night_moved_to`.
+//
+// A night's usual time is the first multiple of the period after its day began. If setting the
+// clock back leaves that more than two periods away, the night is moved to a sooner time. Running a
+// night, announcing it and the health check all go by `update_plan`, so they can't disagree.
 import settings
 import tasks
 import server/http
@@ -7,19 +11,24 @@ import server/saved_state { Tx }
 import ./nights
 import ./state { database, State }
 
-// Nights come at multiples of `period` since 1970, so 24h is midnight UTC.
+// ## Planning the next night
+
+// Nights come at multiples of this since 1970, so 24h is midnight UTC.
 type Period = Duration where 1s <= it <= 24h
 
-// A move of the next night is kept here as well as in the State, so that it holds from when anyone
-// is first told of it, and while it can't be saved.
-pub type Timetable {
-  period: Period,
-  night: Int = 0,
-  moved_to: Moment? = none,
-  last_asked: Moment? = none,
+// When the next night is. `is_moved` says that it was brought forward from its usual time.
+pub data Plan { night: Int, at: Moment, is_moved: Bool }
+
+// What the State's `night_moved_to` should be.
+fn Plan.moved_to(self) -> Moment? {
+  if @is_moved { @at } else { none }
 }
 
-pub locked port Schedule = Timetable { consult }
+// The latest plan is kept in memory, so that a move holds from when anyone is first told of it, and
+// while it can't be saved.
+pub type Timetable { period: Period, latest: Plan? = none, updated_at: Moment? = none }
+
+pub locked port Schedule = Timetable { update }
 
 pub fn Timetable.from_settings() -> Timetable {
   period = settings.duration("NIGHT_EVERY") else 24h
@@ -30,47 +39,39 @@ pub fn Timetable.from_settings() -> Timetable {
   Timetable { period }
 }
 
-// `moved_to` is what the State's `night_moved_to` should be.
-pub data Plan { night: Int, at: Moment, moved_to: Moment? }
+// Brings the timetable up to date with the clock, which may move the night, and returns its plan.
+pub fn update_plan(state: State) -> Plan { Schedule.update(state, Clock.now()) }
 
-pub fn next_night(state: State) -> Plan {
-  now = Clock.now()
-  day = Day {
-    night: state.last_night + 1,
-    began: state.day_began else now,
-    moved_to: state.night_moved_to,
-    is_empty: state.networks.size() == 0,
-  }
+fn Timetable.update(edit self, state: State, now: Moment) -> Plan {
+  claim result.at - now <= @period * 2
+  claim if state.networks.size() == 0 { result.at > now }
 
-  Schedule.consult(day, now)
+  step = now - (@updated_at else now)
+  moved_to = @standing_move(state, now, step)
+  planned = moved_to else usual_time(state, now, @period)
+  at = within_reach(planned, now, step, @period)
+  plan = Plan { night: state.last_night + 1, at, is_moved: moved_to is not none or at != planned }
+  (@latest, @updated_at) = (plan, now)
+  plan
 }
 
-// What's saved of the day before a night.
-pub data Day { night: Int, began: Moment, moved_to: Moment?, is_empty: Bool }
-
-fn Timetable.consult(edit self, day: Day, now: Moment) -> Plan {
-  claim result.at - now <= @period * 2
-  claim if day.is_empty { result.at > now }
-
-  if day.night != @night {
-    @night = day.night
-    @moved_to = day.moved_to
+// The time that the night has already been moved to, unless that no longer holds. The clock has
+// just moved by `step`.
+fn Timetable.standing_move(self, state: State, now: Moment, step: Duration) -> Moment? {
+  moved_to = try match @latest {
+    some(plan) if plan.night == state.last_night + 1 => plan.moved_to()
+    _ => state.night_moved_to
   }
 
-  step = now - (@last_asked else now)
-  @last_asked = now
+  is_clock_put_right = step >= @period and now >= (state.day_began else now)
+  is_put_off = state.networks.size() == 0 and moved_to <= now
+  if is_clock_put_right or is_put_off { none } else { moved_to }
+}
 
-  // If the clock leaps forward again to where it was, the night goes back to its old time.
-  if step >= @period and now >= day.began { @moved_to = none }
-
-  // A night that's late keeps its time, but an empty exchange's is put off.
-  if day.is_empty and @moved_to is some(moved_to) and moved_to <= now { @moved_to = none }
-  began = if day.is_empty { max(day.began, now) } else { day.began }
-
-  planned = @moved_to else next_after(began, @period)
-  at = within_reach(planned, now, step, @period)
-  if at != planned { @moved_to = at }
-  Plan { night: @night, at, moved_to: @moved_to }
+// A night that's late keeps its time, but an empty exchange's is put off.
+fn usual_time(state: State, now: Moment, period: Period) -> Moment {
+  began = state.day_began else now
+  next_after(if state.networks.size() == 0 { max(began, now) } else { began }, period)
 }
 
 // Brings a night forward if it's more than two periods away. The clock has just moved by `step`.
@@ -83,8 +84,12 @@ fn within_reach(planned: Moment, now: Moment, step: Duration, period: Period) ->
     result == planned or result - now > period
   }
 
-  if planned - now <= period * 2 { return planned }
-  if step > -period and planned - now <= period * 3 { return planned - period }
+  reach = period * 2
+  if planned - now <= reach { return planned }
+
+  // A step back of under a period can only leave the night that much out of reach, so one period
+  // sooner is enough. If it isn't, the clock went further back while the server was stopped.
+  if step > -period and planned - now <= reach + period { return planned - period }
   next_after(now, period)
 }
 
@@ -102,18 +107,18 @@ pub fn add_routes(edit router: http.Router<Text>) {
 }
 
 // An empty exchange's night is put off, so it's never overdue.
-fn is_overdue() -> Bool { next_night(database.state()).at + 5m < Clock.now() }
+fn is_overdue() -> Bool { update_plan(database.state()).at + 5m < Clock.now() }
 
-// How often to ask, so as to notice when the clock is set. It's less than any period.
+// How often to update the plan, so as to notice when the clock is set. It's less than any period.
 const check_every = 500ms
 
 // If a change fails, the router logs that and starts this again, within a minute.
 fn keep_time() {
   begin_day_for_old_data()
   loop {
-    plan = next_night(database.state())
+    plan = update_plan(database.state())
     time_left = plan.at - Clock.now()
-    if time_left <= 0s or plan.moved_to != database.state().night_moved_to {
+    if time_left <= 0s or plan.moved_to() != database.state().night_moved_to {
       database.change(rules.no_caller(), (state, tx) => follow(edit state, edit tx, plan))
     } else if tasks.sleep(min(time_left, check_every)) is not :woke {
       return
@@ -130,7 +135,7 @@ fn follow(edit state: State, edit tx: Tx, plan: Plan) {
 
   if plan.night != state.last_night + 1 { return }
   if tx.now < plan.at {
-    state.night_moved_to = plan.moved_to
+    state.night_moved_to = plan.moved_to()
   } else if state.networks.size() > 0 {
     nights.run(edit state, edit tx)
     begin_day_after_night(edit state, tx.now)

@@ -1,12 +1,12 @@
 // A player's bills, and the forecast of their next one.
-import error
 import json { Json }
 import server/http { Request, SignedIn }
 import server/verbs { Verbs }
-import ./access { Player }
+import ./access
+import ./bill_pages
 import ./billing { Charge }
 import ./forecasts
-import ./state { database, State, Statement }
+import ./state { database, Statement }
 
 pub fn add_routes(edit router: http.Router<Text>) {
   router.read("GET /bills", list)
@@ -55,27 +55,9 @@ BillPage is Json { writes_null = true }
 fn list(caller: SignedIn<Text>, request: Request, wanted: Wanted) -> BillPage {
   database.read(request, state => {
     player = access.player(state, caller.id)
-    rows = access.statements(state, player, page_start(state, player, wanted.from)).reversed()
-    page = rows.page("", wanted.limit, ((_, night), statement) => view(night, statement))
-
-    // A network is billed on every night since its founding.
-    next = if page.next is none { none } else { page.items.last().map(bill => "{bill.night - 1}") }
-    BillPage { bills: page.items, next }
+    page = bill_pages.page(state, player, wanted.from, wanted.limit, view)
+    BillPage { bills: page.items, next: page.next }
   })
-}
-
-// A cursor is the night that its page starts with, and never the newest. The store's own cursors
-// won't do, since it takes one that's mistyped for the first page's.
-fn page_start(state: State, player: Player, from: Str) -> Int {
-  if from == "" { return state.last_night }
-  if from.to_int() is some(night)
-      and from == "{night}"
-      and night < state.last_night
-      and access.has_bill(state, player, night) {
-    return night
-  }
-
-  fail error.bad_request("from has to be the next that a page of your bills gave")
 }
 
 fn forecast(caller: SignedIn<Text>, request: Request) -> BillView {

@@ -41,7 +41,7 @@
 //   policies and the shares that its lanes gave. Tests open the data of older releases.
 // - A player is shown another's prices, offers or bills. Handlers get those from access.stet, and a
 //   stored night has no prices. Balances can still give a price away (see README.md).
-// - Paging shows a bill twice. bills.stet refuses a cursor that no page could have given.
+// - Paging shows a bill twice. bill_pages.stet refuses a cursor that no page could have given.
 // - A refusal has no code or no message, and passes for success. Handlers refuse by failing, and
 //   `render_error` words every failure. A test sends bad requests to every route.
 

@@ -36,14 +36,34 @@ fn log_out(caller: SignedIn<Text>, request: Request) -> Response {
   members.log_out(request, caller, database)
 }
 
+// What a body says of the password:
+// - `readable`: it's text, in a JSON object or a form, as in {"password":"x"} or password=x.
+// - `unreadable`: the body names one that the library passes over. That's JSON whose password isn't
+//   text, as in {"password":5}, or JSON with something before it, such as a byte order mark, which
+//   the library takes for a form.
+// - `left_out`: any other body, such as an empty one or {"reason":"password"}.
+type SentPassword = readable(account.Password) | unreadable | left_out
+
+// Fails with 400 or 415 if the body is neither a JSON object nor a form.
+fn sent_password(request: Request, body: [u8]) -> SentPassword {
+  claim if succeeds and result is :left_out { account.password_if_sent returned none }
+
+  if account.password_if_sent(request) is some(password) { return :readable(password) }
+
+  // What doesn't parse has no fields, so the name in quotes counts wherever it is.
+  is_named = (json.parse(body).root().get("password") is not none) catch _ {
+    body.contains(`"password"`)
+  }
+
+  if is_named { :unreadable } else { :left_out }
+}
+
 // A password that's sent has to be right. It may be left out for ten minutes after logging in.
 fn leave(caller: SignedIn<Text>, request: Request, body: http.Body) -> Response {
-  if account.password_if_sent(request) is some(password) {
-    members.confirm_password(request, caller, password, database)
-  } else if names_password(body.bytes) {
-    fail error.forbidden("the password has to be text", code: "bad_password")
-  } else {
-    members.confirm_caller(request, caller, none, database, grace: 600s)
+  match sent_password(request, body.bytes) {
+    :readable(password) => members.confirm_password(request, caller, password, database)
+    :unreadable => fail error.forbidden("the password has to be text", code: "bad_password")
+    :left_out => members.confirm_caller(request, caller, none, database, grace: 600s)
   }
 
   // This is one change, so that nobody can deal with a network whose owner has gone.
@@ -60,11 +80,4 @@ fn close_leftover(edit state: State, edit tx: Tx, owner: Str) {
   require owner == tx.user_id  // The library makes this change as that account.
 
   state.close_network_of(owner)
-}
-
-// The library takes a password that isn't text, such as a number, for none. It also finds none in
-// JSON that it mistakes for a form.
-fn names_password(body: [u8]) -> Bool {
-  doc = json.parse(body) catch _ { return body.contains(`"password"`) }
-  doc.root().get("password") is not none
 }

@@ -1,5 +1,5 @@
 // Logging in and out, and leaving.
-import server/scenarios { anonymous, day, move_clock, wait }
+import server/scenarios { BodyType, anonymous, day, move_clock, wait }
 import ./exchanges { small_exchange }
 import ./players { agree, close, found, log_in, offer, player, sign_up }
 import ./replies { is_refused }
@@ -101,6 +101,26 @@ test "the password may be left out only in a session's first ten minutes" with s
     expect bo.delete("/me").status() == 403
     close(bo, "bo")
     expect player("cy").call("DELETE", "/me", `{"reason":"password"}`).status() == 204
+  })
+}
+
+test "a password that can't be read isn't taken for one that's left out" with scenarios {
+  (body, body_type, is_unreadable) = each<(Str, BodyType, Bool)>(
+    (`{"password":5}`, :json, true),
+    (`x{"password":"ann password"}`, :form, true),
+    (`reason="password"`, :form, true),
+    (`{"reason":{"password":5}}`, :json, false),
+    ("reason=password", :form, false),
+  )
+
+  with_server(() => {
+    reply = player("ann").call("DELETE", "/me", body, body_type)
+    if is_unreadable {
+      expect is_refused(reply, 403, "bad_password")
+      expect reply.text_at("message") == "the password has to be text"
+    } else {
+      expect reply.status() == 204
+    }
   })
 }
 

@@ -1,7 +1,16 @@
-// A game in which players run networks at an internet exchange. topology, loops, policy, routers,
-// routing, congestion, traffic, billing and reasons are the game itself, and store nothing.
-// state.stet has the stored data, dealings.stet describes it for claims, access.stet says what's
-// whose, and the modules in `add_routes` have the routes.
+// A game in which players run networks at an internet exchange.
+//
+// Where things are:
+// - The game itself, which stores nothing: kinds, terms, topology, loops, policy, routers, routing,
+//   congestion, traffic, billing and reasons.
+// - The stored data: state.stet has the tables, and state/ has their rules, by subject, and what
+//   goes when a link or a network does. dealings describes the contracts for claims, and access
+//   says what's whose.
+// - Nights: schedule says when one comes, and nights runs it. survey and numbering turn the stored
+//   data into its layout. forecasts and used_policies work out the next bill ahead of time.
+// - Routes: the modules in `add_routes`, with signing, invitations and bill_pages behind them.
+// - Tests of the whole server: scenes/ has a file for each subject, and main.tests tries every
+//   route.
 //
 // What must never happen, and what stops it:
 // - A network carries others' traffic unpaid. `Exchange.flow_along` only takes a path that's proved
@@ -22,8 +31,8 @@
 // - A charge isn't what its contract says, or isn't someone's income, or a night is billed twice.
 //   See the claims on `nights.run` and `billing.bills`, and `State.rules`.
 // - A night doesn't come when it's announced, or a small step back of the clock brings an extra
-//   one. Announcing and running both go by `schedule.update_plan`. See the claims there, and on
-//   `schedule.follow`.
+//   one. Announcing and running both go by `schedule.update_plan`. See the claims on
+//   `Timetable.update`, `schedule.within_reach` and `schedule.follow`.
 // - The nights stop, and the host isn't told. /healthz goes by the announced time, and not by the
 //   task that runs them, so it fails whatever stopped them.
 // - A player is bound by terms that they didn't agree to, or inherits a closed network's contracts
@@ -37,8 +46,8 @@
 //   every type, in every kind of body.
 // - A link carries more than its capacity, drops traffic without being crowded, or is crowded
 //   without being full. The claims on `congestion.load` and `traffic.send` rule that out.
-// - A past night changes what it shows. `State.rules` refuses to rewrite one, and it keeps its
-//   policies and the shares that its lanes gave. Tests open the data of older releases.
+// - A past night changes what it shows. `State.rules` proves that none is rewritten, and each keeps
+//   its policies and the shares that its lanes gave. Tests open the data of older releases.
 // - A player is shown another's prices, offers or bills. Handlers get those from access.stet, and a
 //   stored night has no prices. Balances can still give a price away (see README.md).
 // - Paging shows a bill twice. bill_pages.stet refuses a cursor that no page could have given.

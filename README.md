@@ -1,81 +1,34 @@
 # Peering and Transit Game
 
-An HTTP service in which each player runs an invented network at an internet exchange. You buy
-transit, sell it, or agree to peer. Each night routes spread along those contracts and traffic follows
-them. You come back to a bill, the links that were crowded, and the reason for every path.
+This is a game about the business deals that hold the internet together. You run an invented network at
+an internet exchange, and your subscribers pay you for the traffic that gets through. To reach the other
+players' networks, you negotiate with them:
 
-## Running it
+- You can **buy transit**, which means paying another network to carry your traffic to and from everyone.
+  It's then your *provider*, and you're its *customer*. You can sell transit too.
+- You can **peer**, which means swapping your own and your customers' traffic with a neighbor for free.
 
-    stet build
-    NIGHT_EVERY=10s tmp/main
+Each night, routes spread along the contracts that have been signed, and traffic follows them. You come
+back to a bill, the links that were crowded, and the reason for every path. The richest network leads.
+The game is an HTTP service, so you play it with `curl` or a program of your own.
 
-`NIGHT_EVERY` is from 1s to 24h. Without it, nights are run at midnight UTC. The server listens on
-`HOST` and `PORT` (127.0.0.1 and 8080), and keeps its data in the folder `DATA` (data). To serve it
-under a domain name, list that in `HOSTS`.
+To learn it, [play a first night](#play-a-first-night), and then try [steering](#steering) and
+[looking first](#looking-first). To look something up, see [the rules](#the-rules), [the API](#the-api) and
+[where privacy stops](#where-privacy-stops). The last two sections are on [hosting a game](#hosting-a-game),
+and on [what's proved and what's only tested](#whats-proved-and-whats-only-tested).
 
-A night is run at the time that `GET /exchange` announces, which is never more than twice `NIGHT_EVERY`
-away, unless the machine's clock moves, the exchange is empty, or the server is stopped or can't save it.
-Setting the clock forward past that time runs the night at once. Setting it back leaves the time alone,
-unless it's then too far away, and is brought forward.
+## Play a first night
 
-**Cap its memory** with `STET_MEMORY`, as in `STET_MEMORY=1G tmp/main`. Otherwise it may use all that
-the machine or its container has, and anyone can make it store more by signing up. At three quarters
-of the cap, it refuses writes that add data, with 507. In a container, set it to two thirds of the
-container's limit.
-
-**A full exchange needs `STET_MEMORY=256M`, and about 1.2 MB of disk for each night.** That was measured
-over 400 nights, with 200 networks, 19,900 transit contracts, 32-letter names and everyone steering.
-
-| | Measured |
-|-|-|
-| Memory in use, with one caller at a time | Up to 130 MB, or 175 MB with the longest paths. Allow more for many callers |
-| Caps that were too low | The nights stopped at 64M, and at 128M with the longest paths |
-| Disk for each night, which is kept for good | 0.9 to 1.2 MB, or up to 440 MB a year at one a day |
-| Disk besides, for the store's working files | Up to about 220 MB |
-
-**Watch `GET /healthz`.** It answers 200 `ok`, or 503 while the exchange has a network and the announced
-night is more than five minutes late. Other routes go on meanwhile. After that 503, check:
-1. The log, whose lines about a `background task` say why the night failed.
-2. The free space on `DATA`'s disk, and that the disk can be written.
-3. `STET_MEMORY`. If it's too low for the exchange, raise it and restart.
-4. The machine's clock.
-
-The night is tried again at least once a minute, and `/healthz` answers 200 once it has been run. It also
-answers 503 while the server is shutting down, stuck, or out of memory.
-
-**Back up before you upgrade.** Stop the server, and copy the whole `DATA` folder. A new release may
-convert the data as it starts, and the one before then refuses it, so that copy is the only way back.
-Restoring it loses all that came after, including which invitations were used, so take those off the list.
-
-## Who may play
-
-Without `INVITATIONS`, the exchange is open, and anyone who can reach it may found a network for each
-account that they sign up. Nobody can be removed. So one person can take all 200 places in seconds,
-and lock everyone else out. Or they can have a throwaway network pay their real one millions of dollars
-in a night, and then delete it with its debt.
-
-To choose who plays, make a random code for each player, and list them with commas and no spaces:
+Build the server and start it, with a night every ten seconds. It saves the game in the folder `data`, so
+stop it and delete that folder if you want to start over.
 
 ```sh
-for player in ann bo cy; do echo "$player $(openssl rand -hex 16)"; done >> ~/codes.txt
-INVITATIONS=$(cut -d' ' -f2 ~/codes.txt | paste -sd, -) tmp/main
+stet build
+NIGHT_EVERY=10s tmp/main
 ```
 
-- A code is 12 to 64 ASCII letters, digits or hyphens, and is matched exactly. The server doesn't
-  start if the list is empty or malformed. It doesn't limit guesses, so don't make codes up by hand.
-- Send each player one code, in private. They give it as `invitation` in `POST /networks`. Someone with
-  two codes can still run a throwaway network.
-- A code founds one network, ever, so a player who leaves needs a new one to come back. A code that's
-  missing, unlisted or used gets 403 `not_invited`.
-- To add a code, or withdraw one that's unused, change the list and restart. Keep your own record of who
-  has which, since the server never shows a code.
-- Networks that exist play on, whatever the list says. Signing up and watching need no code.
-
-**Keep your password safe, since it can't be changed or reset,** even by the host. A session lasts 30 days,
-and then you need the password to log in again. If you're locked out, your network plays on without you.
-It keeps its contracts, its policy and its place, and is billed each night.
-
-## A first game
+Then paste this into bash in another terminal, with curl 7.82 or later. Three players sign up, and each
+founds a network. Ann's serves homes, Bo's serves video, and Cy's is a carrier that sells transit to both.
 
 ```sh
 api=127.0.0.1:8080
@@ -95,18 +48,27 @@ for customer in $ann $bo; do
   as $cy /offers/$id/accept '{}'
 done
 
+# Wait for a night. Then read Ann's bill, the crowded links, and the path from flix to her.
 sleep 11
 as $ann '/bills?limit=1'
 as $ann /nights/last
 as $ann /nights/last/routes/flix/homenet
 ```
 
-Both links are too small, and both customers pay for traffic that they could swap for free. They
-should peer.
+Ann's bill shows that 79,999 GB were delivered and 19,111 were lost to crowding, which leaves her a profit of
+559,993 cents. Both links are too small, and both customers pay for traffic that they could swap for free.
+They should peer.
+
+To join someone else's game, set `api` to its address. If the host gave you a code, add it as `invitation`
+when you found your network.
+
+**Keep your password safe, since it can't be changed or reset,** even by the host. A session lasts 30 days,
+and then you need the password to log in again. If you're locked out, your network plays on without you.
+It keeps its contracts, its policy and its place, and is billed each night.
 
 ## Steering
 
-A second link only helps if traffic takes it. To go on from the first game, Ann adds a cheaper provider,
+A second link only helps if traffic takes it. To go on from the first night, Ann adds a cheaper provider,
 which peers with the backbone:
 
 ```sh
@@ -182,7 +144,9 @@ exactly your bill. **It can differ from the bill if:**
 
 ## The rules
 
-**Networks.** Each night a network splits what it sends among all the others, in proportion to their
+### Networks
+
+Each night a network splits what it sends among all the others, in proportion to their
 appetites. Every seventh night is a rush, when everyone sends double. The exchange holds 200 networks.
 
 | Kind | Sends, in GB | Appetite | Ports, in GB |
@@ -191,17 +155,23 @@ appetites. Every seventh night is a rush, when everyone sends double. The exchan
 | `content`, which serves video | 80,000 | 2 | 120,000 |
 | `carrier`, which serves other networks | 10,000 | 1 | 600,000 |
 
-**Contracts.** A contract's `deal` is `buy_transit`, `sell_transit` or `peer`. Transit costs 1 to 10,000
+### Contracts
+
+A contract's `deal` is `buy_transit`, `sell_transit` or `peer`. Transit costs 1 to 10,000
 `cents_per_gb`, and peering is free. `capacity_gb` is what the link can carry each way in a night, and
 takes that much of both networks' ports. A contract that would make a network its own provider is
 refused.
 
-**Routes.** A network tells all its neighbors about itself and the routes that it has from customers.
+### Routes
+
+A network tells all its neighbors about itself and the routes that it has from customers.
 It tells only its customers about the rest. It prefers a route from a customer, then from a peer, and
 then from a provider. Among those it takes the pinned partner's, then the highest preference, then the
 shortest, counting hops and all prepends, and then the oldest neighbor's.
 
-**Policies.** A night uses the policies that stand when it's run. Yours needs nobody's consent.
+### Policies
+
+A night uses the policies that stand when it's run. Yours needs nobody's consent.
 
 | Setting | Default | What it does |
 |-|-|-|
@@ -214,12 +184,16 @@ A new contract with the same roles keeps both parties' settings and pins. Changi
 the contract, resets both parties' settings for that link, and drops their pins via each other. A network
 that closes takes its policy, and all pins to it, with it.
 
-**Explanations.** Each neighbor gets a `verdict`. The `chosen` one is first. The other routes on offer
+### Explanations
+
+Each neighbor gets a `verdict`. The `chosen` one is first. The other routes on offer
 follow, best first, each with the step where it lost: `younger`, `longer`, `lower_preference`,
 `not_pinned` or `less_preferred`, which is the first step, of customers, peers and providers. Then come
 `hidden`, `not_announced`, `leads_back` and `no_route`. If a pin wasn't followed, `why` says why not.
 
-**Crowding.** Traffic doesn't go around a crowded link, and what isn't delivered takes no room on any
+### Crowding
+
+Traffic doesn't go around a crowded link, and what isn't delivered takes no room on any
 link. Each direction is shared as a link of its own, and every flow that has a route starts unsettled.
 1. A link's room is its capacity, less what settled flows deliver over it. Its fraction is that room
    divided by what its unsettled flows want, compared exactly.
@@ -234,7 +208,9 @@ can be above the capacity of a link that isn't crowded: one of 10,000 GB may be 
 A night that an older release ran still shows what it did then, when every link that was offered more
 than its capacity was crowded, and gave each flow its capacity over what it was offered.
 
-**Money.** Your subscribers pay you 10 cents for each GB of theirs that's delivered, whether they sent
+### Money
+
+Your subscribers pay you 10 cents for each GB of theirs that's delivered, whether they sent
 or received it. A customer pays its provider for each delivered GB that crossed their link, in either
 direction. The richest network leads the standings.
 
@@ -260,7 +236,7 @@ other route but `/exchange` and `/healthz`. A refusal has an `error` code and a 
 | `GET /policy` | Your `links`, with every partner's settings, and your `pins` |
 | `PUT /policy` | Replaces your whole policy, and what's left out takes its default. It refuses, in this order, a bad value, a repeat or a pin to yourself (400), a player with `no_network` (409), a `partner` or `via` that you have no contract with or a `to` that doesn't exist (404 `not_found`), and hiding from a `paying_customer` (409) |
 | `GET /bills` | Your bills, newest first. It takes a `limit`, and `from`, which is the last page's `next`. That's text, or null on the last page. An empty `from`, or none, gives the first page, and one that couldn't be the `next` of any page of yours gets 400 |
-| `GET /forecast` | An estimate of your next bill, with the same fields as a bill. Its `balance_cents` is your balance now, plus its profit. It's a whole night's work, so a full exchange that's asked for dozens at once may answer 429 or 503 |
+| `GET /forecast` | An estimate of your next bill, with the same fields as a bill. Its `balance_cents` is your balance now, plus its profit. It's a whole night's work, so a full exchange that's asked for dozens at once may answer 429, 500 or 503, even to other players |
 | `GET /nights/:night` | A night's crowded links, those offered the most for their capacity first. `:night` is a number or `last` |
 | `GET /nights/:night/links/:network` | The load on each of a network's links |
 | `GET /nights/:night/routes/:from` | A network's path to each of the others, and why it chose it |
@@ -286,104 +262,189 @@ An offer that was never signed moves no balance, so it stays private. A policy i
 has used it, and then anyone can read its effects, pins, preferences and prepends in the explanations.
 How long a reply takes isn't tested for leaks, and whoever runs the server can read everything.
 
-## What's proved, and what isn't
+## Hosting a game
 
-The proofs take the store's word for what it reads and saves, and say nothing of a call that panics.
-They don't cover requests or replies either. So it's only tested that each route knows who's calling,
-uses the checks and lookups below, saves just what was sent, and shows what's stored.
+The server takes its settings from the environment.
 
-**Proved of every route and job, and also checked at each change:**
-- A contract is always an offer that its recipient accepted, on exactly those terms. Only a network's
-  owner makes its offers or closes it, and only a party ends a contract.
-- Two networks have at most one offer open, and accepting it uses it up.
-- No network is its own provider, no network's contracts need more ports than it has, and two networks
-  have at most one contract. The proofs of the first two start from an empty server, so they don't
-  vouch for data that some other program saved.
-- Offers and contracts are between two networks that exist. A closed network leaves none behind, and
-  the number that its bills are kept under is never given out again.
-- The exchange never grows past 200 networks.
-- An invitation that's marked as used stays so.
-- What's stored of a past night, and its bills, never change.
-- A renewal in the same roles is recorded as the same link, and any other contract as a new one.
-  Forecasts go by that. Older releases didn't record it, as "Looking first" explains.
+| Setting | Default | What it sets |
+|-|-|-|
+| `HOST` and `PORT` | 127.0.0.1 and 8080 | The address that the server listens on |
+| `HOSTS` | none | The domain names that it's served under |
+| `DATA` | data | The folder that it keeps its data in |
+| `NIGHT_EVERY` | 24h, at midnight UTC | The time between nights, from 1s to 24h |
+| `INVITATIONS` | none | The codes that let players found a network |
+| `STET_MEMORY` | none | The most memory that it may use |
 
-**Proved of invitations:** when there's a list, the check passes a code just when it's listed and unused,
-going by its SHA-256, and marks it as used. With no list, it passes anything and marks nothing. How the
-list is read, and that no code is shown, are only tested.
+### Who may play
 
-**Proved of leaving:** no route or job deletes an account without first running the step for closing
-its network, nor without having the library confirm any password that it found in the request. That the
-step does close it, that the two are saved together, that it's the caller's password that's confirmed,
-and that one that isn't text is refused, are only tested.
+Without `INVITATIONS`, the exchange is open, and anyone who can reach it may found a network for each
+account that they sign up. Nobody can be removed. So one person can take all 200 places in seconds,
+and lock everyone else out. Or they can have a throwaway network pay their real one millions of dollars
+in a night, and then delete it with its debt.
 
-**Proved of signing:** the check on an offer or an acceptance refuses only a contract with oneself, one
-that would really close a loop among the signed contracts, or one that doesn't fit the ports.
+To choose who plays, make a random code for each player, and list them with commas and no spaces:
 
-**Proved of setting a policy:** the check passes a policy just when its partners and `via`s have contracts
-with the player, its pins are to other networks that exist, and it hides from no customer. Refusing a
-repeat, and which refusal comes first, are only tested.
+```sh
+for player in ann bo cy; do echo "$player $(openssl rand -hex 16)"; done >> ~/codes.txt
+INVITATIONS=$(cut -d' ' -f2 ~/codes.txt | paste -sd, -) tmp/main
+```
 
-**Proved of the schedule:** the time that it gives for the next night is never more than twice
-`NIGHT_EVERY` away, and the step that runs a night runs only the one that was planned, and not before
-its time. That `GET /exchange` shows that plan, that it keeps its time, that the night does come then,
-and that setting the clock back a little brings no extra one, are only tested.
+- A code is 12 to 64 ASCII letters, digits or hyphens, and is matched exactly. The server doesn't
+  start if the list is empty or malformed. It doesn't limit guesses, so don't make codes up by hand.
+- Send each player one code, in private. They give it as `invitation` in `POST /networks`. Someone with
+  two codes can still run a throwaway network.
+- A code founds one network, ever, so a player who leaves needs a new one to come back. A code that's
+  missing, unlisted or used gets 403 `not_invited`.
+- To add a code, or withdraw one that's unused, change the list and restart. Keep your own record of who
+  has which, since the server never shows a code.
+- Networks that exist play on, whatever the list says. Signing up and watching need no code.
 
-**Proved of each night that this release runs:**
-- It takes in every network with its stored policy, and one link for each signed contract, with that
-  deal and capacity.
-- Each network chooses the best route that's announced to it, in the order above and under those
-  policies, and has a route whenever one is announced. A path names each network once.
-- Whether a network has a route to another, and whether that's from a customer, a peer or a provider,
-  depends only on the links and on where the other hides.
-- Traffic is sent along each of those routes and no others, and loads just the links on its path, in
-  its own direction. Every network in the middle of a path has a customer on at least one side.
-- A flow wants its destination's share, by appetite, of what its origin sends, rounded down.
-- A flow delivers the smallest fraction that a crowded link on its path gave, rounded down, and all
-  that it wants if none is crowded. A link carries the sum of what its flows deliver, and never more
-  than its capacity.
-- A crowded link is full, but for less than 1 GB for each flow over it.
-- Subscribers pay for just what's delivered by the flows that begin or end at their network, and the
-  rest of those flows is what's counted as lost to crowding.
-- Every network gets a bill, and its balance moves by that bill's profit. Each transit contract is
-  charged once to its customer and paid once to its provider, at its own price, for what its link
-  carried both ways. There are no other charges, so between them the bills gain just what subscribers
-  pay.
+### Nights and the clock
 
-Two things are only tested, against a plain model: that the crowded links and their fractions are just
-those that the rules pick, and a bill's count of the GB that had no route, which moves no money.
+A night is run at the time that `GET /exchange` announces, which is never more than twice `NIGHT_EVERY`
+away, unless the machine's clock moves, the exchange is empty, or the server is stopped or can't save it.
+Setting the clock forward past that time runs the night at once. Setting it back leaves the time alone,
+unless it's then too far away, and is brought forward.
 
-**Proved of a forecast:**
-- It's your own bill for the next night, by those same rules, for the networks and contracts as they
-  stand. Its balance is yours plus its profit.
-- It uses your policy as it stands. Of the others' settings and pins, it uses only those of the last night.
-- Of those, it leaves out any for a link that has since ended or been recorded as new, and any that
-  belong to a network that has closed, or pin one.
+### Memory and disk
 
-It's only tested that a forecast uses all the rest of the last night's steering, even if its owner has
-since changed it, and that it's exactly your bill when nobody else moves. The compiler checks that asking
-for one saves nothing.
+**Cap its memory** with `STET_MEMORY`, as in `STET_MEMORY=1G tmp/main`. Otherwise it may use all that
+the machine or its container has, and anyone can make it store more by signing up. At three quarters
+of the cap, it refuses writes that add data, with 507. In a container, set it to two thirds of the
+container's limit.
 
-**Proved of privacy:** the lookups of your offers, contracts, policy and bills return only yours, as
-they're stored, and the lists of offers and contracts leave none out. Terms are worded as `buy_transit`
-only for the party that would pay.
+**A full exchange needs `STET_MEMORY=256M`, and about 1.2 MB of disk for each night.** That was measured
+over 400 nights, with 200 networks, 19,900 transit contracts, 32-letter names and everyone steering.
 
-**Not proved, but checked at each change, which is refused otherwise:**
-- A balance moves only by one bill a night. A night's charges are those of the stored contracts, and add
-  up to its transit income.
-- An open offer's terms never change under the same id.
-- A link's settings, and the pins via it, go when its contract ends or its roles change. A network that
-  closes takes its policy, and all pins to it, with it.
-- Nobody else's move changes your policy in any other way. That your own moves, such as accepting a
-  renewal, leave the rest of it alone is only tested.
+| | Measured |
+|-|-|
+| Memory in use, with one caller at a time | Up to 130 MB, or 175 MB with the longest paths. Allow more for many callers |
+| Caps that were too low | The nights stopped at 64M, and at 128M with the longest paths |
+| Disk for each night, which is kept for good | 0.9 to 1.2 MB, or up to 440 MB a year at one a day |
+| Disk besides, for the store's working files | Up to about 220 MB |
 
-**Only tested:**
-- Signing in, and the health check.
-- That following `next` shows each of your bills once, and that any other cursor is refused.
-- The reports' paths and explanations. They're worked out again when you ask, so it isn't proved that
-  they show what a night did, whichever release ran it.
-- That no reply to anyone else depends on an offer, a price, a bill or an unused policy, except for the
-  balances. Before the first night, that's tested on every route. After it, prices, bills and policies
-  are tested on every GET route, and the only write that's tried is making an offer, for prices and bills.
-- That a refusal has a code and a message, with a few bad requests to every route.
-- That a report takes less than a second, and a forecast less than two, on one full exchange where
-  everyone steers, with one caller at a time.
+### Health
+
+**Watch `GET /healthz`.** It answers 200 `ok`, or 503 while the exchange has a network and the announced
+night is more than five minutes late. Other routes go on meanwhile. After that 503, check:
+1. The log, whose lines about a `background task` say why the night failed.
+2. The free space on `DATA`'s disk, and that the disk can be written.
+3. `STET_MEMORY`. If it's too low for the exchange, raise it and restart.
+4. The machine's clock.
+
+The night is tried again at least once a minute, and `/healthz` answers 200 once it has been run. It also
+answers 503 while the server is shutting down, stuck, or out of memory.
+
+### Backups and upgrades
+
+**Back up before you upgrade.** Stop the server, and copy the whole `DATA` folder. A new release may
+convert the data as it starts, and the one before then refuses it, so that copy is the only way back.
+Restoring it loses all that came after, including which invitations were used, so take those off the list.
+
+## What's proved, and what's only tested
+
+Each rule below is checked in one of these ways:
+
+- **Proved** means that the compiler has shown it for every input. The proofs take the store's word for
+  what it reads and saves, and say nothing of a call that panics.
+- **Guarded** means that the server checks it at each change, and saves nothing if it's broken. A rule that's
+  **proved and guarded** is proved of every route and job as well.
+- **Only tested** means that tests try it on examples and on generated games, and might miss a case.
+
+The proofs don't cover requests or replies. So it's only tested that each route knows who's calling, uses
+the checks and lookups below, saves just what was sent, and shows what's stored.
+
+### Founding and leaving
+
+| Rule | Check |
+|-|-|
+| The exchange never grows past 200 networks, and only a network's owner closes it. | Proved and guarded |
+| A closed network leaves no offer or contract behind, and the number that its bills are kept under is never given out again. | Proved and guarded |
+| An invitation that's marked as used stays so. | Proved and guarded |
+| When there's a list of invitations, the check passes a code just when it's listed and unused, going by its SHA-256, and marks it as used. With no list, it passes anything and marks nothing. | Proved |
+| No route or job deletes an account without first running the step for closing its network, nor without having the library confirm any password that it found in the request. | Proved |
+| That step does close the network, and the two are saved together. It's the caller's password that's confirmed, and one that isn't text is refused. | Only tested |
+| The list of invitations is read as described, and no code is ever shown. | Only tested |
+| Signing in works as described. | Only tested |
+
+### Offers and contracts
+
+| Rule | Check |
+|-|-|
+| A contract is always an offer that its recipient accepted, on exactly those terms. Only a network's owner makes its offers, and only a party ends a contract. | Proved and guarded |
+| Offers and contracts are between two networks that exist. Two networks have at most one contract and one open offer, and accepting the offer uses it up. | Proved and guarded |
+| No network is its own provider, and no network's contracts need more ports than it has. This proof starts from an empty server, so it doesn't vouch for data that some other program saved. | Proved and guarded |
+| A renewal in the same roles is recorded as the same link, and any other contract as a new one. Forecasts go by that, and older releases didn't record it. | Proved and guarded |
+| The check on an offer or an acceptance refuses only a contract with oneself, one that would really close a loop among the signed contracts, or one that doesn't fit the ports. | Proved |
+| An open offer's terms never change under the same id. | Guarded |
+
+### Setting a policy
+
+| Rule | Check |
+|-|-|
+| The check passes a policy just when its partners and `via`s have contracts with the player, its pins are to other networks that exist, and it hides from no customer. | Proved |
+| A link's settings, and the pins via it, go when its contract ends or its roles change. A network that closes takes its policy, and all pins to it, with it. | Guarded |
+| Nobody else's move changes your policy in any other way. | Guarded |
+| Your own moves, such as accepting a renewal, leave the rest of your policy alone. | Only tested |
+| A repeat is refused, and the refusals come in the order that's given. | Only tested |
+
+### Routes and traffic
+
+These proofs are of the nights that this release runs.
+
+| Rule | Check |
+|-|-|
+| A night takes in every network with its stored policy, and one link for each signed contract, with that deal and capacity. | Proved |
+| Each network chooses the best route that's announced to it, in the order that the rules give and under those policies, and has a route whenever one is announced. A path names each network once. | Proved |
+| Whether a network has a route to another, and whether that's from a customer, a peer or a provider, depends only on the links and on where the other hides. | Proved |
+| Traffic is sent along each of those routes and no others, and loads just the links on its path, in its own direction. | Proved |
+| Every network in the middle of a path has a customer on at least one side. | Proved |
+| A flow wants its destination's share, by appetite, of what its origin sends, rounded down. | Proved |
+| A flow delivers the smallest fraction that a crowded link on its path gave, rounded down, and all that it wants if none is crowded. | Proved |
+| A link carries the sum of what its flows deliver, and never more than its capacity. A crowded link is full, but for less than 1 GB for each flow over it. | Proved |
+| The crowded links and their fractions are just those that the rules pick. The tests compare them with a plain model's. | Only tested |
+
+### Bills and past nights
+
+The rules marked just "Proved" are also of the nights that this release runs.
+
+| Rule | Check |
+|-|-|
+| What's stored of a past night, and its bills, never change. | Proved and guarded |
+| Subscribers pay for just what's delivered by the flows that begin or end at their network, and the rest of those flows is what's counted as lost to crowding. | Proved |
+| Every network gets a bill, and its balance moves by that bill's profit. | Proved |
+| Each transit contract is charged once to its customer and paid once to its provider, at its own price, for what its link carried both ways. There are no other charges, so between them the bills gain just what subscribers pay. | Proved |
+| A balance moves only by one bill a night. A night's saved charges are those of the stored contracts, and add up to its transit income. | Guarded |
+| A bill's count of the GB that had no route, which moves no money, is that of a plain model. | Only tested |
+| Following `next` shows each of your bills once, and any other cursor is refused. | Only tested |
+| The reports' paths and explanations show what a night did, whichever release ran it. They're worked out again when you ask. | Only tested |
+
+### Forecasts
+
+| Rule | Check |
+|-|-|
+| A forecast is your own bill for the next night, by a night's own rules, for the networks and contracts as they stand. Its balance is yours plus its profit. | Proved |
+| It uses your policy as it stands. Of the others' settings and pins, it uses only those of the last night. | Proved |
+| Of those, it leaves out any for a link that has since ended or been recorded as new, and any that belong to a network that has closed, or pin one. | Proved |
+| Asking for one saves nothing. The compiler refuses a route of this kind that could. | Proved |
+| It uses all the rest of the last night's steering, even if its owner has since changed it. | Only tested |
+| It's exactly your bill when nobody else moves. | Only tested |
+
+### Privacy
+
+| Rule | Check |
+|-|-|
+| The lookups of your offers, contracts, policy and bills return only yours, as they're stored, and the lists of offers and contracts leave none out. | Proved |
+| Terms are worded as `buy_transit` only for the party that would pay. | Proved |
+| No reply to anyone else depends on an offer, a price, a bill or an unused policy, except for the balances. Before the first night, that's tried on every route. After it, prices, bills and policies are tried on every GET route, and the only write that's tried is making an offer, for prices and bills. | Only tested |
+
+### The schedule and the server
+
+| Rule | Check |
+|-|-|
+| The time that's planned for the next night is never more than twice `NIGHT_EVERY` away. | Proved |
+| The step that runs a night runs only the one that was planned, and not before its time. | Proved |
+| `GET /exchange` shows that plan, the plan keeps its time, and the night does come then. Setting the clock back a little brings no extra night. | Only tested |
+| The health check fails while a night is over five minutes late. | Only tested |
+| A refusal has a code and a message. A few bad requests are tried on every route. | Only tested |
+| A report takes less than a second, and a forecast less than two, on one full exchange where everyone steers, with one caller at a time. | Only tested |

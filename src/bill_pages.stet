@@ -13,7 +13,7 @@ pub fn page<Item: Owned>(
   show: fn(Int, Statement) -> Item,
 ) -> Page<Item> {
   first = night_at(state, player, from)
-  rows = access.statements(state, player, first).reversed()
+  rows = access.statements(state, player, first).reversed().limit(limit)
 
   // The store only says where the page ends, which is early if the bills are very large. Its own
   // cursors won't do, since it takes one that's mistyped for the first page's.
